@@ -1,0 +1,37 @@
+// Turns a player's line into a request.
+import ./names { Name }
+import ./refusal { Refusal }
+
+pub type Request = blank | help | quit | join(village: Name, name: Name) | play(Command)
+
+// What a guest can do in a village.
+pub type Command = chat(Text)
+
+pub table Verb | form: Str           | purpose: Str {
+  join         | "join VILLAGE NAME" | "sail to a village; friends who name the same one meet"
+  chat         | "chat TEXT"         | "talk to the other visitors, in your own language"
+  help         | "help"              | "show this list"
+  quit         | "quit"              | "disconnect"
+}
+
+pub fn parse(line: [u8]) -> Request fails Refusal {
+  text = (line.utf8() else fail Refusal.unprintable).replace("\t", " ")
+
+  // With a control character, such as CR, one player's chat could pass for the game's own words.
+  if text.chars.any(char => char.is_unsafe_to_print()) { fail Refusal.unprintable }
+
+  (first, after) = text.trim().cut(' ')
+  if first.is_empty() { return :blank }
+  verb = Verb.from_name(first.lower_ascii()) else fail Refusal.not_a_command
+  rest = (after else "").trim()
+  lower = rest.lower_ascii()
+  match (verb, lower.words().list()) {
+    (:help, _) => :help
+    (:quit, []) => :quit
+    (:join, [village, name]) => :join(parse_name(village), parse_name(name))
+    (:chat, [_, ..]) => :play(:chat(rest))
+    else => fail Refusal.usage(verb.form)
+  }
+}
+
+fn parse_name(word: Str) -> Name { Name.of(word) else fail Refusal.bad_name }

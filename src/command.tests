@@ -1,0 +1,13 @@
+expect parse("  ") == :blank
+expect parse(" JOIN  Mossy\tAnn ") == :join("mossy", "ann")
+expect parse("Chat  Hello, You") == :play(:chat("Hello, You"))
+expect parse("dance") fails :not_a_command
+expect parse("join mossy") fails :usage("join VILLAGE NAME")
+expect parse("join mossy <ann>") fails :bad_name
+expect parse("join mossy {"a".repeat(21)}") fails :bad_name
+expect parse("chat one\rtwo") fails :unprintable
+expect parse([0xff]) fails :unprintable
+
+test "any line is understood or refused" (line: List<u8>) {
+  _ = parse(line) catch _ { return }
+}

@@ -1,0 +1,97 @@
+// These tests run the real main on a simulated network and clock, so a wait takes no time and a
+// race can be repeated.
+import tasks
+import server/scenarios { checkpoint, close, send_sigterm, wait, write_bytes }
+
+fn with_server(scenario: fn()) {
+  scenarios.run(main, settings: ["--listen", "127.0.0.1:8090"], scenario)
+}
+
+// Sends text on the named connection, which stays open, and returns what arrives within a second.
+fn exchange(connection: Str, text: Str) -> Text {
+  write_bytes(connection, text, 1s).bytes().utf8_lossy()
+}
+
+fn send(connection: Str, line: Str) -> Text { exchange(connection, "{line}\n") }
+
+fn receive(connection: Str) -> Text { exchange(connection, "") }
+
+// Joins on a connection that has the guest's name.
+fn join(village: Str, name: Str) {
+  expect send(name, "join {village} {name}").contains("Your boat drops anchor off {village}.")
+}
+
+test "chat reaches the guests of one village" with scenarios {
+  with_server(() => {
+    join("mossy", "ann")
+    join("mossy", "bob")
+    join("sandy", "cat")
+    expect receive("ann") == "bob climbs into the boat.\n\n"
+    expect send("bob", "chat Hi, Ann\r") == "<bob> Hi, Ann\n\n"
+    expect receive("ann") == "<bob> Hi, Ann\n\n"
+    expect receive("cat") == ""
+  })
+}
+
+test "a mistake is explained, and the player can go on" with scenarios {
+  with_server(() => {
+    expect receive("ann").starts_with("LEND ME YOUR ARM\n")
+    expect send("ann", "dance") == "That isn't a command. Try: help\n\n"
+    expect send("ann", "chat hi") == "Join a village first: join VILLAGE NAME\n\n"
+    expect send("ann", "help").starts_with("join VILLAGE NAME ")
+    join("mossy", "ann")
+    expect send("ann", "join sandy ann").starts_with("You've joined a village already.")
+    expect send("ann", "chat") == "Write it like this: chat TEXT\n\n"
+
+    reply = write_bytes("ann", "chat bye\nquit\nchat again\n", 1s)
+    expect reply.bytes() == "<ann> bye\n\nGoodbye.\n\n"
+    expect reply.is_closed()
+  })
+}
+
+test "one of those who want a name at once gets it" with scenarios {
+  with_server(() => {
+    replies = simulate(only: [], () => tasks.map_index(3, i => send("c{i}", "join mossy ann")))
+    expect replies.count(reply => reply.contains("drops anchor")) == 1
+    expect replies.count(reply => reply.contains("has that name already")) == 2
+  })
+}
+
+test "a name is free again however its connection ends" with scenarios {
+  with_server(() => {
+    join("mossy", "ann")
+    close("ann")
+    join("mossy", "ann")
+    expect send("ann", "a".repeat(600)) == "That line is over 512 bytes. Goodbye.\n\n"
+    close("ann")
+    join("mossy", "ann")
+    wait(61m, jumps: 5)
+    expect receive("ann") == "You've been still for too long. Goodbye.\n\n"
+    expect send("other", "join mossy ann").contains("drops anchor")
+  })
+}
+
+test "a guest who stops reading holds nobody up, and is dropped" with scenarios {
+  with_server(() => {
+    join("mossy", "deaf")
+    join("mossy", "ann")
+    text = "x".repeat(500)
+    for _ in 0..8 {
+      expect exchange("ann", "chat {text}\n".repeat(50)) == "<ann> {text}\n\n".repeat(50)
+    }
+
+    expect receive("deaf").ends_with("You fell too far behind. Goodbye.\n\n")
+    expect receive("ann") == "deaf has gone.\n\n"
+  })
+}
+
+test "a shutdown doesn't wait for an idle guest" with scenarios {
+  with_server(() => {
+    join("mossy", "ann")
+    since = checkpoint()
+    send_sigterm()
+    expect since.exit_codes() == [0]
+    expect checkpoint().at - since.at < 1000
+    expect receive("ann") == "The server is stopping. Goodbye.\n\n"
+  })
+}

@@ -1,0 +1,26 @@
+// Why a command wasn't carried out. A command that's refused changes nothing.
+
+pub type Refusal =
+  | not_a_command
+  | usage(Text)
+  | bad_name
+  | unprintable
+  | not_joined
+  | already_joined
+  | name_taken
+  | village_full
+  | server_full
+
+pub fn Refusal.explain(self) -> Text {
+  match self {
+    :not_a_command => "That isn't a command. Try: help"
+    :usage(form) => "Write it like this: {form}"
+    :bad_name => "A name is 1 to 20 letters, digits and hyphens."
+    :unprintable => "That line has characters that can't be shown."
+    :not_joined => "Join a village first: join VILLAGE NAME"
+    :already_joined => "You've joined a village already. To visit another, connect again."
+    :name_taken => "Somebody here has that name already."
+    :village_full => "The visitors' boat is full. Try another village."
+    :server_full => "There's no room for more just now. Try again later."
+  }
+}
