@@ -1,0 +1,102 @@
+// All the bodies of one village. No other module can move a limb.
+import arrays
+import random
+import ./limbs { Body, Family, Kind, Socket }
+
+pub type Local = oolo | mott | brill | zeb | ixie
+
+// The bodies that the village keeps for its visitors have numbers.
+pub type BodyNumber = Int where 1 <= it <= 6
+
+pub type Creature = local(Local) | visitor(BodyNumber)
+
+pub type Crowd { bodies: [Body; 11] }
+  // **No limb is ever created or lost.**
+  claim every method {
+    every kind: Kind { @census(kind) == (old self).census(kind) }
+  }
+
+// How many limbs of this kind there are in the village.
+pub spec fn Crowd.census(self, kind: Kind) -> Int { @bodies.sum(body => body.number_of(kind)) }
+
+fn Creature.index(self) -> Int {
+  match self {
+    :local(local) => Int(local)
+    :visitor(number) => 4 + number
+  }
+}
+
+pub fn Crowd.body(self, creature: Creature) -> Body { @bodies[creature.index()] }
+
+// A visitor's body starts with just enough fins to swim. The locals have fewer, so a fin that's
+// handed over is seldom replaced.
+pub fn Crowd.deal(edit rng: random.Rng) -> Crowd {
+  var pile = List<Kind>()
+  for kind in Kind.all {
+    pile.grow_by(if kind.family is :fin { 3 } else { 6 }, kind)
+  }
+
+  rng.shuffle(edit pile)
+
+  for _ in 1..=6 {
+    families: [Family; 6] = [:fin, :fin, :claw, :claw, :stalk, :stalk]
+    var hand = families.map(family => {
+      rng.choice(Kind.all.filter(kind => kind.family == family)) else panic("a family has kinds")
+    })
+
+    rng.shuffle(edit hand)
+    pile.append(hand)
+  }
+
+  Crowd { bodies: arrays.filled_by(i => Body { limbs: arrays.filled_by(j => pile[6 * i + j]) }) }
+}
+
+// **An exchange is whole.** Every named socket is swapped, and nothing else changes.
+pub spec fn is_exchange(
+  before: Crowd,
+  after: Crowd,
+  one: Creature,
+  other: Creature,
+  sockets: [Socket],
+) -> Bool {
+  every creature: Creature {
+    every socket: Socket {
+      after.body(creature).at(socket)
+        == if sockets.has(socket) and creature == one {
+          before.body(other).at(socket)
+        } else if sockets.has(socket) and creature == other {
+          before.body(one).at(socket)
+        } else {
+          before.body(creature).at(socket)
+        }
+    }
+  }
+}
+
+pub fn Crowd.exchange(edit self, one: Creature, other: Creature, sockets: [Socket]) {
+  require one != other
+
+  claim is_exchange(old self, self, one, other, sockets)
+
+  (first, second) = (@body(one), @body(other))
+  @bodies[one.index()] = mixed(first, second, sockets)
+  @bodies[other.index()] = mixed(second, first, sockets)
+}
+
+// `own`, but with `other`'s limbs in the named sockets.
+fn mixed(own: Body, other: Body, sockets: [Socket]) -> Body {
+  Body {
+    limbs: arrays.map(Socket.all, socket => if sockets.has(socket) {
+      other.at(socket)
+    } else {
+      own.at(socket)
+    }),
+  }
+}
+
+// Swaps two of a creature's own limbs.
+pub fn Crowd.rearrange(edit self, creature: Creature, from: Socket, to: Socket) {
+  claim every other: Creature { other == creature or @body(other) == (old self).body(other) }
+
+  @bodies[creature.index()].limbs.swap(Int(from), Int(to))
+}
