@@ -1,17 +1,23 @@
 // Turns a player's line into a request.
+import ./crowd { BodyNumber }
+import ./limbs { Socket }
 import ./names { Name }
 import ./refusal { Refusal }
 
 pub type Request = blank | help | quit | join(village: Name, name: Name) | play(Command)
 
 // What a guest can do in a village.
-pub type Command = chat(Text)
+pub type Command = chat(Text) | wear(BodyNumber) | me | look | move(Socket, Socket)
 
-pub table Verb | form: Str           | purpose: Str {
-  join         | "join VILLAGE NAME" | "sail to a village; friends who name the same one meet"
-  chat         | "chat TEXT"         | "talk to the other visitors, in your own language"
-  help         | "help"              | "show this list"
-  quit         | "quit"              | "disconnect"
+pub table Verb | form: Str            | purpose: Str {
+  join         | "join VILLAGE NAME"  | "sail to a village; friends who name the same one meet"
+  wear         | "wear NUMBER"        | "take one of the bodies on the beach"
+  me           | "me"                 | "feel your own limbs"
+  look         | "look"               | "see everyone's limbs (takes a stalk), or the free bodies"
+  move         | "move SOCKET SOCKET" | "swap two of your own limbs (takes a claw)"
+  chat         | "chat TEXT"          | "talk to the other visitors, in your own language"
+  help         | "help"               | "show this list"
+  quit         | "quit"               | "disconnect"
 }
 
 pub fn parse(line: [u8]) -> Request fails Refusal {
@@ -30,8 +36,30 @@ pub fn parse(line: [u8]) -> Request fails Refusal {
     (:quit, []) => :quit
     (:join, [village, name]) => :join(parse_name(village), parse_name(name))
     (:chat, [_, ..]) => :play(:chat(rest))
+    (:wear, [number]) => {
+      :play(:wear(parse_body_number(number) else fail Refusal.usage(verb.form)))
+    }
+    (:me, []) => :play(:me)
+    (:look, []) => :play(:look)
+    (:move, [from, to]) => {
+      sockets = parse_sockets([from, to])
+      :play(:move(sockets[0], sockets[1]))
+    }
     else => fail Refusal.usage(verb.form)
   }
 }
 
 fn parse_name(word: Str) -> Name { Name.of(word) else fail Refusal.bad_name }
+
+fn parse_body_number(word: Str) -> BodyNumber? { BodyNumber.of(try word.parse_digits(10)) }
+
+fn parse_sockets(words: [Str]) -> List<Socket> {
+  var sockets = List<Socket>()
+  for word in words {
+    socket = Socket.from_name(word) else fail Refusal.bad_socket
+    if sockets.has(socket) { fail Refusal.repeated_socket }
+    sockets.push(socket)
+  }
+
+  sockets
+}

@@ -1,6 +1,11 @@
 expect parse("  ") == :blank
 expect parse(" JOIN  Mossy\tAnn ") == :join("mossy", "ann")
 expect parse("Chat  Hello, You") == :play(:chat("Hello, You"))
+expect parse("wear 6") == :play(:wear(6))
+expect parse("wear 7") fails :usage("wear NUMBER")
+expect parse("move Tail left") == :play(:move(:tail, :left))
+expect parse("move tail nose") fails :bad_socket
+expect parse("move tail tail") fails :repeated_socket
 expect parse("dance") fails :not_a_command
 expect parse("join mossy") fails :usage("join VILLAGE NAME")
 expect parse("join mossy <ann>") fails :bad_name

@@ -95,3 +95,12 @@ test "a shutdown doesn't wait for an idle guest" with scenarios {
     expect receive("ann") == "The server is stopping. Goodbye.\n\n"
   })
 }
+
+test "one of those who reach for a body at once gets it" with scenarios {
+  with_server(() => {
+    for i in 0..3 { join("mossy", "v{i}") }
+    replies = simulate(only: [], () => tasks.map_index(3, i => send("v{i}", "wear 2")))
+    expect replies.count(reply => reply.contains("You pull on body 2")) == 1
+    expect replies.count(reply => reply.contains("That body isn't free.")) == 2
+  })
+}

@@ -1,4 +1,5 @@
 // Why a command wasn't carried out. A command that's refused changes nothing.
+import ./limbs { Ability }
 
 pub type Refusal =
   | not_a_command
@@ -10,6 +11,12 @@ pub type Refusal =
   | name_taken
   | village_full
   | server_full
+  | bad_socket
+  | repeated_socket
+  | no_body
+  | has_body
+  | body_taken
+  | unable(Ability)
 
 pub fn Refusal.explain(self) -> Text {
   match self {
@@ -22,5 +29,11 @@ pub fn Refusal.explain(self) -> Text {
     :name_taken => "Somebody here has that name already."
     :village_full => "The visitors' boat is full. Try another village."
     :server_full => "There's no room for more just now. Try again later."
+    :bad_socket => "The sockets are crown, left, right, chest, back and tail."
+    :repeated_socket => "Name each socket only once."
+    :no_body => "You have no body. Try: look"
+    :has_body => "You have a body already."
+    :body_taken => "That body isn't free."
+    :unable(ability) => "You can't {ability.name}: that takes {ability.limbs}."
   }
 }

@@ -20,14 +20,18 @@ pub data Outbox { text: Text = "", is_last: Bool = false }
 
 pub shared port Shared = SharedState<World>
 
-pub type World { villages: Table<Name, Village> = Table(), outboxes: Table<Seat, Outbox> = Table() }
+pub type World {
+  seed: Int,
+  villages: Table<Name, Village> = Table(),
+  outboxes: Table<Seat, Outbox> = Table(),
+}
 
 fn World.visit_tables(edit self, edit visitor: Visitor) {
   @villages.visit(edit visitor)
   @outboxes.visit(edit visitor)
 }
 
-pub fn new() -> SharedState<World> { shared_state.new(World {}, World.visit_tables) }
+pub fn new(seed: Int) -> SharedState<World> { shared_state.new(World { seed }, World.visit_tables) }
 
 // Is woken when something is added to this seat's outbox.
 pub fn Seat.doorbell(self) -> tasks.Notify { output_added.derive_from_text("{@village} {@name}") }
@@ -38,7 +42,7 @@ pub fn framed(text: Str) -> Text { "{text}\n\n" }
 pub fn World.join(edit self, edit tx: Tx, seat: Seat) {
   if not @villages.has(seat.village) {
     if @villages.size() >= max_villages { fail Refusal.server_full }
-    @villages.put(seat.village, Village(seat.village))
+    @villages.put(seat.village, Village(@seed, seat.village))
   }
 
   messages = play.arrive(edit @villages.at_to_edit(seat.village), seat.name)
@@ -53,7 +57,7 @@ pub fn World.leave(edit self, edit tx: Tx, seat: Seat) {
 }
 
 pub fn World.run(edit self, edit tx: Tx, seat: Seat, command: Command) {
-  messages = play.run(@villages.at(seat.village), seat.name, command)
+  messages = play.run(edit @villages.at_to_edit(seat.village), seat.name, command)
   @deliver(edit tx, seat.village, messages)
 }
 

@@ -1,0 +1,67 @@
+// Describes what a guest can see of a village.
+import unicode
+import ./crowd { BodyNumber, Local }
+import ./limbs { Ability, Body, Socket }
+import ./village { Village }
+
+// A drawing of a body, and what it can do.
+pub fn portrait(body: Body) -> Text {
+  [crown, left, right, chest, back, tail] =
+    Socket.all.map(s => "{s.name}: {body.at(s).title}") else panic("a body has six sockets")
+  face = if body.can(:peer) { "o o" } else if body.can(:see) { "o -" } else { "- -" }
+  margin = " ".repeat(20)
+  [
+    "{margin}{crown}",
+    "{margin}  .-+-.",
+    "{left.pad_start(19)} -( {face} )- {right}",
+    "{chest.pad_start(19)} -(     )- {back}",
+    "{margin}  '-+-'",
+    "{margin}{tail}",
+    "You can {abilities(body).join(", ")}.",
+  ].join("\n")
+}
+
+fn abilities(body: Body) -> List<Str> {
+  Ability.all.filter(ability => body.can(ability)).map(ability => ability.name)
+}
+
+// The bodies that a guest in the boat could take.
+pub fn beach(village: Village) -> Text {
+  var rows = List<List<Text>>()
+  for number in 1..=6 {
+    if village.place(number) is :beach { rows.push(visitor_row(village, number)) }
+  }
+
+  if rows.is_empty() { return "No body is free just now." }
+  "These bodies are free. Choose one with: wear NUMBER\n{grid(rows)}"
+}
+
+// Everyone who is in the village square.
+pub fn square(village: Village) -> Text {
+  var rows = Local.all.map(local => row(local.name, village.crowd.body(:local(local))))
+  for number in 1..=6 {
+    if village.place(number) is :worn(_) { rows.push(visitor_row(village, number)) }
+  }
+
+  grid(rows)
+}
+
+fn visitor_row(village: Village, number: BodyNumber) -> List<Text> {
+  label = if village.place(number) is :worn(name) { "*{name}" } else { "{number}" }
+  row(label, village.crowd.body(:visitor(number)))
+}
+
+fn row(label: Str, body: Body) -> List<Text> {
+  var cells: List<Text> = [label]
+  for kind in body.limbs { cells.push(kind.title) }
+  cells
+}
+
+fn grid(rows: [List<Text>]) -> Text {
+  var heading: List<Text> = [""]
+  for socket in Socket.all { heading.push(socket.name.upper_ascii()) }
+
+  var lines: List<List<Text>> = [heading]
+  lines.extend(rows)
+  unicode.format_table(lines, []).trim_end()
+}
