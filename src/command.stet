@@ -1,5 +1,5 @@
 // Turns a player's line into a request.
-import ./crowd { BodyNumber }
+import ./crowd { BodyNumber, Local }
 import ./limbs { Socket }
 import ./names { Name }
 import ./refusal { Refusal }
@@ -7,17 +7,26 @@ import ./refusal { Refusal }
 pub type Request = blank | help | quit | join(village: Name, name: Name) | play(Command)
 
 // What a guest can do in a village.
-pub type Command = chat(Text) | wear(BodyNumber) | me | look | move(Socket, Socket)
+pub type Command =
+  | chat(Text)
+  | wear(BodyNumber)
+  | me
+  | look
+  | move(Socket, Socket)
+  | ask(Local, List<Socket>)
+  | notes
 
-pub table Verb | form: Str            | purpose: Str {
-  join         | "join VILLAGE NAME"  | "sail to a village; friends who name the same one meet"
-  wear         | "wear NUMBER"        | "take one of the bodies on the beach"
-  me           | "me"                 | "feel your own limbs"
-  look         | "look"               | "see everyone's limbs (takes a stalk), or the free bodies"
-  move         | "move SOCKET SOCKET" | "swap two of your own limbs (takes a claw)"
-  chat         | "chat TEXT"          | "talk to the other visitors, in your own language"
-  help         | "help"               | "show this list"
-  quit         | "quit"               | "disconnect"
+pub table Verb | form: Str             | purpose: Str {
+  join         | "join VILLAGE NAME"   | "sail to a village; friends who name the same one meet"
+  wear         | "wear NUMBER"         | "take one of the bodies on the beach"
+  me           | "me"                  | "feel your own limbs"
+  look         | "look"                | "see everyone's limbs (takes a stalk), or the free bodies"
+  move         | "move SOCKET SOCKET"  | "swap two of your own limbs (takes a claw)"
+  ask          | "ask LOCAL SOCKET..." | "speak to a local, by swapping the limbs in those sockets"
+  notes        | "notes"               | "list the requests you've seen, and what they meant"
+  chat         | "chat TEXT"           | "talk to the other visitors, in your own language"
+  help         | "help"                | "show this list"
+  quit         | "quit"                | "disconnect"
 }
 
 pub fn parse(line: [u8]) -> Request fails Refusal {
@@ -31,7 +40,8 @@ pub fn parse(line: [u8]) -> Request fails Refusal {
   verb = Verb.from_name(first.lower_ascii()) else fail Refusal.not_a_command
   rest = (after else "").trim()
   lower = rest.lower_ascii()
-  match (verb, lower.words().list()) {
+  words = lower.words().list()
+  match (verb, words) {
     (:help, _) => :help
     (:quit, []) => :quit
     (:join, [village, name]) => :join(parse_name(village), parse_name(name))
@@ -45,6 +55,11 @@ pub fn parse(line: [u8]) -> Request fails Refusal {
       sockets = parse_sockets([from, to])
       :play(:move(sockets[0], sockets[1]))
     }
+    (:ask, [local, _, ..]) => {
+      listener = Local.from_name(local) else fail Refusal.no_such_local
+      :play(:ask(listener, parse_sockets(words[1..])))
+    }
+    (:notes, []) => :play(:notes)
     else => fail Refusal.usage(verb.form)
   }
 }

@@ -6,6 +6,10 @@ expect parse("wear 7") fails :usage("wear NUMBER")
 expect parse("move Tail left") == :play(:move(:tail, :left))
 expect parse("move tail nose") fails :bad_socket
 expect parse("move tail tail") fails :repeated_socket
+expect parse("ask Mott tail left") == :play(:ask(:mott, [:tail, :left]))
+expect parse("ask mott") fails :usage("ask LOCAL SOCKET...")
+expect parse("ask bob tail") fails :no_such_local
+expect parse("ask mott tail left tail") fails :repeated_socket
 expect parse("dance") fails :not_a_command
 expect parse("join mossy") fails :usage("join VILLAGE NAME")
 expect parse("join mossy <ann>") fails :bad_name

@@ -1,8 +1,12 @@
 // Carries out a guest's command in a village, and decides who is told what.
 import ./command { Command }
+import ./crowd { Local }
+import ./limbs { Socket }
 import ./names { Name }
 import ./views
-import ./village { Village }
+import ./village { Conversation, Village }
+
+const unseen = "You hear limbs pop out of their sockets, but can't see whose."
 
 pub data Message { to: Name, text: Text }
 
@@ -43,7 +47,33 @@ pub fn run(edit village: Village, name: Name, command: Command) -> List<Message>
       village.rearrange(name, from, to)
       reply(name, views.portrait(village.body(name)))
     }
+    :ask(listener, sockets) => ask(edit village, name, listener, sockets)
+    :notes => reply(name, views.notebook(village.notes(name)))
   }
+}
+
+fn ask(edit village: Village, name: Name, listener: Local, sockets: [Socket]) -> List<Message> {
+  before = village.body(name)
+  talk = village.ask(name, listener, sockets)
+  felt = views.handover("You speak to {listener.name}", talk.given, talk.returned)
+  seen = if village.can(name, :see) {
+    views.reaction(talk)
+  } else {
+    "You can't see what {listener.name} makes of it."
+  }
+
+  own = "{felt}\n{seen}{views.consequences(before, village.body(name))}"
+  village.guests.map(guest => Message {
+    to: guest.name,
+    text: if guest.name == name { own } else { witnessed(village, guest.name, name, talk) },
+  })
+}
+
+// What a bystander gets from a conversation.
+fn witnessed(village: Village, witness: Name, speaker: Str, talk: Conversation) -> Text {
+  if not village.can(witness, :see) { return unseen }
+  seen = views.handover("{speaker} speaks to {talk.listener.name}", talk.given, talk.returned)
+  "{seen}\n{views.reaction(talk)}"
 }
 
 fn reply(name: Name, text: Str) -> List<Message> { [Message { to: name, text }] }

@@ -13,6 +13,7 @@ pub type Refusal =
   | server_full
   | bad_socket
   | repeated_socket
+  | no_such_local
   | no_body
   | has_body
   | body_taken
@@ -31,6 +32,7 @@ pub fn Refusal.explain(self) -> Text {
     :server_full => "There's no room for more just now. Try again later."
     :bad_socket => "The sockets are crown, left, right, chest, back and tail."
     :repeated_socket => "Name each socket only once."
+    :no_such_local => "The locals are oolo, mott, brill, zeb and ixie."
     :no_body => "You have no body. Try: look"
     :has_body => "You have a body already."
     :body_taken => "That body isn't free."

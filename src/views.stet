@@ -1,8 +1,9 @@
 // Describes what a guest can see of a village.
 import unicode
 import ./crowd { BodyNumber, Local }
-import ./limbs { Ability, Body, Socket }
-import ./village { Village }
+import ./english
+import ./limbs { Ability, Body, Bundle, Socket }
+import ./village { Conversation, Note, Village }
 
 // A drawing of a body, and what it can do.
 pub fn portrait(body: Body) -> Text {
@@ -23,6 +24,20 @@ pub fn portrait(body: Body) -> Text {
 
 fn abilities(body: Body) -> List<Str> {
   Ability.all.filter(ability => body.can(ability)).map(ability => ability.name)
+}
+
+// Says what a change of limbs has done to a guest, as sentences that each begin a new line.
+pub fn consequences(before: Body, after: Body) -> Text {
+  var text = ""
+  for ability in Ability.all {
+    if before.can(ability) and not after.can(ability) {
+      text.add("\nYou can no longer {ability.name}: that takes {ability.limbs}.")
+    } else if after.can(ability) and not before.can(ability) {
+      text.add("\nYou can {ability.name} now.")
+    }
+  }
+
+  text
 }
 
 // The bodies that a guest in the boat could take.
@@ -64,4 +79,33 @@ fn grid(rows: [List<Text>]) -> Text {
   var lines: List<List<Text>> = [heading]
   lines.extend(rows)
   unicode.format_table(lines, []).trim_end()
+}
+
+// As in "crown sail-fin, tail eye-stalk". The order is that of the sockets, so it gives no role
+// away.
+pub fn listing(bundle: Bundle) -> Text {
+  Socket.all.filter_map(socket => "{socket.name} {(try bundle.at(socket)).title}").join(", ")
+}
+
+pub fn handover(giver: Str, given: Bundle, returned: Bundle) -> Text {
+  "{giver}:\n  given     {listing(given)}\n  returned  {listing(returned)}"
+}
+
+// Locals never translate. All that can be seen of a meaning is what they do about it.
+pub fn reaction(talk: Conversation) -> Text {
+  local = talk.listener.name
+  request = english.translation(talk.meaning)
+  gloss = "  ({english.gloss(talk.meaning)})"
+  match talk.response {
+    :small_talk => "{local} wobbles politely. That was only small talk."
+    :obeys => "{local} hurries off to {request}.\n{gloss}"
+    :unable(ability) => {
+      "{local} tries to {request},\n{gloss}\nbut can't {ability.name}: that takes {ability.limbs}."
+    }
+  }
+}
+
+pub fn notebook(notes: [Note]) -> Text {
+  if notes.is_empty() { return "You haven't seen anyone make a request yet." }
+  notes.map(note => "{listing(note.given)}\n  = {english.gloss(note.meaning)}").join("\n")
 }

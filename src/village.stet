@@ -2,19 +2,36 @@
 import random
 import sha256
 import ./crowd { BodyNumber, Creature, Crowd, Local }
-import ./limbs { Ability, Body, Kind, Socket }
+import ./language { Language, Sentence }
+import ./limbs { Ability, Body, Bundle, Kind, Socket }
 import ./names { Name }
 import ./refusal { Refusal }
 
 const max_guests = 12
+const max_notes = 30
 
-pub data Guest { name: Name }
+// A request that a guest has seen, and what it turned out to mean.
+pub data Note { given: Bundle, meaning: Sentence }
+
+pub data Guest { name: Name, notes: List<Note> = [] }
+
+// What a local does about what it has been told.
+pub type Response = small_talk | obeys | unable(Ability)
+
+pub data Conversation {
+  listener: Local,
+  given: Bundle,
+  returned: Bundle,
+  meaning: Sentence,
+  response: Response,
+}
 
 // Where one of the visitors' bodies is.
 pub type Place = beach | worn(Name)
 
 pub type Village {
   pub readonly name: Name,
+  pub readonly language: Language,
   pub readonly crowd: Crowd,
   pub readonly guests: List<Guest> = [],
   places: [Place; 6] = [:beach, :beach, :beach, :beach, :beach, :beach],
@@ -24,10 +41,13 @@ pub type Village {
     every kind: Kind { @crowd.census(kind) == (old @crowd).census(kind) }
   }
 
+  // **An exchange always means the same,** since a village never changes its language.
+  claim every method { @language == old @language }
+
 // The same seed and name always found the same village.
 pub fn Village.new(seed: Int, name: Name) -> Village {
   var rng = random.new(sha256.sha256("{seed} {name}").load_le64(0))
-  Village { name, crowd: Crowd.deal(edit rng) }
+  Village { name, language: Language.invent(edit rng), crowd: Crowd.deal(edit rng) }
 }
 
 // ## Guests
@@ -78,4 +98,63 @@ pub fn Village.rearrange(edit self, name: Name, from: Socket, to: Socket) {
 
   @check_can(name, :grip)
   @crowd.rearrange(@creature(name), from, to)
+}
+
+// ## Talking to the locals
+
+pub fn Village.ask(edit self, name: Name, listener: Local, sockets: [Socket]) -> Conversation {
+  claim if fails { identical(self, old self) }
+  claim if succeeds {
+    (old self).worn_by(name) is some(number)
+      and crowd.is_exchange(old @crowd, @crowd, :visitor(number), :local(listener), sockets)
+  }
+
+  @converse(@creature(name), listener, sockets)
+}
+
+fn Village.converse(
+  edit self,
+  speaker: Creature,
+  listener: Local,
+  sockets: [Socket],
+) -> Conversation {
+  require speaker != :local(listener)
+
+  claim crowd.is_exchange(old @crowd, @crowd, speaker, :local(listener), sockets)
+  claim result.meaning == @language.meaning((old @crowd).body(speaker).bundle(sockets))
+
+  // A local goes by the limbs that it has after the exchange, so a speaker can lend it what it
+  // needs.
+  claim (result.response is :obeys)
+    == (result.meaning.requested_deed() is some(deed)
+      and @crowd.body(:local(listener)).can(deed.takes))
+
+  given = @crowd.body(speaker).bundle(sockets)
+  returned = @crowd.body(:local(listener)).bundle(sockets)
+  @crowd.exchange(speaker, :local(listener), sockets)
+
+  meaning = @language.meaning(given)
+  response = respond(@crowd.body(:local(listener)), meaning)
+  if response is not :small_talk { @take_notes(Note { given, meaning }) }
+  Conversation { listener, given, returned, meaning, response }
+}
+
+fn respond(listener: Body, meaning: Sentence) -> Response {
+  deed = meaning.requested_deed() else return :small_talk
+  if listener.can(deed.takes) { :obeys } else { :unable(deed.takes) }
+}
+
+// Adds a note for each guest who can see.
+fn Village.take_notes(edit self, note: Note) {
+  for index in 0..@guests.size {
+    if not @can(@guests[index].name, :see) { continue }
+    edit notes = @guests[index].notes
+    notes.push_unique(note)
+    if notes.size > max_notes { _ = notes.remove(0) }
+  }
+}
+
+pub fn Village.notes(self, name: Name) -> [Note] {
+  guest = @guests.first_where(guest => guest.name == name) else panic("only a guest has notes")
+  guest.notes
 }

@@ -1,5 +1,7 @@
+import ./language { Role, Word }
+
 // A village where ann wears body 1 and bob wears body 2.
-fn visited(seed: Int = 0) -> Village {
+pub fn visited(seed: Int = 0) -> Village {
   var village = Village(seed, "mossy")
   village.arrive("ann")
   village.arrive("bob")
@@ -33,4 +35,51 @@ test "a body has one wearer, and is left as it was for the next" {
   village.depart("ann")
   village.wear("cat", 1)
   expect village.body("cat") == body
+}
+
+fn Village.sockets_for(self, roles: [Role]) -> List<Socket> {
+  roles.map(role => @language.socket_for(role))
+}
+
+test "a local obeys if it can with the limbs that it has just been lent" {
+  var obeyed = 0, lent = 0, unable = 0
+  for seed in 0..200 {
+    var village = visited(seed)
+    before = village.crowd.body(:local(:mott))
+    talk = village.ask("ann", :mott, village.sockets_for([:deed, :thing]))
+    deed = talk.meaning.word(:deed) else panic("there's a deed")
+    if village.crowd.body(:local(:mott)).can(deed.takes) {
+      expect talk.response == :obeys
+      obeyed += 1
+      if not before.can(deed.takes) { lent += 1 }
+    } else {
+      expect talk.response == :unable(deed.takes)
+      unable += 1
+    }
+  }
+
+  expect obeyed > lent > 0 and unable > 0
+}
+
+test "small talk swaps limbs, but teaches nothing" {
+  var village = visited()
+  sockets = village.sockets_for([:deed, :tool, :time])
+  motts = village.crowd.body(:local(:mott)).bundle(sockets)
+  expect village.ask("ann", :mott, sockets).response == :small_talk
+  expect village.body("ann").bundle(sockets) == motts
+  expect village.notes("ann") == []
+}
+
+test "a guest keeps notes of the last thirty different requests" {
+  var village = visited(), seen = List<Note>()
+  var rng = random.new(1)
+  for _ in 0..120 {
+    roles: [Role; 3] = [:deed, :thing, Role.all[rng.between(2, 5)]]
+    talk = village.ask("ann", Local.all[rng.below(5)], village.sockets_for(roles))
+    seen.push_unique(Note { given: talk.given, meaning: talk.meaning })
+    if seen.size > 30 { _ = seen.remove(0) }
+  }
+
+  expect seen.size == 30
+  expect village.notes("bob") == seen
 }
