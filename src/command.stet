@@ -15,10 +15,12 @@ pub type Command =
   | move(Socket, Socket)
   | ask(Local, List<Socket>)
   | notes
+  | chores
 
 pub table Verb | form: Str             | purpose: Str {
   join         | "join VILLAGE NAME"   | "sail to a village; friends who name the same one meet"
   wear         | "wear NUMBER"         | "take one of the bodies on the beach"
+  chores       | "chores"              | "list what the village wants done"
   me           | "me"                  | "feel your own limbs"
   look         | "look"                | "see everyone's limbs (takes a stalk), or the free bodies"
   move         | "move SOCKET SOCKET"  | "swap two of your own limbs (takes a claw)"
@@ -59,6 +61,7 @@ pub fn parse(line: [u8]) -> Request fails Refusal {
       listener = Local.from_name(local) else fail Refusal.no_such_local
       :play(:ask(listener, parse_sockets(words[1..])))
     }
+    (:chores, []) => :play(:chores)
     (:notes, []) => :play(:notes)
     else => fail Refusal.usage(verb.form)
   }

@@ -15,6 +15,8 @@ pub table Word | takes: Ability {
 
 pub type Role = deed | thing | tool | place | friend | time
 
+pub const optional_roles: [Role; 4] = [:tool, :place, :friend, :time]
+
 // The word, if any, in each role.
 pub data Sentence { words: [Word?; 6] }
 

@@ -1,8 +1,10 @@
 // Carries out a guest's command in a village, and decides who is told what.
 import ./command { Command }
 import ./crowd { Local }
+import ./english
 import ./limbs { Socket }
 import ./names { Name }
+import ./refusal { Refusal }
 import ./views
 import ./village { Conversation, Village }
 
@@ -37,7 +39,12 @@ pub fn run(edit village: Village, name: Name, command: Command) -> List<Message>
         "{name} walks up to the village in body {number}.",
       )
     }
-    :me => reply(name, views.portrait(village.body(name)))
+    :me => {
+      number = village.worn_by(name) else fail Refusal.no_body
+      pearls = views.pearls(village.pearls(number))
+      reply(name, "{views.portrait(village.body(name))}\nYou carry {pearls}.")
+    }
+    :chores => reply(name, views.chore_list(village.board))
     :look => {
       if village.worn_by(name) is none { return reply(name, views.beach(village)) }
       village.check_can(name, :see)
@@ -63,10 +70,19 @@ fn ask(edit village: Village, name: Name, listener: Local, sockets: [Socket]) ->
   }
 
   own = "{felt}\n{seen}{views.consequences(before, village.body(name))}"
-  village.guests.map(guest => Message {
-    to: guest.name,
-    text: if guest.name == name { own } else { witnessed(village, guest.name, name, talk) },
+  gong = gong_for(village, name, talk)
+  village.guests.map(guest => {
+    text = if guest.name == name { copy own } else { witnessed(village, guest.name, name, talk) }
+    Message { to: guest.name, text: "{text}{gong}" }
   })
+}
+
+// Even those who can't see are told of a chore that's done.
+fn gong_for(village: Village, name: Name, talk: Conversation) -> Text {
+  chore = talk.chore else return ""
+  ending = if village.board.unpaid() == 0 { "\nThat was the last chore!" } else { "" }
+  request = english.translation(chore.request)
+  "\nGONG! {name} earns {views.pearls(chore.pearls())} for: {request}.{ending}"
 }
 
 // What a bystander gets from a conversation.

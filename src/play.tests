@@ -56,3 +56,30 @@ test "a guest with no claw can't move a limb" {
   _ = enter(edit village, "ann", "ask zeb tail")
   expect enter(edit village, "ann", "move left right") fails :unable(:grip)
 }
+
+// Has ann ask mott to tune the statues with embers, which costs her a fin.
+fn do_a_chore(edit village: Village) -> Map<Text, Text> {
+  for line in ["move left back", "move left crown", "move left chest"] {
+    _ = enter(edit village, "ann", line)
+  }
+
+  enter(edit village, "ann", "ask mott back left crown")
+}
+
+test "everyone hears of a chore that's done, and the board shows it" {
+  var village = visited()
+  expect enter(edit village, "cat", "chores")["cat"].lines()[6..9] == [
+    "[ ] tune the statues with embers",
+    "      (deed: song, thing: stone, tool: fire)",
+    "      3 pearls; the helper needs a claw",
+  ]
+
+  told = do_a_chore(edit village)
+  for name in ["ann", "bob", "cat"] {
+    expect told[name].contains("GONG! ann earns 3 pearls for: tune the statues with embers.\n")
+  }
+
+  expect enter(edit village, "ann", "me")["ann"].ends_with("You carry 3 pearls.\n")
+  expect enter(edit village, "cat", "chores")["cat"].lines()[6]
+    == "[x] tune the statues with embers"
+}

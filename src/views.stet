@@ -1,5 +1,6 @@
 // Describes what a guest can see of a village.
 import unicode
+import ./chores { Board }
 import ./crowd { BodyNumber, Local }
 import ./english
 import ./limbs { Ability, Body, Bundle, Socket }
@@ -109,3 +110,23 @@ pub fn notebook(notes: [Note]) -> Text {
   if notes.is_empty() { return "You haven't seen anyone make a request yet." }
   notes.map(note => "{listing(note.given)}\n  = {english.gloss(note.meaning)}").join("\n")
 }
+
+pub fn chore_list(board: Board) -> Text {
+  var lines = List<Text>()
+  for chore in board.chores {
+    request = english.translation(chore.request)
+    if chore.is_done {
+      lines.push("[x] {request}")
+      continue
+    }
+
+    deed = chore.request.requested_deed() else panic("a chore is a request")
+    lines.push("[ ] {request}")
+    lines.push("      ({english.gloss(chore.request)})")
+    lines.push("      {pearls(chore.pearls())}; the helper needs {deed.takes.limbs}")
+  }
+
+  lines.join("\n")
+}
+
+pub fn pearls(count: Int) -> Text { count.with_noun("pearl", "pearls") }

@@ -1,6 +1,7 @@
 // One village and the rules of a visit. Nothing here waits, or words anything for a player.
 import random
 import sha256
+import ./chores { Board, Chore }
 import ./crowd { BodyNumber, Creature, Crowd, Local }
 import ./language { Language, Sentence }
 import ./limbs { Ability, Body, Bundle, Kind, Socket }
@@ -24,6 +25,7 @@ pub data Conversation {
   returned: Bundle,
   meaning: Sentence,
   response: Response,
+  chore: Chore? = none,  // the chore that this got done
 }
 
 // Where one of the visitors' bodies is.
@@ -33,8 +35,10 @@ pub type Village {
   pub readonly name: Name,
   pub readonly language: Language,
   pub readonly crowd: Crowd,
+  pub readonly board: Board,
   pub readonly guests: List<Guest> = [],
   places: [Place; 6] = [:beach, :beach, :beach, :beach, :beach, :beach],
+  pouches: [Int; 6] = [0; 6],  // the pearls that each of the visitors' bodies carries
 }
   // **No limb is ever created or lost.**
   claim every method {
@@ -47,7 +51,12 @@ pub type Village {
 // The same seed and name always found the same village.
 pub fn Village.new(seed: Int, name: Name) -> Village {
   var rng = random.new(sha256.sha256("{seed} {name}").load_le64(0))
-  Village { name, language: Language.invent(edit rng), crowd: Crowd.deal(edit rng) }
+  Village {
+    name,
+    language: Language.invent(edit rng),
+    crowd: Crowd.deal(edit rng),
+    board: Board.post(edit rng),
+  }
 }
 
 // ## Guests
@@ -84,6 +93,8 @@ pub fn Village.creature(self, name: Name) -> Creature {
 
 pub fn Village.body(self, name: Name) -> Body { @crowd.body(@creature(name)) }
 
+pub fn Village.pearls(self, number: BodyNumber) -> Int { @pouches[number - 1] }
+
 // A guest with no body can do nothing.
 pub fn Village.can(self, name: Name, ability: Ability) -> Bool {
   @worn_by(name) is some(number) and @crowd.body(:visitor(number)).can(ability)
@@ -109,7 +120,19 @@ pub fn Village.ask(edit self, name: Name, listener: Local, sockets: [Socket]) ->
       and crowd.is_exchange(old @crowd, @crowd, :visitor(number), :local(listener), sockets)
   }
 
-  @converse(@creature(name), listener, sockets)
+  // **A chore pays only when it was asked for and done,** and then it always does.
+  claim if succeeds {
+    (result.chore is not none) == (result.response is :obeys and (old @board).wants(result.meaning))
+  }
+
+  // Pearls only move from the board to a pouch, so a chore can't pay twice.
+  claim @pouches.sum() + @board.unpaid() == (old @pouches).sum() + (old @board).unpaid()
+
+  number = @worn_by(name) else fail Refusal.no_body
+  var talk = @converse(:visitor(number), listener, sockets)
+  if talk.response is :obeys { talk.chore = @board.complete(talk.meaning) }
+  if talk.chore is some(chore) { @pouches[number - 1] += chore.pearls() }
+  talk
 }
 
 fn Village.converse(

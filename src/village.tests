@@ -1,7 +1,7 @@
 import ./language { Role, Word }
 
 // A village where ann wears body 1 and bob wears body 2.
-pub fn visited(seed: Int = 0) -> Village {
+fn visited(seed: Int = 0) -> Village {
   var village = Village(seed, "mossy")
   village.arrive("ann")
   village.arrive("bob")
@@ -82,4 +82,47 @@ test "a guest keeps notes of the last thirty different requests" {
 
   expect seen.size == 30
   expect village.notes("bob") == seen
+}
+
+// Moves the guest's own limbs into place for a request, if it has them all.
+fn Village.prepare(edit self, name: Name, request: Sentence) -> List<Socket>? {
+  var sockets = List<Socket>()
+  for role in Role.all {
+    word = request.word(role) else continue
+    body = @body(name)
+    from = try Socket.all.first_where(
+      socket => not sockets.has(socket) and @language.word_for(body.at(socket)) == word
+    )
+    @rearrange(name, from, @language.socket_for(role))
+    sockets.push(@language.socket_for(role))
+  }
+
+  sockets
+}
+
+test "a chore pays its speaker once, and only if the helper is able" {
+  var paid = 0, unpaid = 0
+  for seed in 0..100 {
+    var village = visited(seed)
+    request = village.board.chores[2].request
+    sockets = village.prepare("ann", request) else continue
+    talk = village.ask("ann", :zeb, sockets)
+    expect talk.meaning == request
+    if talk.response is not :obeys {
+      expect village.pearls(1) == 0 and village.board.wants(request)
+      unpaid += 1
+      continue
+    }
+
+    // The same exchange again takes the limbs back, and a third repeats the request.
+    expect village.pearls(1) == 3 and not village.board.wants(request)
+    back = village.ask("ann", :zeb, sockets)
+    again = village.ask("ann", :zeb, sockets)
+    expect again.meaning == request and again.response == :obeys and again.chore is none
+    expect village.pearls(1) == 3 + (back.chore?.pearls() else 0)
+    expect village.pearls(2) == 0
+    paid += 1
+  }
+
+  expect paid > 0 and unpaid > 0
 }

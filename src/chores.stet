@@ -1,0 +1,54 @@
+// The board of jobs that the village wants done.
+import random
+import ./language { Role, Sentence, Word }
+
+const chore_sizes = [2, 2, 3, 3, 4, 5]
+
+pub data Chore { request: Sentence, is_done: Bool = false }
+
+// A chore pays a pearl for each word that it takes to ask for it.
+pub fn Chore.pearls(self) -> Int { @request.size() }
+
+pub type Board { pub readonly chores: List<Chore> }
+
+pub fn Board.post(edit rng: random.Rng) -> Board {
+  var chores = List<Chore>()
+  while chores.size < chore_sizes.size {
+    chores.push_unique(Chore { request: random_request(edit rng, chore_sizes[chores.size]) })
+  }
+
+  Board { chores }
+}
+
+// No word is used twice, so one limb of each kind is enough to say it.
+fn random_request(edit rng: random.Rng, size: Int) -> Sentence {
+  var roles: List<Role> = [:deed, :thing]
+  roles.append(rng.sample(language.optional_roles, size - 2))
+  words = rng.sample(Word.all, size)
+
+  var request = Sentence { words: [none; 6] }
+  for index, role in roles { request.words[Int(role)] = words[index] }
+  request
+}
+
+// The pearls that are still to be earned.
+pub fn Board.unpaid(self) -> Int {
+  @chores.sum(chore => if chore.is_done { 0 } else { chore.pearls() })
+}
+
+pub fn Board.wants(self, request: Sentence) -> Bool {
+  @chores.any(chore => chore.request == request and not chore.is_done)
+}
+
+// Ticks off the chore that's exactly this request, if there's one left to do, and returns it.
+pub fn Board.complete(edit self, request: Sentence) -> Chore? {
+  claim (result is not none) == (old self).wants(request)
+  claim match result {
+    some(chore) => chore.request == request and @unpaid() == (old self).unpaid() - chore.pearls()
+    none => self == old self
+  }
+
+  index = try @chores.find_where(chore => chore.request == request and not chore.is_done)
+  @chores[index].is_done = true
+  @chores[index]
+}
