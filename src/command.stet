@@ -14,6 +14,7 @@ pub type Command =
   | look
   | move(Socket, Socket)
   | ask(Local, List<Socket>)
+  | watch
   | notes
   | chores
 
@@ -24,6 +25,7 @@ pub table Verb | form: Str             | purpose: Str {
   me           | "me"                  | "feel your own limbs"
   look         | "look"                | "see everyone's limbs (takes a stalk), or the free bodies"
   move         | "move SOCKET SOCKET"  | "swap two of your own limbs (takes a claw)"
+  watch        | "watch"               | "wait for two locals to talk (takes a stalk)"
   ask          | "ask LOCAL SOCKET..." | "speak to a local, by swapping the limbs in those sockets"
   notes        | "notes"               | "list the requests you've seen, and what they meant"
   chat         | "chat TEXT"           | "talk to the other visitors, in your own language"
@@ -62,6 +64,7 @@ pub fn parse(line: [u8]) -> Request fails Refusal {
       :play(:ask(listener, parse_sockets(words[1..])))
     }
     (:chores, []) => :play(:chores)
+    (:watch, []) => :play(:watch)
     (:notes, []) => :play(:notes)
     else => fail Refusal.usage(verb.form)
   }

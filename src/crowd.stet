@@ -98,5 +98,5 @@ fn mixed(own: Body, other: Body, sockets: [Socket]) -> Body {
 pub fn Crowd.rearrange(edit self, creature: Creature, from: Socket, to: Socket) {
   claim every other: Creature { other == creature or @body(other) == (old self).body(other) }
 
-  @bodies[creature.index()].limbs.swap(Int(from), Int(to))
+  @bodies[creature.index()] = @body(creature).rearranged(from, to)
 }

@@ -19,6 +19,12 @@ pub data Body { limbs: [Kind; 6] }
 
 pub fn Body.at(self, socket: Socket) -> Kind { @limbs[Int(socket)] }
 
+pub fn Body.rearranged(self, from: Socket, to: Socket) -> Body {
+  var body = copy self
+  body.limbs.swap(Int(from), Int(to))
+  body
+}
+
 pub table Ability | family: Family | needs: Int | limbs: Str {
   swim            | :fin           | 2          | "two fins"
   grip            | :claw          | 1          | "a claw"

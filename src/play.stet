@@ -55,6 +55,13 @@ pub fn run(edit village: Village, name: Name, command: Command) -> List<Message>
       reply(name, views.portrait(village.body(name)))
     }
     :ask(listener, sockets) => ask(edit village, name, listener, sockets)
+    :watch => {
+      (speaker, talk) = village.watch(name)
+      village.guests.map(guest => Message {
+        to: guest.name,
+        text: witnessed(village, guest.name, speaker.name, talk),
+      })
+    }
     :notes => reply(name, views.notebook(village.notes(name)))
   }
 }

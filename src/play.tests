@@ -42,6 +42,8 @@ test "a guest who gives away every stalk is blind until one comes back" {
   var village = visited()
   told = enter(edit village, "bob", "ask mott crown chest")
   expect told["bob"].contains("You can't see what mott makes of it.\nYou can no longer see")
+  expect enter(edit village, "bob", "watch") fails :unable(:see)
+  expect enter(edit village, "ann", "watch")["bob"] == "{unseen}\n"
   expect enter(edit village, "bob", "look") fails :unable(:see)
   expect enter(edit village, "ann", "ask oolo back left")["bob"] == "{unseen}\n"
   expect village.notes("bob") == []

@@ -3,6 +3,7 @@ import random
 import sha256
 import ./chores { Board, Chore }
 import ./crowd { BodyNumber, Creature, Crowd, Local }
+import ./gossip { Gossip }
 import ./language { Language, Sentence }
 import ./limbs { Ability, Body, Bundle, Kind, Socket }
 import ./names { Name }
@@ -36,6 +37,8 @@ pub type Village {
   pub readonly language: Language,
   pub readonly crowd: Crowd,
   pub readonly board: Board,
+  rng: random.Rng,
+  gossip: Gossip = Gossip(),
   pub readonly guests: List<Guest> = [],
   places: [Place; 6] = [:beach, :beach, :beach, :beach, :beach, :beach],
   pouches: [Int; 6] = [0; 6],  // the pearls that each of the visitors' bodies carries
@@ -56,6 +59,7 @@ pub fn Village.new(seed: Int, name: Name) -> Village {
     language: Language.invent(edit rng),
     crowd: Crowd.deal(edit rng),
     board: Board.post(edit rng),
+    rng,
   }
 }
 
@@ -133,6 +137,20 @@ pub fn Village.ask(edit self, name: Name, listener: Local, sockets: [Socket]) ->
   if talk.response is :obeys { talk.chore = @board.complete(talk.meaning) }
   if talk.chore is some(chore) { @pouches[number - 1] += chore.pearls() }
   talk
+}
+
+// Waits for one local to speak to another, and returns the speaker too.
+pub fn Village.watch(edit self, name: Name) -> (Local, Conversation) {
+  claim if fails { identical(self, old self) }
+  claim if succeeds { (old self).can(name, :see) }
+  claim every number: BodyNumber {
+    @crowd.body(:visitor(number)) == (old @crowd).body(:visitor(number))
+  }
+
+  @check_can(name, :see)
+  remark = @gossip.next(edit @rng, @language, @crowd, @board)
+  if remark.move is some((from, to)) { @crowd.rearrange(:local(remark.speaker), from, to) }
+  (remark.speaker, @converse(:local(remark.speaker), remark.listener, remark.sockets))
 }
 
 fn Village.converse(
