@@ -17,6 +17,7 @@ pub type Command =
   | watch
   | notes
   | chores
+  | home
 
 pub table Verb | form: Str             | purpose: Str {
   join         | "join VILLAGE NAME"   | "sail to a village; friends who name the same one meet"
@@ -28,6 +29,7 @@ pub table Verb | form: Str             | purpose: Str {
   watch        | "watch"               | "wait for two locals to talk (takes a stalk)"
   ask          | "ask LOCAL SOCKET..." | "speak to a local, by swapping the limbs in those sockets"
   notes        | "notes"               | "list the requests you've seen, and what they meant"
+  home         | "home"                | "swim back to the boat with your pearls (takes two fins)"
   chat         | "chat TEXT"           | "talk to the other visitors, in your own language"
   help         | "help"                | "show this list"
   quit         | "quit"                | "disconnect"
@@ -65,6 +67,7 @@ pub fn parse(line: [u8]) -> Request fails Refusal {
     }
     (:chores, []) => :play(:chores)
     (:watch, []) => :play(:watch)
+    (:home, []) => :play(:home)
     (:notes, []) => :play(:notes)
     else => fail Refusal.usage(verb.form)
   }

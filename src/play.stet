@@ -5,6 +5,7 @@ import ./english
 import ./limbs { Socket }
 import ./names { Name }
 import ./refusal { Refusal }
+import ./tide { high_water }
 import ./views
 import ./village { Conversation, Village }
 
@@ -28,6 +29,27 @@ pub fn depart(edit village: Village, name: Name) -> List<Message> {
 }
 
 pub fn run(edit village: Village, name: Name, command: Command) -> List<Message> {
+  water = village.water
+  var messages = carry_out(edit village, name, command)
+  if village.water != water {
+    for edit message in messages { message.text.add(tide_warning(village, message.to)) }
+  }
+
+  if village.turn_tide_if_due() is some(report) {
+    messages.append(tell_everyone(village, views.reckoning(report)))
+    messages.append(tell_everyone(village, views.beach(village)))
+  }
+
+  messages
+}
+
+fn tide_warning(village: Village, name: Name) -> Text {
+  is_late = 0 < high_water - village.water <= 3
+  is_at_risk = is_late and village.worn_by(name) is not none and not village.can(name, :swim)
+  "\n{views.gauge(village)}{if is_at_risk { ". FIND TWO FINS!" } else { "" }}"
+}
+
+fn carry_out(edit village: Village, name: Name, command: Command) -> List<Message> {
   match command {
     :chat(text) => tell_everyone(village, "<{name}> {text}")
     :wear(number) => {
@@ -61,6 +83,10 @@ pub fn run(edit village: Village, name: Name, command: Command) -> List<Message>
         to: guest.name,
         text: witnessed(village, guest.name, speaker.name, talk),
       })
+    }
+    :home => {
+      pearls = views.pearls(village.swim_home(name))
+      announce(village, name, "You swim home with {pearls}.", "{name} swims home with {pearls}.")
     }
     :notes => reply(name, views.notebook(village.notes(name)))
   }

@@ -30,9 +30,11 @@ test "a request is seen by those with a stalk, and only heard from the boat" {
     "mott hurries off to toast the bells.",
     "  (deed: fire, thing: song)\n",
   ].join("\n")
-  expect told["ann"] == "You speak to mott:\n{shown}You can no longer swim: that takes two fins.\n"
-  expect told["bob"] == "ann speaks to mott:\n{shown}"
-  expect told["cat"] == "{unseen}\n"
+  loss = "You can no longer swim: that takes two fins.\n"
+  gauge = "Tide [~...................] 19 exchanges left\n"
+  expect told["ann"] == "You speak to mott:\n{shown}{loss}{gauge}"
+  expect told["bob"] == "ann speaks to mott:\n{shown}{gauge}"
+  expect told["cat"] == "{unseen}\n{gauge}"
   expect enter(edit village, "bob", "notes")["bob"]
     == "left sail-fin, back hook-claw\n  = deed: fire, thing: song\n"
   expect enter(edit village, "cat", "notes")["cat"].starts_with("You haven't seen")
@@ -43,9 +45,11 @@ test "a guest who gives away every stalk is blind until one comes back" {
   told = enter(edit village, "bob", "ask mott crown chest")
   expect told["bob"].contains("You can't see what mott makes of it.\nYou can no longer see")
   expect enter(edit village, "bob", "watch") fails :unable(:see)
-  expect enter(edit village, "ann", "watch")["bob"] == "{unseen}\n"
+  expect enter(edit village, "ann", "watch")["bob"]
+    == "{unseen}\nTide [~~..................] 18 exchanges left\n"
   expect enter(edit village, "bob", "look") fails :unable(:see)
-  expect enter(edit village, "ann", "ask oolo back left")["bob"] == "{unseen}\n"
+  expect enter(edit village, "ann", "ask oolo back left")["bob"]
+    == "{unseen}\nTide [~~~.................] 17 exchanges left\n"
   expect village.notes("bob") == []
 
   expect enter(edit village, "bob", "ask mott crown")["bob"].contains("You can see now.")
@@ -84,4 +88,58 @@ test "everyone hears of a chore that's done, and the board shows it" {
   expect enter(edit village, "ann", "me")["ann"].ends_with("You carry 3 pearls.\n")
   expect enter(edit village, "cat", "chores")["cat"].lines()[6]
     == "[x] tune the statues with embers"
+}
+
+test "at high water, whoever spent a fin is stranded" {
+  var village = visited()
+  _ = do_a_chore(edit village)
+  expect enter(edit village, "ann", "home") fails :unable(:swim)
+  for water in 2..20 {
+    told = enter(edit village, "bob", "watch")
+    expect told["ann"].contains("FIND TWO FINS!") == (water >= 17)
+    expect not told["bob"].contains("FIND TWO FINS!") and not told["cat"].contains("FIND")
+  }
+
+  expect enter(edit village, "bob", "watch")["cat"].lines()[2..8] == [
+    "=== Tide 1 is over ===",
+    "The sea pours into the square!",
+    "  ann can't swim, is STRANDED, and loses 3 pearls.",
+    "  bob swam home with 0 pearls.",
+    "Chores left undone: 5. Pearls brought home: 0. The best here is 0.",
+    "The water drops, the bodies wash up on the beach, and new chores are posted.",
+  ]
+  expect enter(edit village, "ann", "me") fails :no_body
+  expect village.water == 0 and village.board.unpaid() == 19
+
+  // The body is as ann left it, but the pearls are gone.
+  _ = enter(edit village, "cat", "wear 1")
+  expect not village.can("cat", :swim) and village.pearls(1) == 0
+}
+
+test "the tide turns early once everyone is home, and waits for a body that was abandoned" {
+  var village = visited()
+  _ = do_a_chore(edit village)
+  _ = enter(edit village, "ann", "ask mott back")
+  _ = depart(edit village, "ann")
+  expect enter(edit village, "bob", "home")["cat"] == "bob swims home with 0 pearls.\n"
+  expect enter(edit village, "cat", "wear 2") fails :body_taken
+  expect enter(edit village, "cat", "look")["cat"]
+    .contains("Body 1 was left in the village, with 3 pearls.")
+
+  _ = enter(edit village, "cat", "wear 1")
+  expect enter(edit village, "cat", "home")["bob"].lines()[..6] == [
+    "cat swims home with 3 pearls.",
+    "=== Tide 1 is over ===",
+    "Everyone is back in the boat.",
+    "  cat swam home with 3 pearls.",
+    "  bob swam home with 0 pearls.",
+    "Chores left undone: 5. Pearls brought home: 3. That's this village's best yet.",
+  ]
+}
+
+test "an empty body doesn't swim" {
+  var village = visited()
+  _ = depart(edit village, "ann")
+  for _ in 1..20 { _ = enter(edit village, "bob", "watch") }
+  expect enter(edit village, "bob", "watch")["bob"].contains("Body 1 lies empty")
 }

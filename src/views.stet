@@ -4,6 +4,7 @@ import ./chores { Board }
 import ./crowd { BodyNumber, Local }
 import ./english
 import ./limbs { Ability, Body, Bundle, Socket }
+import ./tide { Fate, Report, high_water }
 import ./village { Conversation, Note, Village }
 
 // A drawing of a body, and what it can do.
@@ -44,12 +45,17 @@ pub fn consequences(before: Body, after: Body) -> Text {
 // The bodies that a guest in the boat could take.
 pub fn beach(village: Village) -> Text {
   var rows = List<List<Text>>()
+  var remarks = ""
   for number in 1..=6 {
-    if village.place(number) is :beach { rows.push(visitor_row(village, number)) }
+    place = village.place(number)
+    if place is :beach | :abandoned { rows.push(visitor_row(village, number)) }
+    if place is :abandoned {
+      remarks.add("\nBody {number} was left in the village, with {pearls(village.pearls(number))}.")
+    }
   }
 
-  if rows.is_empty() { return "No body is free just now." }
-  "These bodies are free. Choose one with: wear NUMBER\n{grid(rows)}"
+  if rows.is_empty() { return "No body is free just now.\n{gauge(village)}" }
+  "These bodies are free. Choose one with: wear NUMBER\n{grid(rows)}{remarks}\n{gauge(village)}"
 }
 
 // Everyone who is in the village square.
@@ -59,7 +65,7 @@ pub fn square(village: Village) -> Text {
     if village.place(number) is :worn(_) { rows.push(visitor_row(village, number)) }
   }
 
-  grid(rows)
+  "{grid(rows)}\n{gauge(village)}"
 }
 
 fn visitor_row(village: Village, number: BodyNumber) -> List<Text> {
@@ -130,3 +136,42 @@ pub fn chore_list(board: Board) -> Text {
 }
 
 pub fn pearls(count: Int) -> Text { count.with_noun("pearl", "pearls") }
+
+pub fn gauge(village: Village) -> Text {
+  left = high_water - village.water
+  "Tide [{"~".repeat(village.water)}{".".repeat(left)}] {left.with_noun("exchange", "exchanges")} left"
+}
+
+pub fn reckoning(report: Report) -> Text {
+  var lines: List<Text> = [
+    "=== Tide {report.tide} is over ===",
+    if report.was_high {
+      "The sea pours into the square!"
+    } else {
+      "Everyone is back in the boat."
+    },
+  ]
+  for fate in report.fates { lines.push("  {fate_line(fate)}") }
+
+  haul = report.haul()
+  record = if haul > report.previous_best {
+    "That's this village's best yet."
+  } else {
+    "The best here is {report.previous_best}."
+  }
+
+  lines.push("Chores left undone: {report.chores_left}. Pearls brought home: {haul}. {record}")
+  if report.is_perfect() {
+    lines.push("A PERFECT TIDE! The whole village waves whatever it has left.")
+  }
+
+  lines.push("The water drops, the bodies wash up on the beach, and new chores are posted.")
+  lines.join("\n")
+}
+
+fn fate_line(fate: Fate) -> Text {
+  carried = pearls(fate.pearls)
+  wearer = fate.wearer else return "Body {fate.number} lies empty, and the sea takes {carried}."
+  if fate.is_home { return "{wearer} swam home with {carried}." }
+  "{wearer} can't swim, is STRANDED, and loses {carried}."
+}

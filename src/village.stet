@@ -8,6 +8,7 @@ import ./language { Language, Sentence }
 import ./limbs { Ability, Body, Bundle, Kind, Socket }
 import ./names { Name }
 import ./refusal { Refusal }
+import ./tide { Fate, Report, high_water }
 
 const max_guests = 12
 const max_notes = 30
@@ -30,7 +31,13 @@ pub data Conversation {
 }
 
 // Where one of the visitors' bodies is.
-pub type Place = beach | worn(Name)
+pub type Place =
+  | beach
+  | worn(Name)
+  | abandoned   // Its wearer disconnected, and anyone may carry on in it.
+  | home(Name)  // It has swum to the boat, and stays there until the tide turns.
+
+const all_on_the_beach: [Place; 6] = [:beach, :beach, :beach, :beach, :beach, :beach]
 
 pub type Village {
   pub readonly name: Name,
@@ -40,7 +47,10 @@ pub type Village {
   rng: random.Rng,
   gossip: Gossip = Gossip(),
   pub readonly guests: List<Guest> = [],
-  places: [Place; 6] = [:beach, :beach, :beach, :beach, :beach, :beach],
+  pub readonly water: Int = 0,
+  tides_ended: Int = 0,
+  best_haul: Int = 0,
+  places: [Place; 6] = all_on_the_beach,
   pouches: [Int; 6] = [0; 6],  // the pearls that each of the visitors' bodies carries
 }
   // **No limb is ever created or lost.**
@@ -50,6 +60,11 @@ pub type Village {
 
   // **An exchange always means the same,** since a village never changes its language.
   claim every method { @language == old @language }
+
+  // **Nobody is home without the fins to swim.**
+  claim every number: BodyNumber {
+    if @places[number - 1] is :home(_) { @crowd.body(:visitor(number)).can(:swim) }
+  }
 
 // The same seed and name always found the same village.
 pub fn Village.new(seed: Int, name: Name) -> Village {
@@ -73,7 +88,7 @@ pub fn Village.arrive(edit self, name: Name) {
 }
 
 pub fn Village.depart(edit self, name: Name) {
-  if @worn_by(name) is some(number) { @places[number - 1] = :beach }
+  if @worn_by(name) is some(number) { @places[number - 1] = :abandoned }
   @guests.retain(guest => guest.name != name)
 }
 
@@ -87,7 +102,7 @@ pub fn Village.worn_by(self, name: Name) -> BodyNumber? {
 
 pub fn Village.wear(edit self, name: Name, number: BodyNumber) {
   if @worn_by(name) is not none { fail Refusal.has_body }
-  if @place(number) is not :beach { fail Refusal.body_taken }
+  if @place(number) is not (:beach | :abandoned) { fail Refusal.body_taken }
   @places[number - 1] = :worn(name)
 }
 
@@ -160,6 +175,7 @@ fn Village.converse(
   sockets: [Socket],
 ) -> Conversation {
   require speaker != :local(listener)
+  proved require if speaker is :visitor(number) { @place(number) is :worn(_) }
 
   claim crowd.is_exchange(old @crowd, @crowd, speaker, :local(listener), sockets)
   claim result.meaning == @language.meaning((old @crowd).body(speaker).bundle(sockets))
@@ -173,6 +189,7 @@ fn Village.converse(
   given = @crowd.body(speaker).bundle(sockets)
   returned = @crowd.body(:local(listener)).bundle(sockets)
   @crowd.exchange(speaker, :local(listener), sockets)
+  @water += 1
 
   meaning = @language.meaning(given)
   response = respond(@crowd.body(:local(listener)), meaning)
@@ -198,4 +215,63 @@ fn Village.take_notes(edit self, note: Note) {
 pub fn Village.notes(self, name: Name) -> [Note] {
   guest = @guests.first_where(guest => guest.name == name) else panic("only a guest has notes")
   guest.notes
+}
+
+// ## Going home
+
+// Returns the pearls that the guest took along.
+pub fn Village.swim_home(edit self, name: Name) -> Int {
+  claim succeeds == (old self).can(name, :swim)
+
+  @check_can(name, :swim)
+  number = @worn_by(name) else fail Refusal.no_body
+  @places[number - 1] = :home(name)
+  @pearls(number)
+}
+
+// Call this after every command. The tide turns at high water, or once all who came ashore are
+// home. The limbs stay where they are, so the next visitors get the bodies as these ones left them.
+pub fn Village.turn_tide_if_due(edit self) -> Report? {
+  claim @water < high_water
+  claim if result is none { identical(self, old self) }
+
+  // **Whoever can swim gets home,** and nobody else does.
+  claim if result is some(report) {
+    every fate in report.fates {
+      fate.is_home == (fate.wearer is not none and @crowd.body(:visitor(fate.number)).can(:swim))
+    }
+  }
+
+  is_everyone_home =
+    @places.any(place => place is :home(_)) and @places.all(place => place is :beach | :home(_))
+  if @water < high_water and not is_everyone_home { return none }
+
+  numbers: [BodyNumber; 6] = [1, 2, 3, 4, 5, 6]
+  report = Report {
+    tide: @tides_ended + 1,
+    was_high: @water >= high_water,
+    chores_left: @board.chores.count(chore => not chore.is_done),
+    fates: numbers.filter_map(number => @fate(number)),
+    previous_best: @best_haul,
+  }
+
+  @tides_ended += 1
+  @best_haul = max(@best_haul, report.haul())
+  @water = 0
+  @places = all_on_the_beach
+  @pouches = [0; 6]
+  @board = Board.post(edit @rng)
+  report
+}
+
+fn Village.fate(self, number: BodyNumber) -> Fate? {
+  pearls = @pearls(number)
+  match @place(number) {
+    :beach => none
+    :abandoned => Fate { number, wearer: none, pearls, is_home: false }
+    :home(wearer) => Fate { number, wearer, pearls, is_home: true }
+    :worn(wearer) => {
+      Fate { number, wearer, pearls, is_home: @crowd.body(:visitor(number)).can(:swim) }
+    }
+  }
 }
