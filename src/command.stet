@@ -14,25 +14,31 @@ pub type Command =
   | look
   | move(Socket, Socket)
   | ask(Local, List<Socket>)
+  | offer(Name, List<Socket>)
+  | accept(Int)
+  | withdraw
   | watch
   | notes
   | chores
   | home
 
-pub table Verb | form: Str             | purpose: Str {
-  join         | "join VILLAGE NAME"   | "sail to a village; friends who name the same one meet"
-  wear         | "wear NUMBER"         | "take one of the bodies on the beach"
-  chores       | "chores"              | "list what the village wants done"
-  me           | "me"                  | "feel your own limbs"
-  look         | "look"                | "see everyone's limbs (takes a stalk), or the free bodies"
-  move         | "move SOCKET SOCKET"  | "swap two of your own limbs (takes a claw)"
-  watch        | "watch"               | "wait for two locals to talk (takes a stalk)"
-  ask          | "ask LOCAL SOCKET..." | "speak to a local, by swapping the limbs in those sockets"
-  notes        | "notes"               | "list the requests you've seen, and what they meant"
-  home         | "home"                | "swim back to the boat with your pearls (takes two fins)"
-  chat         | "chat TEXT"           | "talk to the other visitors, in your own language"
-  help         | "help"                | "show this list"
-  quit         | "quit"                | "disconnect"
+pub table Verb | form: Str              | purpose: Str {
+  join         | "join VILLAGE NAME"    | "sail to a village; friends who name the same one meet"
+  wear         | "wear NUMBER"          | "take one of the bodies on the beach"
+  chores       | "chores"               | "list what the village wants done"
+  me           | "me"                   | "feel your own limbs"
+  look         | "look"                 | "see everyone's limbs (takes a stalk), or the free bodies"
+  move         | "move SOCKET SOCKET"   | "swap two of your own limbs (takes a claw)"
+  watch        | "watch"                | "wait for two locals to talk (takes a stalk)"
+  ask          | "ask LOCAL SOCKET..."  | "speak to a local, by swapping the limbs in those sockets"
+  offer        | "offer NAME SOCKET..." | "propose the same to another visitor"
+  accept       | "accept NUMBER"        | "agree to an offer"
+  withdraw     | "withdraw"             | "take your offer back"
+  notes        | "notes"                | "list the requests you've seen, and what they meant"
+  home         | "home"                 | "swim back to the boat with your pearls (takes two fins)"
+  chat         | "chat TEXT"            | "talk to the other visitors, in your own language"
+  help         | "help"                 | "show this list"
+  quit         | "quit"                 | "disconnect"
 }
 
 pub fn parse(line: [u8]) -> Request fails Refusal {
@@ -66,6 +72,9 @@ pub fn parse(line: [u8]) -> Request fails Refusal {
       :play(:ask(listener, parse_sockets(words[1..])))
     }
     (:chores, []) => :play(:chores)
+    (:offer, [name, _, ..]) => :play(:offer(parse_name(name), parse_sockets(words[1..])))
+    (:accept, [number]) => :play(:accept(number.to_int() else fail Refusal.usage(verb.form)))
+    (:withdraw, []) => :play(:withdraw)
     (:watch, []) => :play(:watch)
     (:home, []) => :play(:home)
     (:notes, []) => :play(:notes)

@@ -10,6 +10,9 @@ expect parse("ask Mott tail left") == :play(:ask(:mott, [:tail, :left]))
 expect parse("ask mott") fails :usage("ask LOCAL SOCKET...")
 expect parse("ask bob tail") fails :no_such_local
 expect parse("ask mott tail left tail") fails :repeated_socket
+expect parse("offer Bob back") == :play(:offer("bob", [:back]))
+expect parse("accept 12") == :play(:accept(12))
+expect parse("accept 99999999999999999999") fails :usage("accept NUMBER")
 expect parse("dance") fails :not_a_command
 expect parse("join mossy") fails :usage("join VILLAGE NAME")
 expect parse("join mossy <ann>") fails :bad_name

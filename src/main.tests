@@ -104,3 +104,49 @@ test "one of those who reach for a body at once gets it" with scenarios {
     expect replies.count(reply => reply.contains("That body isn't free.")) == 2
   })
 }
+
+// Joins, and takes the body with this number.
+fn go_ashore(name: Str, number: Int) {
+  join("mossy", name)
+  expect send(name, "wear {number}").contains("You pull on body {number}")
+}
+
+// The limbs in one socket of everyone in the square, sorted.
+fn column(square: Str, socket: Int) -> List<Text> {
+  square.lines()
+    .filter(line => line.contains("-fin") or line.contains("-claw"))
+    .map(line => Text(line.words().list()[1 + socket]))
+    .sorted()
+}
+
+test "a limb that's wanted three ways at once goes one way" with scenarios {
+  with_server(() => {
+    for index, name in ["ann", "bob", "cat"] { go_ashore(name, index + 1) }
+    _ = send("ann", "offer bob crown left")
+    _ = send("cat", "offer ann crown left")
+    _ = receive("ann")
+    before = send("ann", "look")
+
+    lines = [("bob", "accept 1"), ("ann", "accept 2"), ("cat", "ask mott crown left")]
+    replies = simulate(only: [], () => tasks.map(lines, ((name, line)) => send(name, line)))
+    _ = receive("ann")
+    after = send("ann", "look")
+
+    // Either of the others spoils offer 2, and offer 2 spoils offer 1.
+    expect replies.count(reply => reply.contains("Limbs have moved")) == 1
+    expect after.contains("18 exchanges left")
+    for socket in 0..6 { expect column(after, socket) == column(before, socket) }
+    expect column(after, 0).size == 8
+  })
+}
+
+test "only one of those who want a tide's last exchange gets it" with scenarios {
+  with_server(() => {
+    for i in 0..3 { go_ashore("v{i}", i + 1) }
+    _ = exchange("v0", "watch\n".repeat(19))
+    replies = simulate(only: [], () => tasks.map_index(3, i => send("v{i}", "ask mott tail")))
+    expect replies.count(reply => reply.contains("You speak to mott")) == 1
+    expect replies.count(reply => reply.contains("You have no body.")) == 2
+    expect replies.all(reply => reply.count("=== Tide 1 is over ===") == 1)
+  })
+}

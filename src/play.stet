@@ -77,6 +77,13 @@ fn carry_out(edit village: Village, name: Name, command: Command) -> List<Messag
       reply(name, views.portrait(village.body(name)))
     }
     :ask(listener, sockets) => ask(edit village, name, listener, sockets)
+    :offer(to, sockets) => offer(edit village, name, to, sockets)
+    :accept(number) => accept(edit village, name, number)
+    :withdraw => {
+      withdrawn = village.withdraw(name)
+      text = "Offer {withdrawn.number} is withdrawn."
+      reply(name, text) + reply(withdrawn.to, text)
+    }
     :watch => {
       (speaker, talk) = village.watch(name)
       village.guests.map(guest => Message {
@@ -123,6 +130,34 @@ fn witnessed(village: Village, witness: Name, speaker: Str, talk: Conversation) 
   if not village.can(witness, :see) { return unseen }
   seen = views.handover("{speaker} speaks to {talk.listener.name}", talk.given, talk.returned)
   "{seen}\n{views.reaction(talk)}"
+}
+
+// The two feel each other's limbs, so the terms don't need a stalk.
+fn offer(edit village: Village, name: Name, to: Name, sockets: [Socket]) -> List<Message> {
+  made = village.offer(name, to, sockets)
+  (mine, theirs) = (made.from_body.bundle(sockets), made.to_body.bundle(sockets))
+  own = views.terms("You make offer {made.number} to {to}", mine, theirs)
+  other = views.terms("{name} makes you an offer", theirs, mine)
+  reply(name, own) + reply(to, "{other}\nTo agree: accept {made.number}")
+}
+
+fn accept(edit village: Village, name: Name, number: Int) -> List<Message> {
+  deal = village.accept(name, number)
+  (given, returned) = (deal.from_body.bundle(deal.sockets), deal.to_body.bundle(deal.sockets))
+  seen = views.handover("{deal.from} speaks to {name}", given, returned)
+  village.guests.map(guest => {
+    text = if guest.name == deal.from {
+      "{seen}{views.consequences(deal.from_body, village.body(deal.from))}"
+    } else if guest.name == name {
+      "{seen}{views.consequences(deal.to_body, village.body(name))}"
+    } else if village.can(guest.name, :see) {
+      copy seen
+    } else {
+      Text(unseen)
+    }
+
+    Message { to: guest.name, text }
+  })
 }
 
 fn reply(name: Name, text: Str) -> List<Message> { [Message { to: name, text }] }

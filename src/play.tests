@@ -143,3 +143,53 @@ test "an empty body doesn't swim" {
   for _ in 1..20 { _ = enter(edit village, "bob", "watch") }
   expect enter(edit village, "bob", "watch")["bob"].contains("Body 1 lies empty")
 }
+
+test "a friend can give up a fin, but only by agreeing to" {
+  var village = visited()
+  _ = do_a_chore(edit village)
+  told = enter(edit village, "ann", "offer bob back")
+  expect told["bob"].lines() == [
+    "ann makes you an offer:",
+    "  you'd give  back whip-fin",
+    "  you'd get   back hook-claw",
+    "To agree: accept 1",
+  ]
+  expect not told.has("cat") and village.water == 1
+  expect enter(edit village, each("ann", "cat"), "accept 1") fails :no_such_offer
+
+  done = enter(edit village, "bob", "accept 1")
+  expect done["ann"].contains("You can swim now.")
+  expect done["bob"].contains("You can no longer swim")
+  expect village.water == 2
+  expect enter(edit village, "bob", "accept 1") fails :no_such_offer
+}
+
+test "an offer is only made to another visitor with a body" {
+  var village = visited()
+  to = each("ann", "cat", "mott", "nobody")
+  expect enter(edit village, "ann", "offer {to} back") fails :no_such_visitor
+  expect enter(edit village, "cat", "offer ann back") fails :no_body
+}
+
+test "an offer is no good once either side's limbs have moved" {
+  var village = visited()
+  _ = enter(edit village, "ann", "offer bob back")
+  _ = enter(edit village, each("ann", "bob"), each("move back left", "ask zeb crown right"))
+  expect enter(edit village, "bob", "accept 1") fails :stale_offer
+}
+
+test "an offer ends when it's replaced or withdrawn, or its maker goes home" {
+  var village = visited()
+  _ = enter(edit village, "ann", "offer bob back")
+  _ = enter(edit village, "ann", each("offer bob left", "withdraw", "home"))
+  expect enter(edit village, "bob", "accept 1") fails :no_such_offer
+}
+
+test "an offer doesn't bind the next guest of the same name" {
+  var village = visited()
+  _ = enter(edit village, "ann", "offer bob back")
+  _ = depart(edit village, "ann")
+  _ = arrive(edit village, "ann")
+  _ = enter(edit village, "ann", "wear 1")
+  expect enter(edit village, "bob", "accept 1") fails :no_such_offer
+}

@@ -14,6 +14,9 @@ pub type Refusal =
   | bad_socket
   | repeated_socket
   | no_such_local
+  | no_such_visitor
+  | no_such_offer
+  | stale_offer
   | no_body
   | has_body
   | body_taken
@@ -33,6 +36,9 @@ pub fn Refusal.explain(self) -> Text {
     :bad_socket => "The sockets are crown, left, right, chest, back and tail."
     :repeated_socket => "Name each socket only once."
     :no_such_local => "The locals are oolo, mott, brill, zeb and ixie."
+    :no_such_visitor => "No other visitor in the village has that name. For a local, use: ask"
+    :no_such_offer => "You have no such offer."
+    :stale_offer => "Limbs have moved since that offer was made. It takes a new one."
     :no_body => "You have no body. Try: look"
     :has_body => "You have a body already."
     :body_taken => "That body isn't free."

@@ -98,6 +98,10 @@ pub fn handover(giver: Str, given: Bundle, returned: Bundle) -> Text {
   "{giver}:\n  given     {listing(given)}\n  returned  {listing(returned)}"
 }
 
+pub fn terms(heading: Str, given: Bundle, returned: Bundle) -> Text {
+  "{heading}:\n  you'd give  {listing(given)}\n  you'd get   {listing(returned)}"
+}
+
 // Locals never translate. All that can be seen of a meaning is what they do about it.
 pub fn reaction(talk: Conversation) -> Text {
   local = talk.listener.name

@@ -30,6 +30,17 @@ pub data Conversation {
   chore: Chore? = none,  // the chore that this got done
 }
 
+// An exchange that one guest has proposed to another. It's only good for the two bodies as they
+// were.
+pub data Offer {
+  number: Int,
+  from: Name,
+  to: Name,
+  sockets: List<Socket>,
+  from_body: Body,
+  to_body: Body,
+} where from != to
+
 // Where one of the visitors' bodies is.
 pub type Place =
   | beach
@@ -48,6 +59,8 @@ pub type Village {
   gossip: Gossip = Gossip(),
   pub readonly guests: List<Guest> = [],
   pub readonly water: Int = 0,
+  offers: List<Offer> = [],
+  offers_made: Int = 0,
   tides_ended: Int = 0,
   best_haul: Int = 0,
   places: [Place; 6] = all_on_the_beach,
@@ -64,6 +77,18 @@ pub type Village {
   // **Nobody is home without the fins to swim.**
   claim every number: BodyNumber {
     if @places[number - 1] is :home(_) { @crowd.body(:visitor(number)).can(:swim) }
+  }
+
+  // **A visitor's limbs only move in these three ways,** and each says whose.
+  claim every pub method except [rearrange, ask, accept] {
+    every number: BodyNumber {
+      @crowd.body(:visitor(number)) == (old @crowd).body(:visitor(number))
+    }
+  }
+
+  // Nobody makes an offer in another guest's name.
+  claim every method except [offer] {
+    every offer in @offers { (old @offers).has(offer) }
   }
 
 // The same seed and name always found the same village.
@@ -89,6 +114,7 @@ pub fn Village.arrive(edit self, name: Name) {
 
 pub fn Village.depart(edit self, name: Name) {
   if @worn_by(name) is some(number) { @places[number - 1] = :abandoned }
+  @drop_offers(name)
   @guests.retain(guest => guest.name != name)
 }
 
@@ -125,6 +151,9 @@ pub fn Village.check_can(self, name: Name, ability: Ability) {
 
 pub fn Village.rearrange(edit self, name: Name, from: Socket, to: Socket) {
   claim succeeds == (old self).can(name, :grip)
+  claim every number: BodyNumber {
+    @worn_by(name) == number or @crowd.body(:visitor(number)) == (old @crowd).body(:visitor(number))
+  }
 
   @check_can(name, :grip)
   @crowd.rearrange(@creature(name), from, to)
@@ -158,9 +187,6 @@ pub fn Village.ask(edit self, name: Name, listener: Local, sockets: [Socket]) ->
 pub fn Village.watch(edit self, name: Name) -> (Local, Conversation) {
   claim if fails { identical(self, old self) }
   claim if succeeds { (old self).can(name, :see) }
-  claim every number: BodyNumber {
-    @crowd.body(:visitor(number)) == (old @crowd).body(:visitor(number))
-  }
 
   @check_can(name, :see)
   remark = @gossip.next(edit @rng, @language, @crowd, @board)
@@ -217,6 +243,70 @@ pub fn Village.notes(self, name: Name) -> [Note] {
   guest.notes
 }
 
+// ## Trading with another visitor
+
+// This replaces the guest's earlier offer. Each has a new number, so the other guest can't be
+// tricked into accepting one in place of another.
+pub fn Village.offer(edit self, from: Name, to: Name, sockets: [Socket]) -> Offer {
+  claim every offer in @offers { (old @offers).has(offer) or (succeeds and offer == result) }
+  claim if succeeds {
+    result.from == from
+      and result.to == to
+      and result.sockets == sockets
+      and result.from_body == @body(from)
+      and result.to_body == @body(to)
+      and result.number == @offers_made == old @offers_made + 1
+  }
+
+  from_body = @body(from)
+  if to == from or @worn_by(to) is none { fail Refusal.no_such_visitor }
+  offer = Offer { number: @offers_made + 1, from, to, sockets, from_body, to_body: @body(to) }
+  @offers_made += 1
+  @offers.retain(earlier => earlier.from != from)
+  @offers.push(offer)
+  offer
+}
+
+pub fn Village.withdraw(edit self, name: Name) -> Offer {
+  @offers.remove(@offers.find_where(offer => offer.from == name) else fail Refusal.no_such_offer)
+}
+
+pub fn Village.accept(edit self, name: Name, number: Int) -> Offer {
+  claim if fails { identical(self, old self) }
+
+  // **Both agreed to this very exchange,** with the limbs that they still had.
+  claim if succeeds {
+    (old @offers).has(result)
+      and result.number == number
+      and result.to == name
+      and (old self).body(result.from) == result.from_body
+      and (old self).body(name) == result.to_body
+      and crowd.is_exchange(
+        old @crowd,
+        @crowd,
+        @creature(result.from),
+        @creature(name),
+        result.sockets,
+      )
+  }
+
+  index = @offers.find_where(offer => offer.number == number and offer.to == name)
+    else fail Refusal.no_such_offer
+  from = @offers[index].from
+  if @body(from) != @offers[index].from_body or @body(name) != @offers[index].to_body {
+    fail Refusal.stale_offer
+  }
+
+  offer = @offers.remove(index)
+  @crowd.exchange(@creature(offer.from), @creature(name), offer.sockets)
+  @water += 1
+  offer
+}
+
+fn Village.drop_offers(edit self, name: Name) {
+  @offers.retain(offer => offer.from != name and offer.to != name)
+}
+
 // ## Going home
 
 // Returns the pearls that the guest took along.
@@ -226,6 +316,7 @@ pub fn Village.swim_home(edit self, name: Name) -> Int {
   @check_can(name, :swim)
   number = @worn_by(name) else fail Refusal.no_body
   @places[number - 1] = :home(name)
+  @drop_offers(name)
   @pearls(number)
 }
 
@@ -258,6 +349,7 @@ pub fn Village.turn_tide_if_due(edit self) -> Report? {
   @tides_ended += 1
   @best_haul = max(@best_haul, report.haul())
   @water = 0
+  @offers.clear()
   @places = all_on_the_beach
   @pouches = [0; 6]
   @board = Board.post(edit @rng)
