@@ -150,3 +150,14 @@ test "only one of those who want a tide's last exchange gets it" with scenarios 
     expect replies.all(reply => reply.count("=== Tide 1 is over ===") == 1)
   })
 }
+
+test "a player who is cut off can come back and carry on" with scenarios {
+  with_server(() => {
+    go_ashore("ann", 1)
+    _ = send("ann", "ask mott back left")
+    before = send("ann", "look")
+    close("ann")
+    go_ashore("ann", 1)
+    expect send("ann", "look") == before
+  })
+}

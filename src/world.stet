@@ -1,6 +1,6 @@
 // The state that all connections share: the villages, and what each guest has yet to be sent. A
 // change runs on a draft, so one that's refused or that panics leaves the state as it was.
-import shared_state { SharedState, Table, Tx, Visitor }
+import shared_state { KeyQueue, SharedState, Table, Tx, Visitor }
 import tasks
 import ./command { Command }
 import ./names { Name }
@@ -23,11 +23,13 @@ pub shared port Shared = SharedState<World>
 pub type World {
   seed: Int,
   villages: Table<Name, Village> = Table(),
+  deserted: KeyQueue<Name> = KeyQueue(),  // the villages with no guests, longest empty first
   outboxes: Table<Seat, Outbox> = Table(),
 }
 
 fn World.visit_tables(edit self, edit visitor: Visitor) {
   @villages.visit(edit visitor)
+  @deserted.visit(edit visitor)
   @outboxes.visit(edit visitor)
 }
 
@@ -40,19 +42,26 @@ pub fn Seat.doorbell(self) -> tasks.Notify { output_added.derive_from_text("{@vi
 pub fn framed(text: Str) -> Text { "{text}\n\n" }
 
 pub fn World.join(edit self, edit tx: Tx, seat: Seat) {
-  if not @villages.has(seat.village) {
-    if @villages.size() >= max_villages { fail Refusal.server_full }
-    @villages.put(seat.village, Village(@seed, seat.village))
-  }
-
+  if not @villages.has(seat.village) { @found(seat.village) }
+  @deserted.remove(seat.village)
   messages = play.arrive(edit @villages.at_to_edit(seat.village), seat.name)
   @outboxes.put(seat, Outbox {})
   @deliver(edit tx, seat.village, messages)
 }
 
+// A village that's forgotten to make room gets the same language if it's founded again.
+fn World.found(edit self, name: Name) {
+  if @villages.size() >= max_villages {
+    @villages.remove(@deserted.pop_front() else fail Refusal.server_full)
+  }
+
+  @villages.put(name, Village(@seed, name))
+}
+
 pub fn World.leave(edit self, edit tx: Tx, seat: Seat) {
   messages = play.depart(edit @villages.at_to_edit(seat.village), seat.name)
   @outboxes.remove(seat)
+  if @villages.at(seat.village).guests.is_empty() { @deserted.push_back(seat.village) }
   @deliver(edit tx, seat.village, messages)
 }
 
