@@ -134,7 +134,7 @@ test "a limb that's wanted three ways at once goes one way" with scenarios {
 
     // Either of the others spoils offer 2, and offer 2 spoils offer 1.
     expect replies.count(reply => reply.contains("Limbs have moved")) == 1
-    expect after.contains("18 exchanges left")
+    expect after.contains("14 exchanges left")
     for socket in 0..6 { expect column(after, socket) == column(before, socket) }
     expect column(after, 0).size == 8
   })
@@ -143,7 +143,7 @@ test "a limb that's wanted three ways at once goes one way" with scenarios {
 test "only one of those who want a tide's last exchange gets it" with scenarios {
   with_server(() => {
     for i in 0..3 { go_ashore("v{i}", i + 1) }
-    _ = exchange("v0", "watch\n".repeat(19))
+    _ = exchange("v0", "watch\n".repeat(15))
     replies = simulate(only: [], () => tasks.map_index(3, i => send("v{i}", "ask mott tail")))
     expect replies.count(reply => reply.contains("You speak to mott")) == 1
     expect replies.count(reply => reply.contains("You have no body.")) == 2

@@ -31,7 +31,7 @@ test "a request is seen by those with a stalk, and only heard from the boat" {
     "  (deed: fire, thing: song)\n",
   ].join("\n")
   loss = "You can no longer swim: that takes two fins.\n"
-  gauge = "Tide [~...................] 19 exchanges left\n"
+  gauge = "Tide [~...............] 15 exchanges left\n"
   expect told["ann"] == "You speak to mott:\n{shown}{loss}{gauge}"
   expect told["bob"] == "ann speaks to mott:\n{shown}{gauge}"
   expect told["cat"] == "{unseen}\n{gauge}"
@@ -46,10 +46,10 @@ test "a guest who gives away every stalk is blind until one comes back" {
   expect told["bob"].contains("You can't see what mott makes of it.\nYou can no longer see")
   expect enter(edit village, "bob", "watch") fails :unable(:see)
   expect enter(edit village, "ann", "watch")["bob"]
-    == "{unseen}\nTide [~~..................] 18 exchanges left\n"
+    == "{unseen}\nTide [~~..............] 14 exchanges left\n"
   expect enter(edit village, "bob", "look") fails :unable(:see)
   expect enter(edit village, "ann", "ask oolo back left")["bob"]
-    == "{unseen}\nTide [~~~.................] 17 exchanges left\n"
+    == "{unseen}\nTide [~~~.............] 13 exchanges left\n"
   expect village.notes("bob") == []
 
   expect enter(edit village, "bob", "ask mott crown")["bob"].contains("You can see now.")
@@ -94,9 +94,9 @@ test "at high water, whoever spent a fin is stranded" {
   var village = visited()
   _ = do_a_chore(edit village)
   expect enter(edit village, "ann", "home") fails :unable(:swim)
-  for water in 2..20 {
+  for water in 2..16 {
     told = enter(edit village, "bob", "watch")
-    expect told["ann"].contains("FIND TWO FINS!") == (water >= 17)
+    expect told["ann"].contains("FIND TWO FINS!") == (water >= 13)
     expect not told["bob"].contains("FIND TWO FINS!") and not told["cat"].contains("FIND")
   }
 
@@ -140,7 +140,7 @@ test "the tide turns early once everyone is home, and waits for a body that was 
 test "an empty body doesn't swim" {
   var village = visited()
   _ = depart(edit village, "ann")
-  for _ in 1..20 { _ = enter(edit village, "bob", "watch") }
+  for _ in 1..16 { _ = enter(edit village, "bob", "watch") }
   expect enter(edit village, "bob", "watch")["bob"].contains("Body 1 lies empty")
 }
 
