@@ -110,14 +110,15 @@ fn Scene.after(self, plan: Plan) -> Scene {
   }
 
   next.chores.retain(
-    chore => not does(plan, chore) or not meets(next.locals[plan.local], chore.need)
+    chore => not chore.is_said_by(plan.hand, plan.sockets)
+      or not meets(next.locals[plan.local], chore.need)
   )
   next
 }
 
-fn does(plan: Plan, chore: Chore) -> Bool {
-  plan.sockets.size == chore.limbs.size
-    and chore.limbs.all(limb => plan.sockets.has(limb.slot) and plan.hand[limb.slot] == limb.item)
+fn Chore.is_said_by(self, hand: [Int], chosen: [Int]) -> Bool {
+  chosen.size == @limbs.size
+    and @limbs.all(limb => chosen.has(limb.slot) and hand[limb.slot] == limb.item)
 }
 
 // Every exchange that I could make next.
@@ -129,7 +130,7 @@ fn Scene.plans(self, ways: [List<Int>], with_sockets: [List<Int>]) -> List<Plan>
     for way in hands {
       hand = way.map(from => @mine[from])
       given = chosen.map(socket => hand[socket])
-      is_chore = @chores.any(chore => does(Plan { hand, local: 0, sockets: chosen }, chore))
+      is_chore = @chores.any(chore => chore.is_said_by(hand, chosen))
       if not offered.add(given.sorted()) and not is_chore { continue }
       for local in 0..5 {
         plans.push(Plan { hand: copy hand, local, sockets: copy chosen })
