@@ -4,7 +4,7 @@ import ./limbs { Socket }
 import ./names { Name }
 import ./refusal { Refusal }
 
-pub type Request = blank | help | quit | join(village: Name, name: Name) | play(Command)
+pub type Request = blank | rules | help | quit | join(village: Name, name: Name) | play(Command)
 
 // What a guest can do in a village.
 pub type Command =
@@ -37,6 +37,7 @@ pub table Verb | form: Str              | purpose: Str {
   notes        | "notes"                | "list the requests you've seen, and what they meant"
   home         | "home"                 | "swim back to the boat with your pearls (takes two fins)"
   chat         | "chat TEXT"            | "talk to the other visitors, in your own language"
+  rules        | "rules"                | "explain the game"
   help         | "help"                 | "show this list"
   quit         | "quit"                 | "disconnect"
 }
@@ -54,6 +55,7 @@ pub fn parse(line: [u8]) -> Request fails Refusal {
   lower = rest.lower_ascii()
   words = lower.words().list()
   match (verb, words) {
+    (:rules, _) => :rules
     (:help, _) => :help
     (:quit, []) => :quit
     (:join, [village, name]) => :join(parse_name(village), parse_name(name))

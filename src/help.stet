@@ -1,14 +1,35 @@
 // The fixed texts that teach the game.
 import unicode
 import ./command { Verb }
+import ./tide
 
 pub const welcome = """
   LEND ME YOUR ARM
   The people of this coast have no mouths. They speak by swapping limbs.
-  Type "join VILLAGE NAME", with any two names you like, or "help".
+  Type "join VILLAGE NAME", with any two names you like, or "rules", or "help".
   """
 
 pub fn commands() -> Text {
   rows: List<List<Text>> = Verb.all.map(verb => [verb.form, verb.purpose])
   unicode.format_table(rows, []).trim_end()
+}
+
+pub fn rules() -> Text {
+  """
+    HOW TO PLAY
+    Get the village's chores done, and swim home with the pearls that they pay.
+    SPEAKING  Name some sockets, and you and the listener swap the limbs in them.
+      What you hand over is what you say. Each kind of limb is a word, and its
+      socket is that word's role. Which is which, you must work out by watching.
+        words: water, kelp, fire, stone, song, moon
+        roles: deed, thing, tool, place, friend, time
+    CHORES  Ask any local, in exactly the chore's words. It has to be able to do
+      the deed with the limbs it has AFTER the swap. A sentence that lacks a deed
+      or a thing is small talk, which is handy for getting limbs you want.
+    LIMBS  It takes a stalk to see, a claw to move your own limbs between sockets,
+      and TWO FINS to swim home. The locals are short of fins.
+    THE TIDE  Everyone shares {tide.high_water} exchanges, and each watch, ask or accepted offer
+      uses one. When they're gone, whoever can't swim loses their pearls.
+    Try: chores, watch a few times, notes, look, move, ask, and in the end, home.
+    """
 }

@@ -39,7 +39,10 @@ test "a mistake is explained, and the player can go on" with scenarios {
     expect send("ann", "dance") == "That isn't a command. Try: help\n\n"
     expect send("ann", "chat hi") == "Join a village first: join VILLAGE NAME\n\n"
     expect send("ann", "help").starts_with("join VILLAGE NAME ")
+    rules = send("ann", "rules")
+    expect rules.contains("Everyone shares 16 exchanges")
     join("mossy", "ann")
+    expect send("ann", "rules") == rules
     expect send("ann", "join sandy ann").starts_with("You've joined a village already.")
     expect send("ann", "chat") == "Write it like this: chat TEXT\n\n"
 

@@ -39,6 +39,7 @@ pub fn handle_connection(edit connection: listener.Connection) {
 
     match request {
       :blank => {}
+      :rules => connection.send(framed(help.rules()))
       :help => connection.send(framed(help.commands()))
       :quit => return connection.send(framed("Goodbye."))
       :play(_) => connection.send(framed(Refusal.not_joined.explain()))
@@ -88,6 +89,7 @@ fn obey(seat: Seat, line: [u8]) -> Bool fails Refusal {
   request = command.parse(line)
   match request {
     :blank => {}
+    :rules => tell(seat, help.rules())
     :help => tell(seat, help.commands())
     :quit => tell(seat, "Goodbye.")
     :join(_, _) => fail Refusal.already_joined
