@@ -164,3 +164,14 @@ test "a player who is cut off can come back and carry on" with scenarios {
     expect send("ann", "look") == before
   })
 }
+
+test "a request that's cut off swaps nothing" with scenarios {
+  with_server(() => {
+    go_ashore("ann", 1)
+    before = send("ann", "look")
+    expect exchange("ann", "ask mott back left") == ""
+    close("ann")
+    go_ashore("ann", 1)
+    expect send("ann", "look") == before
+  })
+}

@@ -1,0 +1,89 @@
+// Runs the built server at its limits: full villages whose guests all act at once, and more
+// villages than it keeps.
+import exec
+import net
+import settings
+import tasks
+
+const busy_villages = 25
+const guests_each = 12
+const rounds = 60
+const sockets = ["crown", "left", "right", "chest", "back", "tail"]
+const locals = ["oolo", "mott", "brill", "zeb", "ixie"]
+
+// Sends the lines, and returns all that arrives until `marker` has.
+fn send(server: net.Conn, lines: Str, marker: Str) -> Text {
+  server.add("{lines}\n".bytes)
+  var text = List<u8>()
+  while not text.contains(marker) {
+    text.extend(server.next() else panic("the server hung up: {text.utf8_lossy()}"))
+  }
+
+  text.utf8_lossy()
+}
+
+// Once the server hangs up, the guest's place is free.
+fn quit(server: net.Conn) {
+  _ = send(server, "quit", "Goodbye.")
+  while server.next() is not none {}
+}
+
+fn act(port: net.Port, village: Int, guest: Int) {
+  server = net.connect("127.0.0.1", port)
+  _ = send(server, "join busy{village} g{guest}", "drops anchor")
+  for round in 0..rounds {
+    socket = sockets[Random.below(6)]
+    lines = [
+      "wear {1 + Random.below(6)}",
+      "ask {locals[Random.below(5)]} {socket}",
+      "offer g{Random.below(guests_each)} {socket}",
+      "accept {Random.below(20)}",
+      "watch",
+      "notes",
+      "chat {"x".repeat(480)} round {round} of g{guest}.",
+    ]
+    _ = send(server, lines.join("\n"), "round {round} of g{guest}.")
+  }
+
+  quit(server)
+}
+
+// Counts each kind of limb, on the beach and then in the square, as a new tide begins.
+fn census(port: net.Port, village: Str) -> List<Int> {
+  server = net.connect("127.0.0.1", port)
+  _ = send(server, "join {village} counter", "left\n\n")
+  var text = Text()
+  while not text.contains("is over ===") {
+    text = send(server, "wear 1\nask oolo crown\nchat next", "<counter> next")
+  }
+
+  beach = send(server, "look\nchat next", "<counter> next")
+
+  // Any body with a stalk can see the locals.
+  row = beach.lines().first_where(line => line.contains("-stalk")) else panic("no body can see")
+  square = send(server, "wear {row[..1]}\nlook\nchat next", "<counter> next")
+  quit(server)
+  rows = beach.lines()[2..8] + square.lines().filter(line => locals.has(line.cut(' ').0))
+  if rows.size != 11 { panic("there should be eleven bodies: {rows}") }
+  ["sail", "whip", "hook", "comb", "eye", "glow"].map(kind => rows.sum(line => line.count(kind)))
+}
+
+fn main() {
+  program = Env.get("PROGRAM") else panic("PROGRAM isn't set")
+  port = settings.port("PORT") else panic("PORT isn't set")
+  command = exec.any_program(program, ["--listen", "127.0.0.1:{port}"])
+  :started(process) = exec.start(command, exec.Start { output: :pipe, error: :inherit })
+    else panic("the server didn't start")
+  if Exec.stream(process, :output)?.next() is none { panic("the server didn't start") }
+
+  before = List.filled_by(busy_villages, village => census(port, "busy{village}"))
+  _ = tasks.map_index(busy_villages * guests_each, i => act(port, i / guests_each, i % guests_each))
+  after = List.filled_by(busy_villages, village => census(port, "busy{village}"))
+  if after != before or before[0].sum() != 66 { panic("limbs were {before}, and are {after}") }
+
+  for village in 0..10_100 {
+    _ = send(net.connect("127.0.0.1", port), "join v{village} ann\nwear 1\nwatch", "speaks to")
+  }
+
+  if exec.stop(process, :term, 10s) is not :exited(0) { panic("the server didn't stop cleanly") }
+}
