@@ -97,6 +97,10 @@ fn mixed(own: Body, other: Body, sockets: [Socket]) -> Body {
 // Swaps two of a creature's own limbs.
 pub fn Crowd.rearrange(edit self, creature: Creature, from: Socket, to: Socket) {
   claim every other: Creature { other == creature or @body(other) == (old self).body(other) }
+  claim every socket: Socket {
+    source = if socket == from { to } else if socket == to { from } else { socket }
+    @body(creature).at(socket) == (old self).body(creature).at(source)
+  }
 
   @bodies[creature.index()] = @body(creature).rearranged(from, to)
 }

@@ -162,10 +162,21 @@ pub fn Village.rearrange(edit self, name: Name, from: Socket, to: Socket) {
 // ## Talking to the locals
 
 pub fn Village.ask(edit self, name: Name, listener: Local, sockets: [Socket]) -> Conversation {
+  claim succeeds == ((old self).worn_by(name) is not none)
   claim if fails { identical(self, old self) }
   claim if succeeds {
     (old self).worn_by(name) is some(number)
       and crowd.is_exchange(old @crowd, @crowd, :visitor(number), :local(listener), sockets)
+  }
+
+  claim if succeeds {
+    result.meaning == @language.meaning((old self).body(name).bundle(sockets))
+  }
+
+  claim if succeeds {
+    (result.response is :obeys)
+      == (result.meaning.requested_deed() is some(deed)
+        and @crowd.body(:local(listener)).can(deed.takes))
   }
 
   // **A chore pays only when it was asked for and done,** and then it always does.
@@ -175,6 +186,11 @@ pub fn Village.ask(edit self, name: Name, listener: Local, sockets: [Socket]) ->
 
   // Pearls only move from the board to a pouch, so a chore can't pay twice.
   claim @pouches.sum() + @board.unpaid() == (old @pouches).sum() + (old @board).unpaid()
+
+  claim every number: BodyNumber {
+    earned = if succeeds and @worn_by(name) == number { result.chore?.pearls() else 0 } else { 0 }
+    @pearls(number) == (old self).pearls(number) + earned
+  }
 
   number = @worn_by(name) else fail Refusal.no_body
   var talk = @converse(:visitor(number), listener, sockets)
@@ -186,7 +202,7 @@ pub fn Village.ask(edit self, name: Name, listener: Local, sockets: [Socket]) ->
 // Waits for one local to speak to another, and returns the speaker too.
 pub fn Village.watch(edit self, name: Name) -> (Local, Conversation) {
   claim if fails { identical(self, old self) }
-  claim if succeeds { (old self).can(name, :see) }
+  claim succeeds == (old self).can(name, :see)
 
   @check_can(name, :see)
   remark = @gossip.next(edit @rng, @language, @crowd, @board)
