@@ -20,3 +20,27 @@ SPEC.md is a short brief. These are the readings that the owner is likeliest to 
 5. No other visitor gets my limbs unless I agreed to that very exchange.
 6. A chore is paid for once, and only when it was really asked for and done.
 7. Nobody gets home, or gets a pearl home, without the fins to swim.
+
+## Other rules
+- Every message from the server ends with an empty line, and has none inside it.
+- Commands and names ignore case. A line that isn't a command is answered with a hint, and the
+  connection stays open.
+- A name is 1 to 20 letters, digits and hyphens. A guest can't have a local's name, or that of
+  another guest in the village.
+- A village holds 12 guests and has 6 bodies. A guest with no body can chat and read the chores, but
+  sees no exchanges.
+- A guest who has swum home may take another body in the same tide.
+- A guest who disconnects leaves the body and its pearls in the village, and anyone may wear it. The
+  tide doesn't end early while it lies there, and at high water its pearls are lost.
+- A guest who can't see still feels their own limbs and an offer's terms, and hears of each chore
+  that's done. Sight is judged after an exchange, so a speaker who gives away their last stalk
+  doesn't see the result.
+- A guest's notes keep the last 30 different requests that they saw, until they disconnect.
+- Locals talk to each other only when someone watches, and never ask for an open chore. One with a
+  claw may move a limb before it speaks.
+- A guest has one offer at a time. It can't be accepted while either body differs from when it was
+  made, and it ends when either guest goes home or disconnects, or the tide turns.
+- The server keeps 10,000 villages. To make room it forgets the one that has been empty longest,
+  which keeps its language but starts afresh.
+- A connection is closed after a line of over 512 bytes, after falling 64 KB behind, or after
+  silence: five minutes before joining, and an hour after.
