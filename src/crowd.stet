@@ -1,5 +1,4 @@
 // All the bodies of one village. No other module can move a limb.
-import arrays
 import random
 import ./limbs { Body, Family, Kind, Socket }
 
@@ -48,7 +47,9 @@ pub fn Crowd.deal(edit rng: random.Rng) -> Crowd {
     pile.append(hand)
   }
 
-  Crowd { bodies: arrays.filled_by(i => Body { limbs: arrays.filled_by(j => pile[6 * i + j]) }) }
+  var bodies = [Body { limbs: [:sail; 6] }; 11]
+  for at, kind in pile { bodies[at / 6].limbs[at % 6] = kind }
+  Crowd { bodies }
 }
 
 // **An exchange is whole.** Every named socket is swapped, and nothing else changes.
@@ -85,13 +86,12 @@ pub fn Crowd.exchange(edit self, one: Creature, other: Creature, sockets: [Socke
 
 // `own`, but with `other`'s limbs in the named sockets.
 fn mixed(own: Body, other: Body, sockets: [Socket]) -> Body {
-  Body {
-    limbs: arrays.map(Socket.all, socket => if sockets.has(socket) {
-      other.at(socket)
-    } else {
-      own.at(socket)
-    }),
+  var body = copy own
+  for socket in Socket.all {
+    if sockets.has(socket) { body.limbs[Int(socket)] = other.at(socket) }
   }
+
+  body
 }
 
 // Swaps two of a creature's own limbs.

@@ -1,5 +1,4 @@
 // A village's language. The kind of a limb is a word, and its socket is that word's role.
-import arrays
 import random
 import ./limbs { Ability, Bundle, Kind, Socket }
 
@@ -57,9 +56,12 @@ pub fn Language.meaning(self, given: Bundle) -> Sentence {
     }
   }
 
-  Sentence {
-    words: arrays.map(Role.all, role => given.at(@socket_for(role)).map(kind => @word_for(kind))),
+  var sentence = Sentence { words: [none; 6] }
+  for role in Role.all {
+    if given.at(@socket_for(role)) is some(kind) { sentence.words[Int(role)] = @word_for(kind) }
   }
+
+  sentence
 }
 
 // Every limb that's handed over matters, so a sentence can be said in only one way.

@@ -1,5 +1,4 @@
 // Limbs, the bodies that hold them, and what a body can do.
-import arrays
 
 pub type Family = fin | claw | stalk
 
@@ -61,7 +60,10 @@ pub fn Body.bundle(self, sockets: [Socket]) -> Bundle {
     result.at(socket) == if sockets.has(socket) { @at(socket) } else { none }
   }
 
-  Bundle {
-    limbs: arrays.map(Socket.all, socket => if sockets.has(socket) { @at(socket) } else { none }),
+  var bundle = Bundle { limbs: [none; 6] }
+  for socket in Socket.all {
+    if sockets.has(socket) { bundle.limbs[Int(socket)] = @at(socket) }
   }
+
+  bundle
 }
