@@ -40,6 +40,31 @@ test "a request is seen by those with a stalk, and only heard from the boat" {
   expect enter(edit village, "cat", "notes")["cat"].starts_with("You haven't seen")
 }
 
+test "a local that can't do the deed is said to fail at it" {
+  var village = visited()
+  for line in ["move right back", "move left tail"] { _ = enter(edit village, "ann", line) }
+  told = enter(edit village, "ann", "ask brill back left")
+  for name in ["ann", "bob"] {
+    expect told[name].lines()[3..6] == [
+      "brill tries to wrap the lamps,",
+      "  (deed: kelp, thing: fire)",
+      "but can't swim: that takes two fins.",
+    ]
+    expect not told[name].contains("hurries off")
+  }
+}
+
+test "small talk gives no word away" {
+  var village = visited()
+  expect enter(edit village, "ann", "ask brill back crown")["bob"].lines() == [
+    "ann speaks to brill:",
+    "  given     crown whip-fin, back hook-claw",
+    "  returned  crown sail-fin, back comb-claw",
+    "brill wobbles politely. That was only small talk.",
+    "Tide [~...............] 15 exchanges left",
+  ]
+}
+
 test "a guest who gives away every stalk is blind until one comes back" {
   var village = visited()
   told = enter(edit village, "bob", "ask mott crown chest")
@@ -148,6 +173,8 @@ test "a friend can give up a fin, but only by agreeing to" {
   var village = visited()
   _ = do_a_chore(edit village)
   told = enter(edit village, "ann", "offer bob back")
+  expect told["ann"].lines()
+    == ["You make offer 1 to bob:", "  you'd give  back hook-claw", "  you'd get   back whip-fin"]
   expect told["bob"].lines() == [
     "ann makes you an offer:",
     "  you'd give  back whip-fin",
@@ -162,6 +189,54 @@ test "a friend can give up a fin, but only by agreeing to" {
   expect done["bob"].contains("You can no longer swim")
   expect village.water == 2
   expect enter(edit village, "bob", "accept 1") fails :no_such_offer
+}
+
+// Has dan take body 3, and give away both its stalks.
+fn add_blind_guest(edit village: Village) {
+  village.arrive("dan")
+  village.wear("dan", 3)
+  expect enter(edit village, "dan", "ask ixie right back")["dan"].contains("can no longer see")
+}
+
+test "a trade is shown as it happened, but only to its two sides and to those with a stalk" {
+  var village = visited()
+  add_blind_guest(edit village)
+  village.arrive("eve")
+  village.wear("eve", 4)
+  _ = enter(edit village, "ann", "offer bob back right")
+  told = enter(edit village, "bob", "accept 1")
+
+  shown = [
+    "ann speaks to bob:",
+    "  given     right glow-stalk, back hook-claw",
+    "  returned  right hook-claw, back whip-fin\n",
+  ].join("\n")
+  gauge = "Tide [~~..............] 14 exchanges left\n"
+  expect told["ann"] == "{shown}You can no longer peer: that takes two stalks.\n{gauge}"
+  expect told["bob"] == "{shown}You can no longer swim: that takes two fins.\n{gauge}"
+  expect told["eve"] == "{shown}{gauge}"
+  expect told[each("cat", "dan")] == "{unseen}\n{gauge}"
+  expect village.body("ann").limbs == [:whip, :sail, :hook, :eye, :whip, :hook]
+  expect village.body("bob").limbs == [:glow, :sail, :glow, :eye, :hook, :hook]
+}
+
+test "a guest who can't see still feels their own trade" {
+  var village = visited()
+  add_blind_guest(edit village)
+  (from, to, given, returned) =
+    each(("dan", "ann", "comb-claw", "hook-claw"), ("ann", "dan", "hook-claw", "comb-claw"))
+  expect enter(edit village, from, "offer {to} tail")["dan"].lines()[1..3]
+    == ["  you'd give  tail comb-claw", "  you'd get   tail hook-claw"]
+  expect enter(edit village, to, "accept 1")["dan"].lines()[..3]
+    == ["{from} speaks to {to}:", "  given     tail {given}", "  returned  tail {returned}"]
+}
+
+test "both sides hear that an offer is withdrawn, and nobody else does" {
+  var village = visited()
+  _ = enter(edit village, "ann", "offer bob back")
+  expect enter(edit village, "bob", "withdraw") fails :no_such_offer
+  expect enter(edit village, "ann", "withdraw")
+    == Map.of_pairs([("ann", "Offer 1 is withdrawn.\n"), ("bob", "Offer 1 is withdrawn.\n")])
 }
 
 test "an offer is only made to another visitor with a body" {
