@@ -162,6 +162,19 @@ test "the tide turns early once everyone is home, and waits for a body that was 
   ]
 }
 
+test "the village's best haul outlasts smaller ones" {
+  var village = visited()
+  _ = do_a_chore(edit village)
+  _ = enter(edit village, "ann", "ask mott back")
+  for name in ["ann", "bob"] { _ = enter(edit village, name, "home") }
+  for tide in 2..=3 {
+    _ = enter(edit village, "cat", "wear 3")
+    ending = enter(edit village, "cat", "home")["cat"]
+    expect ending.contains("=== Tide {tide} is over ===")
+    expect ending.contains("Pearls brought home: 0. The best here is 3.")
+  }
+}
+
 test "an empty body doesn't swim" {
   var village = visited()
   _ = depart(edit village, "ann")

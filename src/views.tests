@@ -1,3 +1,5 @@
+import ./names { Name }
+
 test "a portrait shows each limb at its socket" {
   expect portrait(Body { limbs: [:sail, :whip, :hook, :comb, :eye, :hook] }).lines() == [
     "                    crown: sail-fin",
@@ -17,4 +19,42 @@ test "a body that's taken moves from the beach to the square" {
   expect beach(village).lines()[2..7].map(line => line[..1]) == ["1", "3", "4", "5", "6"]
   expect square(village).lines()[1..7].map(line => line.cut(' ').0)
     == ["oolo", "mott", "brill", "zeb", "ixie", "*ann"]
+}
+
+test "a tide is only called perfect if every chore is done and everyone is home" {
+  ann = Fate { number: 1, wearer: "ann", pearls: 19, is_home: true }
+  (wearer, is_home, chores_left, is_perfect) = each<(Name?, Bool, Int, Bool)>(
+    ("bob", true, 0, true),
+    ("bob", true, 1, false),
+    ("bob", false, 0, false),
+    (none, false, 0, false),
+  )
+  fates: List<Fate> = [ann, Fate { number: 2, wearer, pearls: 0, is_home }]
+  report = Report { tide: 1, was_high: true, chores_left, fates, previous_best: 0 }
+  expect reckoning(report).contains("A PERFECT TIDE!") == is_perfect
+}
+
+test "a reckoning counts the pearls that got home, and equalling the best isn't beating it" {
+  fates: List<Fate> = [
+    Fate { number: 1, wearer: "ann", pearls: 5, is_home: true },
+    Fate { number: 3, wearer: none, pearls: 4, is_home: false },
+    Fate { number: 4, wearer: "bob", pearls: 3, is_home: false },
+    Fate { number: 6, wearer: "cat", pearls: 2, is_home: true },
+  ]
+  (previous_best, record) = each(
+    (6, "That's this village's best yet."),
+    (7, "The best here is 7."),
+    (8, "The best here is 8."),
+  )
+  expect reckoning(Report { tide: 3, was_high: true, chores_left: 2, fates, previous_best }).lines()
+    == [
+      "=== Tide 3 is over ===",
+      "The sea pours into the square!",
+      "  ann swam home with 5 pearls.",
+      "  Body 3 lies empty, and the sea takes 4 pearls.",
+      "  bob can't swim, is STRANDED, and loses 3 pearls.",
+      "  cat swam home with 2 pearls.",
+      "Chores left undone: 2. Pearls brought home: 7. {record}",
+      "The water drops, the bodies wash up on the beach, and new chores are posted.",
+    ]
 }

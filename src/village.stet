@@ -12,6 +12,7 @@ import ./tide { Fate, Report, high_water }
 
 const max_guests = 12
 const max_notes = 30
+const body_numbers: [BodyNumber; 6] = [1, 2, 3, 4, 5, 6]
 
 // A request that a guest has seen, and what it turned out to mean.
 pub data Note { given: Bundle, meaning: Sentence }
@@ -85,6 +86,9 @@ pub type Village {
       @crowd.body(:visitor(number)) == (old @crowd).body(:visitor(number))
     }
   }
+
+  // The best haul never falls.
+  claim every method { @best_haul >= old @best_haul }
 
   // Nobody makes an offer in another guest's name.
   claim every method except [offer] {
@@ -336,11 +340,35 @@ pub fn Village.swim_home(edit self, name: Name) -> Int {
   @pearls(number)
 }
 
+// Whether a body would get home if the tide turned now.
+spec fn Village.gets_home(self, number: BodyNumber) -> Bool {
+  @place(number) is (:worn(_) | :home(_)) and @crowd.body(:visitor(number)).can(:swim)
+}
+
+spec fn Village.pearls_saved(self, number: BodyNumber) -> Int {
+  if @gets_home(number) { @pearls(number) } else { 0 }
+}
+
+// Whether this is a true account of a body that left the beach.
+spec fn Village.is_true(self, fate: Fate) -> Bool {
+  fate.pearls == @pearls(fate.number)
+    and fate.is_home == @gets_home(fate.number)
+    and match @place(fate.number) {
+      :beach => false
+      :abandoned => fate.wearer is none
+      :worn(wearer) | :home(wearer) => fate.wearer == wearer
+    }
+}
+
 // Call this after every command. The tide turns at high water, or once all who came ashore are
 // home. The limbs stay where they are, so the next visitors get the bodies as these ones left them.
 pub fn Village.turn_tide_if_due(edit self) -> Report? {
   claim @water < high_water
   claim if result is none { identical(self, old self) }
+  claim (result is not none)
+    == (old @water >= 16
+      or ((any number: BodyNumber { (old self).place(number) is :home(_) })
+        and every number: BodyNumber { (old self).place(number) is :beach | :home(_) }))
 
   // **Whoever can swim gets home,** and nobody else does.
   claim if result is some(report) {
@@ -349,16 +377,45 @@ pub fn Village.turn_tide_if_due(edit self) -> Report? {
     }
   }
 
+  // The report has each body that left the beach, once, with its own wearer and pearls.
+  claim if result is some(report) {
+    (every fate in report.fates { (old self).is_true(fate) }) and every number: BodyNumber {
+      report.fates.count(fate => fate.number == number)
+        == if (old self).place(number) is :beach { 0 } else { 1 }
+    }
+  }
+
+  // **Only a swimmer's pearls get home,** and all of those do.
+  claim if result is some(report) {
+    report.haul() == body_numbers.sum(number => (old self).pearls_saved(number))
+      and report.previous_best == old @best_haul
+      and @best_haul == max(old @best_haul, report.haul())
+  }
+
+  // **A tide isn't perfect if anyone is left behind,** or any chore.
+  claim if result is some(report) {
+    report.is_perfect()
+      == ((every chore in (old @board).chores { chore.is_done }) and every number: BodyNumber {
+        (old self).place(number) is :beach or (old self).gets_home(number)
+      })
+  }
+
+  // No pearl, body or offer is carried over to the next tide.
+  claim if result is not none {
+    @water == 0
+      and @offers.is_empty()
+      and every number: BodyNumber { @place(number) is :beach and @pearls(number) == 0 }
+  }
+
   is_everyone_home =
     @places.any(place => place is :home(_)) and @places.all(place => place is :beach | :home(_))
   if @water < high_water and not is_everyone_home { return none }
 
-  numbers: [BodyNumber; 6] = [1, 2, 3, 4, 5, 6]
   report = Report {
     tide: @tides_ended + 1,
     was_high: @water >= high_water,
     chores_left: @board.chores.count(chore => not chore.is_done),
-    fates: numbers.filter_map(number => @fate(number)),
+    fates: @fates(),
     previous_best: @best_haul,
   }
 
@@ -370,6 +427,31 @@ pub fn Village.turn_tide_if_due(edit self) -> Report? {
   @pouches = [0; 6]
   @board = Board.post(edit @rng)
   report
+}
+
+fn Village.fates(self) -> List<Fate> {
+  claim every fate in result { @is_true(fate) }
+  claim every number: BodyNumber {
+    result.count(fate => fate.number == number) == if @place(number) is :beach { 0 } else { 1 }
+  }
+
+  claim result.sum(fate => if fate.is_home { fate.pearls } else { 0 })
+    == body_numbers.sum(number => @pearls_saved(number))
+
+  var fates = List<Fate>()
+  for at, number in body_numbers {
+    invariant fates.sum(fate => if fate.is_home { fate.pearls } else { 0 })
+      == body_numbers[..at].sum(done => @pearls_saved(done))
+
+    invariant every other: BodyNumber {
+      fates.count(fate => fate.number == other)
+        == if other > at or @place(other) is :beach { 0 } else { 1 }
+    }
+
+    if @fate(number) is some(fate) { fates.push(fate) }
+  }
+
+  fates
 }
 
 fn Village.fate(self, number: BodyNumber) -> Fate? {
