@@ -20,6 +20,14 @@ pub data Remark {
   meaning: Sentence,
 } where speaker != listener
 
+// Whether a speaker with this body can make the remark, and it's the request that it says it is.
+pub spec fn Remark.is_possible(self, tongue: Language, body: Body) -> Bool {
+  speaking = if @move is some((from, to)) { body.rearranged(from, to) } else { body }
+  (@move is none or body.can(:grip))
+    and @meaning == tongue.meaning(speaking.bundle(@sockets))
+    and @meaning.requested_deed() is not none
+}
+
 // A remark is a request of three words, and never one that would take a chore from the visitors.
 pub fn Gossip.next(
   edit self,
@@ -28,6 +36,9 @@ pub fn Gossip.next(
   crowd: Crowd,
   board: Board,
 ) -> Remark {
+  claim result.is_possible(tongue, crowd.body(:local(result.speaker)))
+  claim not board.wants(result.meaning)
+
   var remarks = List<Remark>()
   for speaker in Local.all {
     listener =
@@ -46,6 +57,10 @@ pub fn Gossip.next(
 // A speaker with a claw may bring any limb to the deed's socket. Otherwise each deed would stay
 // with the same thing as the two were passed around, and nobody could tell which socket was which.
 fn possible_remarks(tongue: Language, body: Body, speaker: Local, listener: Local) -> List<Remark> {
+  claim every remark in result {
+    remark.speaker == speaker and remark.is_possible(tongue, body)
+  }
+
   deed = tongue.socket_for(:deed)
   var remarks = List<Remark>()
   for from in Socket.all {

@@ -19,6 +19,10 @@ pub data Body { limbs: [Kind; 6] }
 pub fn Body.at(self, socket: Socket) -> Kind { @limbs[Int(socket)] }
 
 pub fn Body.rearranged(self, from: Socket, to: Socket) -> Body {
+  claim every socket: Socket {
+    result.at(socket) == @at(if socket == from { to } else if socket == to { from } else { socket })
+  }
+
   var body = copy self
   body.limbs.swap(Int(from), Int(to))
   body

@@ -68,7 +68,48 @@ fn Model.take_off(edit self, name: Str) {
   @proposals.retain((_, proposal) => proposal.from != name and proposal.to != name)
 }
 
-// Returns false if the command is refused. The model doesn't choose what watched locals say.
+// What the limbs in these sockets say, role by role.
+fn Model.said(self, body: [Kind], sockets: [Socket]) -> [Word?; 6] {
+  var said: [Word?; 6] = [none; 6]
+  for role, socket in @socket_of {
+    if sockets.has(socket) { said[role] = @word_of[Int(body[Int(socket)])] }
+  }
+
+  said
+}
+
+// The model doesn't choose what the locals say. It reads who spoke to whom, and with which sockets,
+// from what the watcher was told. Nobody is told of a limb that the speaker moved first, so it
+// takes any move that's allowed and that explains the speaker's body `after`.
+fn Model.overhear(edit self, text: Str, after: [List<Kind>]) {
+  lines = text.lines()
+  [speaker, listener] = lines[0].trim_suffix(":")
+      .split_text(" speaks to ")
+      .map(name => Int(Local.from_name(name) else panic("{name} isn't a local")))
+    else panic("that isn't a conversation: {text}")
+  sockets = Socket.all.filter(socket => lines[1].contains(" {socket.name} "))
+  expect speaker != listener and sockets.size == 3
+
+  var choices: List<List<Kind>> = [@bodies[speaker]]
+  for from in 0..6 {
+    for to in 0..from {
+      var moved = copy @bodies[speaker]
+      moved.swap(from, to)
+      if has(moved, 1, "claw") { choices.push(moved) }
+    }
+  }
+
+  @bodies[speaker] = choices.first_where(body => Socket.all.all(socket => {
+    holder = if sockets.has(socket) { listener } else { speaker }
+    body[Int(socket)] == after[holder][Int(socket)]
+  })) else panic("no move explains it: {text}")
+
+  said = @said(@bodies[speaker], sockets)
+  expect said[0] is not none and said[1] is not none and not @chores.has(said)
+  @swap_limbs(speaker, listener, sockets)
+}
+
+// Returns false if the command is refused. `overhear` carries out a watch.
 fn Model.allows(edit self, name: Str, command: Command) -> Bool {
   if command is :wear(number) {
     body = 4 + number
@@ -80,21 +121,13 @@ fn Model.allows(edit self, name: Str, command: Command) -> Bool {
 
   me = @worn.get(name) else return command is :look
   match command {
-    :look => return has(@bodies[me], 1, "stalk")
-    :watch => {
-      if not has(@bodies[me], 1, "stalk") { return false }
-      @water += 1
-    }
+    :look | :watch => return has(@bodies[me], 1, "stalk")
     :move(from, to) => {
       if not has(@bodies[me], 1, "claw") { return false }
       @bodies[me].swap(Int(from), Int(to))
     }
     :ask(local, sockets) => {
-      var said: [Word?; 6] = [none; 6]
-      for role, socket in @socket_of {
-        if sockets.has(socket) { said[role] = @word_of[Int(@bodies[me][Int(socket)])] }
-      }
-
+      said = @said(@bodies[me], sockets)
       @swap_limbs(me, Int(local), sockets)
       if @chores.find(said) is some(at)
           and said[0] is some(deed)
@@ -218,8 +251,8 @@ fn compare(seed: Int, steps: Int) -> Model {
     command = model.suggest(edit rng, name)
     messages = play.run(edit village, name, command) catch _ { [] }
     expect messages.any(message => message.to == name) == model.allows(name, command)
-    if command is :watch {
-      for local, body in bodies_of(village)[..5] { model.bodies[local] = body }
+    if command is :watch and messages.first_where(message => message.to == name) is some(told) {
+      model.overhear(told.text, bodies_of(village))
     }
 
     if model.end_tide() is some(haul) {

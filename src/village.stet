@@ -165,12 +165,52 @@ pub fn Village.rearrange(edit self, name: Name, from: Socket, to: Socket) {
 
 // ## Talking to the locals
 
+// Whether this conversation is the one that changed `before` into the village as it is now. The
+// speaker's body was `speaking` when it spoke.
+spec fn Village.took_place(
+  self,
+  talk: Conversation,
+  before: Crowd,
+  speaker: Creature,
+  speaking: Body,
+) -> Bool {
+  listener = Creature.local(talk.listener)
+  is_whole = every socket: Socket {
+    (own, other) = (speaking.at(socket), before.body(listener).at(socket))
+    (kept, received) = (@crowd.body(speaker).at(socket), @crowd.body(listener).at(socket))
+    if talk.given.at(socket) is none {
+      talk.returned.at(socket) is none and kept == own and received == other
+    } else {
+      talk.given.at(socket) == own
+        and talk.returned.at(socket) == other
+        and kept == other
+        and received == own
+    }
+  }
+
+  are_the_rest_alone = every other: Creature {
+    other == speaker or other == listener or @crowd.body(other) == before.body(other)
+  }
+
+  speaker != listener
+    and is_whole
+    and are_the_rest_alone
+    and talk.meaning == @language.meaning(talk.given)
+    and talk.response == respond(@crowd.body(listener), talk.meaning)
+}
+
 pub fn Village.ask(edit self, name: Name, listener: Local, sockets: [Socket]) -> Conversation {
   claim succeeds == ((old self).worn_by(name) is not none)
   claim if fails { identical(self, old self) }
   claim if succeeds {
     (old self).worn_by(name) is some(number)
       and crowd.is_exchange(old @crowd, @crowd, :visitor(number), :local(listener), sockets)
+  }
+
+  claim if succeeds {
+    result.listener == listener
+      and result.given == (old self).body(name).bundle(sockets)
+      and @took_place(result, old @crowd, @creature(name), (old self).body(name))
   }
 
   claim if succeeds {
@@ -208,6 +248,25 @@ pub fn Village.watch(edit self, name: Name) -> (Local, Conversation) {
   claim if fails { identical(self, old self) }
   claim succeeds == (old self).can(name, :see)
 
+  // **The conversation is the one that took place.** Before it, a speaker with a claw may swap two
+  // of its own limbs, and no other limb moves.
+  claim if succeeds {
+    (speaker, talk) = result
+    body = (old @crowd).body(:local(speaker))
+    any from: Socket {
+      any to: Socket {
+        (from == to or body.can(:grip))
+          and @took_place(talk, old @crowd, :local(speaker), body.rearranged(from, to))
+      }
+    }
+  }
+
+  // The locals make a request, but never take a chore from the visitors.
+  claim if succeeds {
+    (_, talk) = result
+    talk.response is not :small_talk and talk.chore is none and not @board.wants(talk.meaning)
+  }
+
   @check_can(name, :see)
   remark = @gossip.next(edit @rng, @language, @crowd, @board)
   if remark.move is some((from, to)) { @crowd.rearrange(:local(remark.speaker), from, to) }
@@ -225,6 +284,9 @@ fn Village.converse(
 
   claim crowd.is_exchange(old @crowd, @crowd, speaker, :local(listener), sockets)
   claim result.meaning == @language.meaning((old @crowd).body(speaker).bundle(sockets))
+  claim result.listener == listener and result.chore is none
+  claim result.given == (old @crowd).body(speaker).bundle(sockets)
+  claim @took_place(result, old @crowd, speaker, (old @crowd).body(speaker))
 
   // A local goes by the limbs that it has after the exchange, so a speaker can lend it what it
   // needs.
@@ -244,6 +306,20 @@ fn Village.converse(
 }
 
 fn respond(listener: Body, meaning: Sentence) -> Response {
+  claim if meaning.word(:deed) is some(deed) and meaning.word(:thing) is not none {
+    needed: Ability = match deed {
+      :water | :kelp => :swim
+      :song => :grip
+      :stone => :lift
+      :fire => :see
+      :moon => :peer
+    }
+
+    result == if listener.can(needed) { Response.obeys } else { :unable(needed) }
+  } else {
+    result is :small_talk
+  }
+
   deed = meaning.requested_deed() else return :small_talk
   if listener.can(deed.takes) { :obeys } else { :unable(deed.takes) }
 }
