@@ -276,8 +276,19 @@ test "an offer ends when it's replaced or withdrawn, or its maker goes home" {
 test "an offer doesn't bind the next guest of the same name" {
   var village = visited()
   _ = enter(edit village, "ann", "offer bob back")
-  _ = depart(edit village, "ann")
-  _ = arrive(edit village, "ann")
-  _ = enter(edit village, "ann", "wear 1")
+  (name, number) = each(("ann", 1), ("bob", 2))
+  _ = depart(edit village, name)
+  _ = arrive(edit village, name)
+  _ = enter(edit village, name, "wear {number}")
   expect enter(edit village, "bob", "accept 1") fails :no_such_offer
+}
+
+test "an offer doesn't outlast its tide, and its number isn't used again" {
+  var village = visited()
+  _ = enter(edit village, "ann", "offer bob back")
+  for _ in 0..16 { _ = enter(edit village, "ann", "watch") }
+  _ = enter(edit village, "ann", "wear 1")
+  _ = enter(edit village, "bob", "wear 2")
+  expect enter(edit village, "bob", "accept 1") fails :no_such_offer
+  expect enter(edit village, "ann", "offer bob left")["bob"].ends_with("accept 2\n")
 }

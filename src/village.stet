@@ -87,6 +87,23 @@ pub type Village {
     }
   }
 
+  // A local's limbs only move when it's in a conversation.
+  claim every pub method except [ask, watch] {
+    every local: Local {
+      @crowd.body(:local(local)) == (old @crowd).body(:local(local))
+    }
+  }
+
+  // Nobody wears two bodies.
+  claim every one: BodyNumber {
+    every other: BodyNumber {
+      if @places[one - 1] is :worn(_) and @places[one - 1] == @places[other - 1] { one == other }
+    }
+  }
+
+  // **A body only changes hands in these four ways,** and none takes it from another guest.
+  claim every method except [wear, depart, swim_home, turn_tide_if_due] { @places == old @places }
+
   // The best haul never falls.
   claim every method { @best_haul >= old @best_haul }
 
@@ -94,6 +111,22 @@ pub type Village {
   claim every method except [offer] {
     every offer in @offers { (old @offers).has(offer) }
   }
+
+  // **An offer's number is never used again,** so accepting one can't agree to another.
+  claim every method { @offers_made >= old @offers_made }
+  claim every offer in @offers { offer.number <= @offers_made }
+  claim every i in 0..@offers.size {
+    every j in 0..i {
+      @offers[i].number != @offers[j].number and @offers[i].from != @offers[j].from
+    }
+  }
+
+  // An offer ends when either guest leaves their body, so it can't bind the next of that name.
+  claim every offer in @offers { is_worn(@places, offer.from) and is_worn(@places, offer.to) }
+
+spec fn is_worn(places: [Place; 6], name: Name) -> Bool {
+  any number: BodyNumber { places[number - 1] == :worn(name) }
+}
 
 // The same seed and name always found the same village.
 pub fn Village.new(seed: Int, name: Name) -> Village {
@@ -117,8 +150,13 @@ pub fn Village.arrive(edit self, name: Name) {
 }
 
 pub fn Village.depart(edit self, name: Name) {
-  if @worn_by(name) is some(number) { @places[number - 1] = :abandoned }
+  claim every number: BodyNumber {
+    was = (old self).place(number)
+    if was == :worn(name) { @place(number) is :abandoned } else { @place(number) == was }
+  }
+
   @drop_offers(name)
+  if @worn_by(name) is some(number) { @places[number - 1] = :abandoned }
   @guests.retain(guest => guest.name != name)
 }
 
@@ -127,16 +165,25 @@ pub fn Village.depart(edit self, name: Name) {
 pub fn Village.place(self, number: BodyNumber) -> read Place { @places[number - 1] }
 
 pub fn Village.worn_by(self, name: Name) -> BodyNumber? {
+  claim every number: BodyNumber { (result == number) == (@places[number - 1] == :worn(name)) }
+
   1 + try @places.find_where(place => place is :worn(wearer) and wearer == name)
 }
 
 pub fn Village.wear(edit self, name: Name, number: BodyNumber) {
+  claim succeeds
+    == ((old self).worn_by(name) is none and (old self).place(number) is :beach | :abandoned)
+  claim if fails { identical(self, old self) } else { @place(number) == :worn(name) }
+  claim every other: BodyNumber { other == number or @place(other) == (old self).place(other) }
+
   if @worn_by(name) is not none { fail Refusal.has_body }
   if @place(number) is not (:beach | :abandoned) { fail Refusal.body_taken }
   @places[number - 1] = :worn(name)
 }
 
 pub fn Village.creature(self, name: Name) -> Creature {
+  claim if @worn_by(name) is some(number) { succeeds and result == :visitor(number) } else { fails }
+
   :visitor(@worn_by(name) else fail Refusal.no_body)
 }
 
@@ -146,6 +193,10 @@ pub fn Village.pearls(self, number: BodyNumber) -> Int { @pouches[number - 1] }
 
 // A guest with no body can do nothing.
 pub fn Village.can(self, name: Name, ability: Ability) -> Bool {
+  claim result == any number: BodyNumber {
+    @places[number - 1] == :worn(name) and @crowd.body(:visitor(number)).can(ability)
+  }
+
   @worn_by(name) is some(number) and @crowd.body(:visitor(number)).can(ability)
 }
 
@@ -155,6 +206,8 @@ pub fn Village.check_can(self, name: Name, ability: Ability) {
 
 pub fn Village.rearrange(edit self, name: Name, from: Socket, to: Socket) {
   claim succeeds == (old self).can(name, :grip)
+  claim if fails { identical(self, old self) }
+  claim if succeeds { @body(name) == (old self).body(name).rearranged(from, to) }
   claim every number: BodyNumber {
     @worn_by(name) == number or @crowd.body(:visitor(number)) == (old @crowd).body(:visitor(number))
   }
@@ -344,6 +397,9 @@ pub fn Village.notes(self, name: Name) -> [Note] {
 // This replaces the guest's earlier offer. Each has a new number, so the other guest can't be
 // tricked into accepting one in place of another.
 pub fn Village.offer(edit self, from: Name, to: Name, sockets: [Socket]) -> Offer {
+  claim succeeds == (from != to and @worn_by(from) is not none and @worn_by(to) is not none)
+  claim if fails { identical(self, old self) } else { @offers.has(result) }
+  claim every offer in old @offers { offer.from == from or @offers.has(offer) }
   claim every offer in @offers { (old @offers).has(offer) or (succeeds and offer == result) }
   claim if succeeds {
     result.from == from
@@ -364,11 +420,30 @@ pub fn Village.offer(edit self, from: Name, to: Name, sockets: [Socket]) -> Offe
 }
 
 pub fn Village.withdraw(edit self, name: Name) -> Offer {
+  // **A guest can always take an offer back,** and nobody else's goes with it.
+  claim succeeds == any offer in old @offers { offer.from == name }
+  claim every offer in @offers { offer.from != name }
+  claim every offer in old @offers { offer.from == name or @offers.has(offer) }
+
   @offers.remove(@offers.find_where(offer => offer.from == name) else fail Refusal.no_such_offer)
 }
 
 pub fn Village.accept(edit self, name: Name, number: Int) -> Offer {
   claim if fails { identical(self, old self) }
+
+  // A fair offer always goes through, and only once.
+  claim if any offer in old @offers {
+    offer.number == number
+      and offer.to == name
+      and (old self).body(offer.from) == offer.from_body
+      and (old self).body(name) == offer.to_body
+  } {
+    succeeds
+  }
+
+  claim if succeeds {
+    every offer in @offers { offer.number != number }
+  }
 
   // **Both agreed to this very exchange,** with the limbs that they still had.
   claim if succeeds {
@@ -408,11 +483,22 @@ fn Village.drop_offers(edit self, name: Name) {
 // Returns the pearls that the guest took along.
 pub fn Village.swim_home(edit self, name: Name) -> Int {
   claim succeeds == (old self).can(name, :swim)
+  claim if fails { identical(self, old self) }
+  claim if succeeds {
+    every number: BodyNumber {
+      was = (old self).place(number)
+      if was == :worn(name) {
+        @place(number) == :home(name) and result == @pearls(number)
+      } else {
+        @place(number) == was
+      }
+    }
+  }
 
   @check_can(name, :swim)
   number = @worn_by(name) else fail Refusal.no_body
-  @places[number - 1] = :home(name)
   @drop_offers(name)
+  @places[number - 1] = :home(name)
   @pearls(number)
 }
 
