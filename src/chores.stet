@@ -7,13 +7,28 @@ const chore_sizes = [2, 2, 3, 3, 4, 5]
 pub data Chore { request: Sentence, is_done: Bool = false }
 
 // A chore pays a pearl for each word that it takes to ask for it.
-pub fn Chore.pearls(self) -> Int { @request.size() }
+pub fn Chore.pearls(self) -> Int {
+  claim result == Role.all.count(role => @request.word(role) is not none)
+
+  @request.size()
+}
 
 pub type Board { pub readonly chores: List<Chore> }
+  // No request is posted twice, so one that has been paid for is no longer wanted.
+  claim every i in 0..@chores.size {
+    every j in 0..i { @chores[i].request != @chores[j].request }
+  }
 
 pub fn Board.post(edit rng: random.Rng) -> Board {
+  claim result.chores.size == 6 and every chore in result.chores { not chore.is_done }
+
   var chores = List<Chore>()
   while chores.size < chore_sizes.size {
+    invariant every chore in chores { not chore.is_done }
+    invariant every i in 0..chores.size {
+      every j in 0..i { chores[i].request != chores[j].request }
+    }
+
     chores.push_unique(Chore { request: random_request(edit rng, chore_sizes[chores.size]) })
   }
 
@@ -37,6 +52,8 @@ pub fn Board.unpaid(self) -> Int {
 }
 
 pub fn Board.wants(self, request: Sentence) -> Bool {
+  claim result == @chores.has(Chore { request, is_done: false })
+
   @chores.any(chore => chore.request == request and not chore.is_done)
 }
 
@@ -46,6 +63,11 @@ pub fn Board.complete(edit self, request: Sentence) -> Chore? {
   claim match result {
     some(chore) => chore.request == request and @unpaid() == (old self).unpaid() - chore.pearls()
     none => self == old self
+  }
+
+  // It's this chore that comes off the board, and no other.
+  claim every other: Sentence {
+    @wants(other) == (other != request and (old self).wants(other))
   }
 
   index = try @chores.find_where(chore => chore.request == request and not chore.is_done)

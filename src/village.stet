@@ -104,6 +104,14 @@ pub type Village {
   // **A body only changes hands in these four ways,** and none takes it from another guest.
   claim every method except [wear, depart, swim_home, turn_tide_if_due] { @places == old @places }
 
+  // **Only a request earns pearls or gets a chore done.** The tide clears both.
+  claim every method except [ask, turn_tide_if_due] {
+    @pouches == old @pouches and @board == old @board
+  }
+
+  // Only an exchange raises the water.
+  claim every pub method except [ask, watch, accept, turn_tide_if_due] { @water == old @water }
+
   // The best haul never falls.
   claim every method { @best_haul >= old @best_haul }
 
@@ -254,7 +262,7 @@ spec fn Village.took_place(
 
 pub fn Village.ask(edit self, name: Name, listener: Local, sockets: [Socket]) -> Conversation {
   claim succeeds == ((old self).worn_by(name) is not none)
-  claim if fails { identical(self, old self) }
+  claim if fails { identical(self, old self) } else { @water == old @water + 1 }
   claim if succeeds {
     (old self).worn_by(name) is some(number)
       and crowd.is_exchange(old @crowd, @crowd, :visitor(number), :local(listener), sockets)
@@ -281,6 +289,18 @@ pub fn Village.ask(edit self, name: Name, listener: Local, sockets: [Socket]) ->
     (result.chore is not none) == (result.response is :obeys and (old @board).wants(result.meaning))
   }
 
+  // **The same request can't be paid for again,** and the other chores stay as they were.
+  claim if succeeds {
+    match result.chore {
+      some(chore) => {
+        chore.request == result.meaning and every request: Sentence {
+          @board.wants(request) == (request != result.meaning and (old @board).wants(request))
+        }
+      }
+      none => @board == old @board
+    }
+  }
+
   // Pearls only move from the board to a pouch, so a chore can't pay twice.
   claim @pouches.sum() + @board.unpaid() == (old @pouches).sum() + (old @board).unpaid()
 
@@ -298,7 +318,7 @@ pub fn Village.ask(edit self, name: Name, listener: Local, sockets: [Socket]) ->
 
 // Waits for one local to speak to another, and returns the speaker too.
 pub fn Village.watch(edit self, name: Name) -> (Local, Conversation) {
-  claim if fails { identical(self, old self) }
+  claim if fails { identical(self, old self) } else { @water == old @water + 1 }
   claim succeeds == (old self).can(name, :see)
 
   // **The conversation is the one that took place.** Before it, a speaker with a claw may swap two
@@ -338,6 +358,7 @@ fn Village.converse(
   claim crowd.is_exchange(old @crowd, @crowd, speaker, :local(listener), sockets)
   claim result.meaning == @language.meaning((old @crowd).body(speaker).bundle(sockets))
   claim result.listener == listener and result.chore is none
+  claim @water == old @water + 1
   claim result.given == (old @crowd).body(speaker).bundle(sockets)
   claim @took_place(result, old @crowd, speaker, (old @crowd).body(speaker))
 
@@ -429,7 +450,7 @@ pub fn Village.withdraw(edit self, name: Name) -> Offer {
 }
 
 pub fn Village.accept(edit self, name: Name, number: Int) -> Offer {
-  claim if fails { identical(self, old self) }
+  claim if fails { identical(self, old self) } else { @water == old @water + 1 }
 
   // A fair offer always goes through, and only once.
   claim if any offer in old @offers {
@@ -554,6 +575,10 @@ pub fn Village.turn_tide_if_due(edit self) -> Report? {
       and @best_haul == max(old @best_haul, report.haul())
   }
 
+  claim if result is some(report) {
+    report.chores_left == (old @board).chores.count(chore => not chore.is_done)
+  }
+
   // **A tide isn't perfect if anyone is left behind,** or any chore.
   claim if result is some(report) {
     report.is_perfect()
@@ -562,10 +587,11 @@ pub fn Village.turn_tide_if_due(edit self) -> Report? {
       })
   }
 
-  // No pearl, body or offer is carried over to the next tide.
+  // The next tide has six chores to do, and no pearl, wearer or offer is carried over to it.
   claim if result is not none {
     @water == 0
       and @offers.is_empty()
+      and @board.chores.count(chore => not chore.is_done) == 6
       and every number: BodyNumber { @place(number) is :beach and @pearls(number) == 0 }
   }
 
