@@ -1,13 +1,12 @@
 // Carries out a guest's command in a village, and decides who is told what.
 import ./command { Command }
-import ./crowd { Local }
 import ./english
-import ./limbs { Socket }
+import ./limbs { Body, Socket }
 import ./names { Name }
 import ./refusal { Refusal }
 import ./tide { high_water }
 import ./views
-import ./village { Conversation, Village }
+import ./village { Conversation, Offer, Village }
 
 const unseen = "You hear limbs pop out of their sockets, but can't see whose."
 
@@ -76,9 +75,16 @@ fn carry_out(edit village: Village, name: Name, command: Command) -> List<Messag
       village.rearrange(name, from, to)
       reply(name, views.portrait(village.body(name)))
     }
-    :ask(listener, sockets) => ask(edit village, name, listener, sockets)
+    :ask(listener, sockets) => {
+      before = village.body(name)
+      talk = village.ask(name, listener, sockets)
+      request_news(village, name, before, talk)
+    }
     :offer(to, sockets) => offer(edit village, name, to, sockets)
-    :accept(number) => accept(edit village, name, number)
+    :accept(number) => {
+      deal = village.accept(name, number)
+      trade_news(village, deal)
+    }
     :withdraw => {
       withdrawn = village.withdraw(name)
       text = "Offer {withdrawn.number} is withdrawn."
@@ -86,10 +92,7 @@ fn carry_out(edit village: Village, name: Name, command: Command) -> List<Messag
     }
     :watch => {
       (speaker, talk) = village.watch(name)
-      village.guests.map(guest => Message {
-        to: guest.name,
-        text: witnessed(village, guest.name, speaker.name, talk),
-      })
+      gossip_news(village, speaker.name, talk)
     }
     :home => {
       pearls = views.pearls(village.swim_home(name))
@@ -99,9 +102,38 @@ fn carry_out(edit village: Village, name: Name, command: Command) -> List<Messag
   }
 }
 
-fn ask(edit village: Village, name: Name, listener: Local, sockets: [Socket]) -> List<Message> {
-  before = village.body(name)
-  talk = village.ask(name, listener, sockets)
+// Whether each guest is sent one of these messages, and nobody else is.
+spec fn reaches_everyone(village: Village, messages: [Message]) -> Bool {
+  messages.size == village.guests.size
+    and every i in 0..messages.size { messages[i].to == village.guests[i].name }
+}
+
+fn gossip_news(village: Village, speaker: Str, talk: Conversation) -> List<Message> {
+  claim reaches_everyone(village, result)
+
+  // **It takes a stalk to see the locals talk.**
+  claim every message in result { village.can(message.to, :see) or message.text == unseen }
+
+  village.guests.map(guest => Message {
+    to: guest.name,
+    text: witnessed(village, guest.name, speaker, talk),
+  })
+}
+
+// `before` is the body that the speaker had.
+fn request_news(village: Village, name: Name, before: Body, talk: Conversation) -> List<Message> {
+  claim if succeeds { reaches_everyone(village, result) }
+
+  // **It takes a stalk to see another guest's request.** The gong is for everyone.
+  claim if succeeds {
+    every message in result {
+      message.to == name
+        or village.can(message.to, :see)
+        or message.text == "{unseen}{gong_for(village, name, talk)}"
+    }
+  }
+
+  listener = talk.listener
   felt = views.handover("You speak to {listener.name}", talk.given, talk.returned)
   seen = if village.can(name, :see) {
     views.reaction(talk)
@@ -119,6 +151,8 @@ fn ask(edit village: Village, name: Name, listener: Local, sockets: [Socket]) ->
 
 // Even those who can't see are told of a chore that's done.
 fn gong_for(village: Village, name: Name, talk: Conversation) -> Text {
+  claim if talk.chore is none { result.is_empty() }
+
   chore = talk.chore else return ""
   ending = if village.board.unpaid() == 0 { "\nThat was the last chore!" } else { "" }
   request = english.translation(chore.request)
@@ -141,15 +175,26 @@ fn offer(edit village: Village, name: Name, to: Name, sockets: [Socket]) -> List
   reply(name, own) + reply(to, "{other}\nTo agree: accept {made.number}")
 }
 
-fn accept(edit village: Village, name: Name, number: Int) -> List<Message> {
-  deal = village.accept(name, number)
+fn trade_news(village: Village, deal: Offer) -> List<Message> {
+  claim if succeeds { reaches_everyone(village, result) }
+
+  // **It takes a stalk to see two other guests trade.**
+  claim if succeeds {
+    every message in result {
+      message.to == deal.from
+        or message.to == deal.to
+        or village.can(message.to, :see)
+        or message.text == unseen
+    }
+  }
+
   (given, returned) = (deal.from_body.bundle(deal.sockets), deal.to_body.bundle(deal.sockets))
-  seen = views.handover("{deal.from} speaks to {name}", given, returned)
+  seen = views.handover("{deal.from} speaks to {deal.to}", given, returned)
   village.guests.map(guest => {
     text = if guest.name == deal.from {
       "{seen}{views.consequences(deal.from_body, village.body(deal.from))}"
-    } else if guest.name == name {
-      "{seen}{views.consequences(deal.to_body, village.body(name))}"
+    } else if guest.name == deal.to {
+      "{seen}{views.consequences(deal.to_body, village.body(deal.to))}"
     } else if village.can(guest.name, :see) {
       copy seen
     } else {

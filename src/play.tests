@@ -1,4 +1,5 @@
 import ./command
+import ./crowd { Local }
 
 // A village where ann and bob wear bodies 1 and 2, and cat is still in the boat.
 fn visited() -> Village {
@@ -242,6 +243,40 @@ test "a guest who can't see still feels their own trade" {
     == ["  you'd give  tail comb-claw", "  you'd get   tail hook-claw"]
   expect enter(edit village, to, "accept 1")["dan"].lines()[..3]
     == ["{from} speaks to {to}:", "  given     tail {given}", "  returned  tail {returned}"]
+}
+
+type Errand = ask(Local, Socket, Socket) | trade(Socket) | watch
+
+// All that `outsider` is told while ann runs this errand, and by trying commands afterward.
+fn overheard(outsider: Name, errand: Errand) -> List<Text> {
+  var village = visited()
+  add_blind_guest(edit village)
+  _ = enter(
+    edit village,
+    "ann",
+    "offer bob {if errand is :trade(socket) { socket.name } else { "tail" }}",
+  )
+  told = match errand {
+    :ask(local, one, other) => {
+      sockets = if one == other { Text(one.name) } else { "{one.name} {other.name}" }
+      enter(edit village, "ann", "ask {local.name} {sockets}")
+    }
+    :trade(_) => enter(edit village, "bob", "accept 1")
+    :watch => enter(edit village, "ann", "watch")
+  }
+
+  var heard: List<Text> = [told[outsider]]
+  for line in ["look", "watch", "notes", "me", "chores", "accept 1", "withdraw", "move left tail"] {
+    heard.push(enter(edit village, outsider, line)[outsider] catch refusal { refusal.explain() })
+  }
+
+  heard
+}
+
+// None of these errands is a chore, which everyone would hear of.
+test "a guest who can't see can't tell one exchange from another" (errand: Errand) {
+  outsider = each("cat", "dan")
+  expect overheard(outsider, errand) == overheard(outsider, :ask(:oolo, :tail, :tail))
 }
 
 test "both sides hear that an offer is withdrawn, and nobody else does" {

@@ -112,6 +112,13 @@ pub type Village {
   // Only an exchange raises the water.
   claim every pub method except [ask, watch, accept, turn_tide_if_due] { @water == old @water }
 
+  // **A guest who can't see learns nothing for their notes.**
+  claim every method except [arrive, depart] {
+    @guests.size == (old @guests).size and every i in 0..@guests.size {
+      @guests[i] == (old @guests)[i] or @can((old @guests)[i].name, :see)
+    }
+  }
+
   // The best haul never falls.
   claim every method { @best_haul >= old @best_haul }
 

@@ -1,4 +1,6 @@
+import ./command
 import ./language { Role, Word }
+import ./play
 
 // A village where ann wears body 1 and bob wears body 2.
 fn visited(seed: Int = 0) -> Village {
@@ -68,6 +70,40 @@ test "small talk swaps limbs, but teaches nothing" {
   expect village.ask("ann", :mott, sockets).response == :small_talk
   expect village.body("ann").bundle(sockets) == motts
   expect village.notes("ann") == []
+}
+
+// What everyone is told, refusals included, when ann types these lines.
+fn transcript(take village: Village, lines: [Str]) -> List<Text> {
+  var texts = List<Text>()
+  for line in lines {
+    :play(order) = command.parse(line) else panic("that isn't a village's command")
+    texts.append(
+      play.run(edit village, "ann", order).map(message => copy message.text) catch refusal {
+        [refusal.explain()]
+      }
+    )
+  }
+
+  texts
+}
+
+test "only a request gives any of the language away" (seed: Int) {
+  lines = [
+    "look",
+    "chores",
+    "move left tail",
+    "offer bob back left crown",
+    "accept 1",
+    "withdraw",
+    "ask mott back",
+    "notes",
+    "me",
+    "wear 3",
+    "home",
+    "look",
+  ]
+  other = Village { ..visited(), language: Village(seed, "sandy").language }
+  expect transcript(other, lines) == transcript(visited(), lines)
 }
 
 test "a guest keeps notes of the last thirty different requests" {
