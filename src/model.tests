@@ -1,11 +1,12 @@
 // Plays random commands in a village and in a plain model that's written from the rules in
-// README.md, and compares the two after each one.
+// README.md, and compares the two after each one, along with what each guest was told.
 import random
 import ./command { Command }
 import ./crowd { Local }
-import ./language { Role, Word }
+import ./english
+import ./language { Role, Sentence, Word }
 import ./limbs { Kind, Socket }
-import ./play
+import ./play { Message }
 import ./village { Village }
 
 const guests: [Str; 3] = ["ann", "bob", "cat"]
@@ -24,15 +25,63 @@ fn has(body: [Kind], count: Int, family: Str) -> Bool {
   body.count(kind => kind.title.ends_with(family)) >= count
 }
 
-fn can_do(body: [Kind], deed: Word) -> Bool {
+table Skill | count: Int | family: Str | limbs: Str {
+  swim      | 2          | "fin"       | "two fins"
+  grip      | 1          | "claw"      | "a claw"
+  lift      | 2          | "claw"      | "two claws"
+  see       | 1          | "stalk"     | "a stalk"
+  peer      | 2          | "stalk"     | "two stalks"
+}
+
+fn Skill.is_in(self, body: [Kind]) -> Bool { has(body, @count, @family) }
+
+fn skill_for(deed: Word) -> Skill {
   match deed {
-    :water | :kelp => has(body, 2, "fin")
-    :song => has(body, 1, "claw")
-    :stone => has(body, 2, "claw")
-    :fire => has(body, 1, "stalk")
-    :moon => has(body, 2, "stalk")
+    :water | :kelp => :swim
+    :song => :grip
+    :stone => :lift
+    :fire => :see
+    :moon => :peer
   }
 }
+
+// ## What guests should be told
+
+fn listed(body: [Kind], sockets: [Socket]) -> Text {
+  Socket.all
+    .filter(socket => sockets.has(socket))
+    .map(socket => "{socket.name} {body[Int(socket)].title}")
+    .join(", ")
+}
+
+fn glossed(said: [Word?; 6]) -> Text { english.gloss(Sentence { words: said }) }
+
+fn translated(said: [Word?; 6]) -> Text { english.translation(Sentence { words: said }) }
+
+fn reaction(local: Local, body: [Kind], said: [Word?; 6]) -> Text {
+  [some(deed), some(_), ..] =
+    said else return "{local.name} wobbles politely. That was only small talk."
+  (skill, gloss) = (skill_for(deed), "  ({glossed(said)})")
+  if skill.is_in(body) {
+    return "{local.name} hurries off to {translated(said)}.\n{gloss}"
+  }
+
+  "{local.name} tries to {translated(said)},\n{gloss}\nbut can't {skill.name}: that takes {skill.limbs}."
+}
+
+fn changes(before: [Kind], after: [Kind]) -> Text {
+  Skill.all
+    .map(skill => match (skill.is_in(before), skill.is_in(after)) {
+      (true, false) => "\nYou can no longer {skill.name}: that takes {skill.limbs}."
+      (false, true) => "\nYou can {skill.name} now."
+      else => ""
+    })
+    .join("")
+}
+
+const popping = "You hear limbs pop out of their sockets, but can't see whose."
+
+// ## The model
 
 data Proposal { from: Text, to: Text, sockets: List<Socket>, bodies: List<List<Kind>> }
 
@@ -48,12 +97,21 @@ type Model {
   proposals: Map<Int, Proposal> = Map(),
   proposals_made: Int = 0,
   water: Int = 0,
+  notes: Map<Text, List<Text>> = Map(),
+  due: Map<Text, Text> = Map(),  // what each guest should be told of the latest exchange or offer
   chores_done: Int = 0,
   trades: Int = 0,
   strandings: Int = 0,
 }
 
-fn Model.swap_limbs(edit self, one: Int, other: Int, sockets: [Socket]) {
+fn Model.can(self, name: Str, skill: Skill) -> Bool {
+  @worn.get(name) is some(body) and skill.is_in(@bodies[body])
+}
+
+// Returns the lines that describe the swap.
+fn Model.swap_limbs(edit self, one: Int, other: Int, sockets: [Socket]) -> Text {
+  shown =
+    "  given     {listed(@bodies[one], sockets)}\n  returned  {listed(@bodies[other], sockets)}"
   for socket in sockets {
     limb = @bodies[one][Int(socket)]
     @bodies[one][Int(socket)] = @bodies[other][Int(socket)]
@@ -61,6 +119,36 @@ fn Model.swap_limbs(edit self, one: Int, other: Int, sockets: [Socket]) {
   }
 
   @water += 1
+  shown
+}
+
+fn Model.tell_watchers(edit self, text: Str) {
+  for name in guests {
+    @due[name] = if @can(name, :see) { text } else { popping }
+  }
+}
+
+// Returns the lines that describe the swap, and those that say what the local made of it.
+fn Model.speak(
+  edit self,
+  title: Str,
+  speaker: Int,
+  local: Local,
+  sockets: [Socket],
+) -> (Text, Text) {
+  said = @said(@bodies[speaker], sockets)
+  note = "{listed(@bodies[speaker], sockets)}\n  = {glossed(said)}"
+  shown = @swap_limbs(speaker, Int(local), sockets)
+  seen = reaction(local, @bodies[Int(local)], said)
+  @tell_watchers("{title} speaks to {local.name}:\n{shown}\n{seen}")
+  for name in guests {
+    if not @can(name, :see) or said[0] is none or said[1] is none { continue }
+    edit notes = @notes.get_or_insert(name, [])
+    notes.push_unique(copy note)
+    if notes.size > 30 { _ = notes.remove(0) }
+  }
+
+  (shown, seen)
 }
 
 fn Model.take_off(edit self, name: Str) {
@@ -106,7 +194,25 @@ fn Model.overhear(edit self, text: Str, after: [List<Kind>]) {
 
   said = @said(@bodies[speaker], sockets)
   expect said[0] is not none and said[1] is not none and not @chores.has(said)
-  @swap_limbs(speaker, listener, sockets)
+  _ = @speak(Local.all[speaker].name, speaker, Local.all[listener], sockets)
+}
+
+fn Model.ask(edit self, name: Str, me: Int, local: Local, sockets: [Socket]) {
+  before = copy @bodies[me]
+  said = @said(before, sockets)
+  (shown, seen) = @speak(name, me, local, sockets)
+  outcome = if @can(name, :see) { seen } else { "You can't see what {local.name} makes of it." }
+  @due[name] = "You speak to {local.name}:\n{shown}\n{outcome}{changes(before, @bodies[me])}"
+
+  at = @chores.find(said) else return
+  if not skill_for(said[0] else return).is_in(@bodies[Int(local)]) { return }
+  _ = @chores.remove(at)
+  @pearls[me] += sockets.size
+  @chores_done += 1
+  for guest in guests {
+    @due[guest].add("\nGONG! {name} earns {sockets.size} pearls for: {translated(said)}.")
+    if @chores.is_empty() { @due[guest].add("\nThat was the last chore!") }
+  }
 }
 
 // Returns false if the command is refused. `overhear` carries out a watch.
@@ -119,30 +225,25 @@ fn Model.allows(edit self, name: Str, command: Command) -> Bool {
     return true
   }
 
-  me = @worn.get(name) else return command is :look
+  me = @worn.get(name) else return command is :look | :notes
   match command {
     :look | :watch => return has(@bodies[me], 1, "stalk")
     :move(from, to) => {
       if not has(@bodies[me], 1, "claw") { return false }
       @bodies[me].swap(Int(from), Int(to))
     }
-    :ask(local, sockets) => {
-      said = @said(@bodies[me], sockets)
-      @swap_limbs(me, Int(local), sockets)
-      if @chores.find(said) is some(at)
-          and said[0] is some(deed)
-          and can_do(@bodies[Int(local)], deed) {
-        _ = @chores.remove(at)
-        @pearls[me] += sockets.size
-        @chores_done += 1
-      }
-    }
+    :ask(local, sockets) => @ask(name, me, local, sockets)
     :offer(to, sockets) => {
       other = @worn.get(to) else return false
       if other == me { return false }
       @proposals.retain((_, proposal) => proposal.from != name)
       @proposals_made += 1
       @proposals[@proposals_made] = Proposal { from: name, to, sockets, bodies: @bodies }
+      (mine, theirs) = (listed(@bodies[me], sockets), listed(@bodies[other], sockets))
+      @due[name] =
+        "You make offer {@proposals_made} to {to}:\n  you'd give  {mine}\n  you'd get   {theirs}"
+      @due[to] = "{name} makes you an offer:\n  you'd give  {theirs}\n  you'd get   {mine}"
+      @due[to].add("\nTo agree: accept {@proposals_made}")
     }
     :accept(number) => {
       proposal = copy (@proposals.get(number) else return false)
@@ -152,7 +253,11 @@ fn Model.allows(edit self, name: Str, command: Command) -> Bool {
       }
 
       _ = @proposals.swap_remove(number)
-      @swap_limbs(me, other, proposal.sockets)
+      swapped = @swap_limbs(other, me, proposal.sockets)
+      shown = "{proposal.from} speaks to {name}:\n{swapped}"
+      @tell_watchers(shown)
+      @due[name] = "{shown}{changes(proposal.bodies[me], @bodies[me])}"
+      @due[proposal.from] = "{shown}{changes(proposal.bodies[other], @bodies[other])}"
       @trades += 1
     }
     :withdraw => {
@@ -168,6 +273,50 @@ fn Model.allows(edit self, name: Str, command: Command) -> Bool {
   }
 
   true
+}
+
+// Checks the replies to a command that the model has just carried out.
+fn Model.check_told(self, name: Str, command: Command, messages: [Message]) {
+  match command {
+    :offer(_, _) =>
+      expect Map.of(messages, message => (Text(message.to), copy message.text)) == @due
+    :ask(_, _) | :watch | :accept(_) => for guest in guests {
+      left = 16 - @water
+      gauge = "Tide [{"~".repeat(@water)}{".".repeat(left)}] {left.with_noun("exchange", "exchanges")} left"
+      is_at_risk = 1 <= left <= 3 and @worn.has(guest) and not @can(guest, :swim)
+      warning = if is_at_risk { ". FIND TWO FINS!" } else { "" }
+      expect told(messages, guest) == "{@due[guest]}\n{gauge}{warning}"
+    }
+    :notes => {
+      notes = (@notes.get(name) else []).join("\n")
+      expect told(messages, name)
+        == if notes.is_empty() { "You haven't seen anyone make a request yet." } else { notes }
+    }
+    :look => {
+      is_ashore = @worn.has(name)
+      in_view = List.filled_by(11, body => body).filter(body => {
+        is_worn = @worn.values().has(body)
+        if is_ashore {
+          body < 5 or is_worn
+        } else {
+          body >= 5 and not is_worn and not @at_home.has(body)
+        }
+      })
+
+      expect limbs_in(told(messages, name)) == in_view.flat_map(body => copy @bodies[body])
+    }
+    :wear(_) | :me | :move(_, _) => expect limbs_in(told(messages, name)) == @bodies[@worn[name]]
+    :withdraw | :home | :chores | :chat(_) => {}
+  }
+}
+
+// The first message to this guest. Any others are about the turn of the tide.
+fn told(messages: [Message], name: Str) -> Text {
+  (messages.first_where(message => message.to == name) else panic("{name} is told nothing")).text
+}
+
+fn limbs_in(text: Str) -> List<Kind> {
+  text.words().filter_map(word => Kind.all.first_where(kind => kind.title == word))
 }
 
 // Returns the pearls that were brought home, if the tide has turned.
@@ -195,7 +344,7 @@ fn Model.suggest(self, edit rng: random.Rng, name: Str) -> Command {
     if proposal.to == name and rng.chance(0.5) { return :accept(number) }
   }
 
-  match rng.below(24) {
+  match rng.below(26) {
     0 | 1 | 2 => return :wear(rng.between(1, 6))
     3 => return :watch
     4 => return :look
@@ -204,6 +353,8 @@ fn Model.suggest(self, edit rng: random.Rng, name: Str) -> Command {
     7 | 8 => return :offer(guests[rng.below(3)], sockets)
     9 | 10 | 11 => return :accept(@proposals_made - rng.below(2))
     12 => return :ask(local, sockets)
+    24 => return :notes
+    25 => return :me
     else => {}
   }
 
@@ -246,13 +397,17 @@ fn compare(seed: Int, steps: Int) -> Model {
       _ = play.arrive(edit village, name)
       if model.worn.get(name) is some(body) { model.abandoned.add(body) }
       model.take_off(name)
+      _ = model.notes.swap_remove(name)
     }
 
     command = model.suggest(edit rng, name)
     messages = play.run(edit village, name, command) catch _ { [] }
-    expect messages.any(message => message.to == name) == model.allows(name, command)
-    if command is :watch and messages.first_where(message => message.to == name) is some(told) {
-      model.overhear(told.text, bodies_of(village))
+    model.due.clear()
+    is_allowed = model.allows(name, command)
+    expect messages.any(message => message.to == name) == is_allowed
+    if is_allowed {
+      if command is :watch { model.overhear(told(messages, name), bodies_of(village)) }
+      model.check_told(name, command, messages)
     }
 
     if model.end_tide() is some(haul) {
