@@ -2,6 +2,8 @@
 // race can be repeated.
 import tasks
 import server/scenarios { checkpoint, close, send_sigterm, wait, write_bytes }
+import ./views
+import ./village { Village }
 
 fn with_server(scenario: fn()) {
   scenarios.run(main, settings: ["--listen", "127.0.0.1:8090"], scenario)
@@ -71,6 +73,49 @@ test "a name is free again however its connection ends" with scenarios {
     wait(61m, jumps: 5)
     expect receive("ann") == "You've been still for too long. Goodbye.\n\n"
     expect send("other", "join mossy ann").contains("drops anchor")
+  })
+}
+
+test "the seed decides a village" with scenarios {
+  seed = each(0, 1, 7, -3, Int.max_value())
+  scenarios.run(main, settings: ["--listen", "127.0.0.1:8090", "--seed", "{seed}"], () => {
+    reply = send("ann", "join mossy ann")
+    expect reply.contains(views.beach(Village(seed, "mossy")))
+    expect reply.contains(views.beach(Village(0, "mossy"))) == (seed == 0)
+  })
+}
+
+const too_still = "You've been still for too long. Goodbye.\n\n"
+
+test "a player has five minutes of silence before joining" with scenarios {
+  with_server(() => {
+    _ = receive("ann")
+    wait(290s)
+    expect receive("ann") == ""
+    wait(20s)
+    expect receive("ann") == too_still
+  })
+}
+
+test "a guest has an hour of silence, even partway through a line" with scenarios {
+  with_server(() => {
+    join("mossy", "ann")
+    wait(59m, jumps: 5)
+    expect send("ann", "chat still here") == "<ann> still here\n\n"
+    expect exchange("ann", each("", "chat and")) == ""
+    wait(59m, jumps: 5)
+    expect receive("ann") == ""
+    wait(2m)
+    expect receive("ann") == too_still
+  })
+}
+
+test "a line may have 512 bytes, and no more" with scenarios {
+  with_server(() => {
+    join("mossy", "ann")
+    text = "x".repeat(512 - "chat ".size)
+    expect send("ann", "chat {text}") == "<ann> {text}\n\n"
+    expect send("ann", "chat {text}x") == "That line is over 512 bytes. Goodbye.\n\n"
   })
 }
 

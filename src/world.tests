@@ -1,5 +1,36 @@
 fn seat_in(village: Name) -> Seat { Seat { village, name: "ann" } }
 
+test "a guest may fall 64 KB behind, and is sent nothing after the goodbye" {
+  var world = World { seed: 0 }, tx = Tx.for_test()
+  seat = seat_in("mossy")
+  world.join(edit tx, seat)
+  _ = world.take_outbox(seat)
+  for _ in 0..64 { world.tell(edit tx, seat, "x".repeat(1022)) }
+  expect not world.outboxes.at(seat).is_last
+
+  for _ in 0..2 { world.tell(edit tx, seat, "x") }
+  outbox = world.take_outbox(seat)
+  expect outbox.is_last and outbox.text[65_536..] == "You fell too far behind. Goodbye.\n\n"
+}
+
+// Such a village would have no guest to leave it, so it would never be forgotten.
+test "a join that's refused founds no village" with Shared = new(0) {
+  seat = Seat { village: "mossy", name: "mott" }
+  expect shared_state.change(Shared, (state, tx) => state.join(edit tx, seat)) fails :name_taken
+  expect shared_state.read(Shared, state => state.villages.size()) == 0
+}
+
+test "a village isn't deserted until its last guest has gone" {
+  var world = World { seed: 0 }, tx = Tx.for_test()
+  (ann, bob) = (seat_in("mossy"), Seat { village: "mossy", name: "bob" })
+  for seat in [ann, bob] { world.join(edit tx, seat) }
+  world.leave(edit tx, ann)
+  expect world.deserted.pop_front() is none
+  world.leave(edit tx, bob)
+  expect world.deserted.pop_front() == "mossy"
+  expect world.outboxes.size() == 0
+}
+
 test "a full server forgets the village that's been empty longest, and never one with a guest" {
   set_time_limit(120s)
   var world = World { seed: 0 }, tx = Tx.for_test()
