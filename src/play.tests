@@ -1,3 +1,4 @@
+import ./chores { Board }
 import ./command
 import ./crowd { Local }
 
@@ -116,6 +117,17 @@ test "everyone hears of a chore that's done, and the board shows it" {
     == "[x] tune the statues with embers"
 }
 
+test "each guest carries their own pearls, in whichever body" {
+  var village = visited()
+  _ = do_a_chore(edit village)
+  expect enter(edit village, "bob", "me")["bob"].ends_with("You carry 0 pearls.\n")
+  _ = depart(edit village, "bob")
+  expect enter(edit village, "cat", "look")["cat"]
+    .contains("Body 2 was left in the village, with 0 pearls.")
+  expect enter(edit village, "cat", "wear 2")["ann"] == "cat walks up to the village in body 2.\n"
+  expect enter(edit village, "cat", "home")["cat"] == "You swim home with 0 pearls.\n"
+}
+
 test "at high water, whoever spent a fin is stranded" {
   var village = visited()
   _ = do_a_chore(edit village)
@@ -163,11 +175,26 @@ test "the tide turns early once everyone is home, and waits for a body that was 
   ]
 }
 
-test "the village's best haul outlasts smaller ones" {
+test "each tide has new chores, and shows everyone the beach" {
+  var village = visited()
+  var boards: List<Board> = [village.board]
+  _ = enter(edit village, "bob", "home")
+  for _ in 0..3 {
+    told = enter(edit village, "ann", "home")
+    for name in ["ann", "bob", "cat"] { expect told[name].ends_with("\n{views.beach(village)}\n") }
+    expect not boards.has(village.board)
+    boards.push(village.board)
+    _ = enter(edit village, "ann", "wear 1")
+  }
+}
+
+test "the village's best haul outlasts smaller ones, and its guests" {
   var village = visited()
   _ = do_a_chore(edit village)
   _ = enter(edit village, "ann", "ask mott back")
   for name in ["ann", "bob"] { _ = enter(edit village, name, "home") }
+  for name in ["ann", "bob", "cat"] { _ = depart(edit village, name) }
+  _ = arrive(edit village, "cat")
   for tide in 2..=3 {
     _ = enter(edit village, "cat", "wear 3")
     ending = enter(edit village, "cat", "home")["cat"]

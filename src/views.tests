@@ -12,6 +12,36 @@ test "a portrait shows each limb at its socket" {
   ]
 }
 
+expect portrait(Body { limbs: [:sail; 6] }).contains("( - - )")
+
+test "each column of limbs is headed by its socket" {
+  expect beach(Village(0, "mossy")).lines()[1..3] == [
+    "   CROWN       LEFT       RIGHT       CHEST       BACK        TAIL",
+    "1  whip-fin    sail-fin   glow-stalk  eye-stalk   hook-claw   hook-claw",
+  ]
+}
+
+test "a seventh guest is told that no body is free" {
+  var village = Village(0, "mossy")
+  for number in 1..=6 {
+    village.arrive("v{number}")
+    village.wear("v{number}", number)
+  }
+
+  expect beach(village) == "No body is free just now.\nTide [................] 16 exchanges left"
+}
+
+test "the board says what each chore pays, and what its helper needs" {
+  expect chore_list(Village(0, "mossy").board).lines().chunks(3).map(three => three[2].trim()) == [
+    "2 pearls; the helper needs two stalks",
+    "2 pearls; the helper needs two stalks",
+    "3 pearls; the helper needs a claw",
+    "3 pearls; the helper needs two claws",
+    "4 pearls; the helper needs two fins",
+    "5 pearls; the helper needs a claw",
+  ]
+}
+
 test "a body that's taken moves from the beach to the square" {
   var village = Village(0, "mossy")
   village.arrive("ann")

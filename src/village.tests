@@ -136,6 +136,19 @@ fn Village.prepare(edit self, name: Name, request: Sentence) -> List<Socket>? {
   sockets
 }
 
+test "only the chore that clears the board is called the last" {
+  var village = visited()
+  left_over = each(0, 1)
+  for index, chore in copy village.board.chores {
+    if index >= left_over and index != 2 { _ = village.board.complete(chore.request) }
+  }
+
+  _ = village.prepare("ann", village.board.chores[2].request)
+  [told, ..] = transcript(village, ["ask mott back left crown"]) else panic("ann is told")
+  expect told.contains("GONG!")
+  expect told.contains("That was the last chore!") == (left_over == 0)
+}
+
 test "a chore pays its speaker once, and only if the helper is able" {
   var paid = 0, unpaid = 0
   for seed in 0..100 {
