@@ -20,6 +20,38 @@ expect parse("join mossy {"a".repeat(21)}") fails :bad_name
 expect parse("chat one\rtwo") fails :unprintable
 expect parse([0xff]) fails :unprintable
 
+test "a word that stands alone is its own command, and a slip after it isn't obeyed" {
+  (word, request) = each<(Str, Request)>(
+    ("me", :play(:me)),
+    ("look", :play(:look)),
+    ("chores", :play(:chores)),
+    ("withdraw", :play(:withdraw)),
+    ("watch", :play(:watch)),
+    ("notes", :play(:notes)),
+    ("home", :play(:home)),
+    ("quit", :quit),
+  )
+  expect parse(word) == request
+  expect parse("{word} later") fails :usage(_)
+}
+
+test "a name has up to twenty letters, digits and hyphens, and nothing else" {
+  expect parse("join mossy {"a".repeat(20)}") == :join("mossy", "a".repeat(20))
+  for code in 33..127 {
+    name = "{Char(u8(code))}"
+    if "abcdefghijklmnopqrstuvwxyz0123456789-".contains(name.lower_ascii()) {
+      expect parse("join mossy {name}") is :join(_, parsed) and parsed == name.lower_ascii()
+    } else {
+      expect parse("join mossy {name}") fails :bad_name
+    }
+  }
+}
+
+test "chat can't break a line, or steer another player's terminal" {
+  control = each("\n", "\u{0}", "\u{8}", "\u{1b}", "\u{7f}", "\u{85}", "\u{9b}", "\u{202e}")
+  expect parse("chat one{control}two") fails :unprintable
+}
+
 test "any line is understood or refused" (line: List<u8>) {
   _ = parse(line) catch _ { return }
 }

@@ -54,6 +54,21 @@ test "a mistake is explained, and the player can go on" with scenarios {
   })
 }
 
+test "help, rules, a blank line and quit work alike before and after joining" with scenarios {
+  with_server(() => {
+    _ = receive("ann")
+    if each(false, true) { join("mossy", "ann") }
+    for (line, start) in [("help", "join VILLAGE NAME "), ("rules", "HOW TO PLAY\n")] {
+      text = send("ann", line)
+      expect text.starts_with(start) and text.ends_with("\n\n") and text.count("\n\n") == 1
+    }
+
+    expect send("ann", " ") == ""
+    reply = write_bytes("ann", "quit\nhelp\n", 1s)
+    expect reply.bytes() == "Goodbye.\n\n" and reply.is_closed()
+  })
+}
+
 test "one of those who want a name at once gets it" with scenarios {
   with_server(() => {
     replies = simulate(only: [], () => tasks.map_index(3, i => send("c{i}", "join mossy ann")))
@@ -185,6 +200,23 @@ test "a limb that's wanted three ways at once goes one way" with scenarios {
     expect after.contains("14 exchanges left")
     for socket in 0..6 { expect column(after, socket) == column(before, socket) }
     expect column(after, 0).size == 8
+  })
+}
+
+test "an offer that's accepted as it's replaced swaps only what was shown" with scenarios {
+  with_server(() => {
+    for index, name in ["ann", "bob"] { go_ashore(name, index + 1) }
+    _ = send("ann", "offer bob back")
+    _ = receive("bob")
+    lines = [("ann", "offer bob crown"), ("bob", "accept 1")]
+    replies = simulate(only: [], () => tasks.map(lines, ((name, line)) => send(name, line)))
+    was_refused = replies[1].contains("You have no such offer.")
+    expect replies[1].contains("ann speaks to bob:") != was_refused
+
+    _ = receive("bob")
+    body = send("bob", "me")
+    expect body.contains("crown: glow-stalk")
+    expect body.contains(if was_refused { "back: whip-fin" } else { "back: hook-claw" })
   })
 }
 

@@ -34,7 +34,7 @@ test "a village isn't deserted until its last guest has gone" {
 test "a full server forgets the village that's been empty longest, and never one with a guest" {
   set_time_limit(120s)
   var world = World { seed: 0 }, tx = Tx.for_test()
-  for i in 0..max_villages { world.join(edit tx, seat_in("v{i}")) }
+  for i in 0..10_000 { world.join(edit tx, seat_in("v{i}")) }
   expect world.join(edit tx, seat_in("new")) fails :server_full
 
   tongue = world.villages.at("v5").language
