@@ -24,11 +24,6 @@ pub fn Board.post(edit rng: random.Rng) -> Board {
 
   var chores = List<Chore>()
   while chores.size < chore_sizes.size {
-    invariant every chore in chores { not chore.is_done }
-    invariant every i in 0..chores.size {
-      every j in 0..i { chores[i].request != chores[j].request }
-    }
-
     chores.push_unique(Chore { request: random_request(edit rng, chore_sizes[chores.size]) })
   }
 

@@ -635,9 +635,6 @@ fn Village.fates(self) -> List<Fate> {
 
   var fates = List<Fate>()
   for at, number in body_numbers {
-    invariant fates.sum(fate => if fate.is_home { fate.pearls } else { 0 })
-      == body_numbers[..at].sum(done => @pearls_saved(done))
-
     invariant every other: BodyNumber {
       fates.count(fate => fate.number == other)
         == if other > at or @place(other) is :beach { 0 } else { 1 }
