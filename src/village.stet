@@ -119,8 +119,9 @@ pub type Village {
     }
   }
 
-  // The best haul never falls.
+  // The best haul never falls, and only the end of a tide raises it.
   claim every method { @best_haul >= old @best_haul }
+  claim every method except [turn_tide_if_due] { @best_haul == old @best_haul }
 
   // Nobody makes an offer in another guest's name.
   claim every method except [offer] {
@@ -145,6 +146,11 @@ spec fn is_worn(places: [Place; 6], name: Name) -> Bool {
 
 // The same seed and name always found the same village.
 pub fn Village.new(seed: Int, name: Name) -> Village {
+  claim result.water == 0 and result.best_haul == 0 and result.offers.is_empty()
+  claim every number: BodyNumber {
+    result.place(number) is :beach and result.pearls(number) == 0
+  }
+
   var rng = random.new(sha256.sha256("{seed} {name}").load_le64(0))
   Village {
     name,
