@@ -252,3 +252,21 @@ test "a request that's cut off swaps nothing" with scenarios {
     expect send("ann", "look") == before
   })
 }
+
+test "a flood of chat doesn't take a guest's body and pearls from her" with scenarios {
+  with_server(() => {
+    go_ashore("ann", 1)
+    _ = exchange("ann", "move left back\nmove left crown\nmove left chest\n")
+    expect send("ann", "ask mott back left crown").contains("ann earns 3 pearls")
+
+    // She reads all that she's sent, but not as fast as mal can write.
+    join("mossy", "mal")
+    for _ in 0..3 {
+      for _ in 0..8 { _ = exchange("mal", "chat {"x".repeat(500)}\n".repeat(50)) }
+      for name in ["ann", "mal"] { _ = receive(name) }
+      expect send("mal", "wear 1") == "That body isn't free.\n\n"
+    }
+
+    expect send("ann", "me").ends_with("You carry 3 pearls.\n\n")
+  })
+}
