@@ -270,3 +270,45 @@ test "a flood of chat doesn't take a guest's body and pearls from her" with scen
     expect send("ann", "me").ends_with("You carry 3 pearls.\n\n")
   })
 }
+
+// The ways in which one guest can cause news for another.
+type Nuisance = chat | offers | requests | watching | swimming | rejoining
+
+const pest = "the-longest-of-names"
+
+// Has the pest cause more news than the network and an outbox can hold between them.
+fn pester(nuisance: Nuisance) {
+  (lines, times) = match nuisance {
+    :chat => ("chat {"x".repeat(500)}", 300)
+    :offers => ("wear 2\noffer ann crown left right chest back tail\nwithdraw", 500)
+    :requests => ("wear 2\nask mott tail", 1000)
+    :watching => ("wear 2\nwatch", 1000)
+    :swimming => ("wear 2\nhome", 200)
+    :rejoining => {
+      for _ in 0..1800 {
+        close(pest)
+        _ = send(pest, "join mossy {pest}")
+      }
+
+      return
+    }
+  }
+
+  for _ in 0..times / 100 { _ = exchange(pest, "{lines}\n".repeat(100)) }
+}
+
+test "nothing that another guest does ends a visit before its hour of silence" with scenarios {
+  (nuisance, pause) = (each(Nuisance.all), each(1s, 50m))
+  with_server(() => {
+    join("mossy", pest)
+
+    // If she were ashore, the pest's swim wouldn't turn the tide.
+    if nuisance is :swimming { join("mossy", "ann") } else { go_ashore("ann", 1) }
+    pester(nuisance)
+    wait(pause, jumps: 5)
+
+    expect receive("ann").size > 120_000
+    expect send("ann", "chat still here") == "<ann> still here\n\n"
+    expect receive(pest).ends_with("<ann> still here\n\n")
+  })
+}
