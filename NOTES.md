@@ -20,6 +20,7 @@ SPEC.md is a short brief. These are the readings that the owner is likeliest to 
 5. No other visitor gets my limbs unless I agreed to that very exchange.
 6. A chore is paid for once, and only when it was really asked for and done.
 7. Nobody gets home, or gets a pearl home, without the fins to swim.
+8. Nothing that another guest does can disconnect me.
 
 ## Other rules
 - Every message from the server ends with an empty line, and has none inside it.
@@ -42,5 +43,8 @@ SPEC.md is a short brief. These are the readings that the owner is likeliest to 
   made, and it ends when either guest goes home or disconnects, or the tide turns.
 - The server keeps 10,000 villages. To make room it forgets the one that has been empty longest,
   which keeps its language but starts afresh.
-- A connection is closed after a line of over 512 bytes, after falling 64 KB behind, or after
-  silence: five minutes before joining, and an hour after.
+- A guest who falls 64 KB behind misses news of the others until they've caught up, and is told so.
+  Their own lines are always answered.
+- A connection is closed after a line of over 512 bytes, or after silence: five minutes before
+  joining, and an hour after. So is one that stops reading what it's sent: for a minute before
+  joining, and an hour after.

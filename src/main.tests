@@ -134,7 +134,7 @@ test "a line may have 512 bytes, and no more" with scenarios {
   })
 }
 
-test "a guest who stops reading holds nobody up, and is dropped" with scenarios {
+test "a guest who stops reading holds nobody up, and is dropped after an hour" with scenarios {
   with_server(() => {
     join("mossy", "deaf")
     join("mossy", "ann")
@@ -143,8 +143,21 @@ test "a guest who stops reading holds nobody up, and is dropped" with scenarios 
       expect exchange("ann", "chat {text}\n".repeat(50)) == "<ann> {text}\n\n".repeat(50)
     }
 
-    expect receive("deaf").ends_with("You fell too far behind. Goodbye.\n\n")
+    wait(59m, jumps: 5)
+    expect send("ann", "chat still here") == "<ann> still here\n\n"
+    wait(2m)
     expect receive("ann") == "deaf has gone.\n\n"
+  })
+}
+
+test "a shutdown isn't held up by a guest who has stopped reading" with scenarios {
+  with_server(() => {
+    for name in ["ann", pest] { join("mossy", name) }
+    pester(:chat)
+    since = checkpoint()
+    send_sigterm()
+    expect since.exit_codes() == [0]
+    expect checkpoint().at - since.at < 5000
   })
 }
 
@@ -307,7 +320,7 @@ test "nothing that another guest does ends a visit before its hour of silence" w
     pester(nuisance)
     wait(pause, jumps: 5)
 
-    expect receive("ann").size > 120_000
+    expect receive("ann").count("missed some news") == 1
     expect send("ann", "chat still here") == "<ann> still here\n\n"
     expect receive(pest).ends_with("<ann> still here\n\n")
   })

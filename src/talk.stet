@@ -64,11 +64,11 @@ fn join(seat: Seat) -> Member fails Refusal {
 // From here on, every reply goes through the outbox, to keep it in order with the village's news.
 fn visit(edit connection: listener.Connection, seat: Seat) {
   connection.idle_timeout = guest_idle_timeout
+  connection.write_timeout = guest_idle_timeout  // Or else a flood of news would cut that short.
   var has_quit = false
   loop {
-    outbox = shared_state.change(Shared, (state, _) => state.take_outbox(seat))
-    connection.send(outbox.text)
-    if outbox.is_last or has_quit { return }
+    connection.send(shared_state.change(Shared, (state, _) => state.take_outbox(seat)))
+    if has_quit { return }
 
     connection.mark_idle()
     line = connection.read_line_or(
@@ -78,7 +78,7 @@ fn visit(edit connection: listener.Connection, seat: Seat) {
     ) else continue
 
     has_quit = obey(seat, line) catch refusal {
-      tell(seat, refusal.explain())
+      reply(seat, refusal.explain())
       false
     }
   }
@@ -89,9 +89,9 @@ fn obey(seat: Seat, line: [u8]) -> Bool fails Refusal {
   request = command.parse(line)
   match request {
     :blank => {}
-    :rules => tell(seat, help.rules())
-    :help => tell(seat, help.commands())
-    :quit => tell(seat, "Goodbye.")
+    :rules => reply(seat, help.rules())
+    :help => reply(seat, help.commands())
+    :quit => reply(seat, "Goodbye.")
     :join(_, _) => fail Refusal.already_joined
     :play(order) => shared_state.change(Shared, (state, tx) => state.run(edit tx, seat, order))
   }
@@ -99,8 +99,8 @@ fn obey(seat: Seat, line: [u8]) -> Bool fails Refusal {
   request is :quit
 }
 
-fn tell(seat: Seat, text: Str) {
-  shared_state.change(Shared, (state, tx) => state.tell(edit tx, seat, text))
+fn reply(seat: Seat, text: Str) {
+  shared_state.change(Shared, (state, _) => state.reply(seat, text))
 }
 
 pub fn send_goodbye(socket: net.Conn, reason: listener.EndReason) {

@@ -9,14 +9,15 @@ import ./refusal { Refusal }
 import ./village { Village }
 
 const max_villages = 10_000
-pub const max_outbox_size = 64 << 10  // A guest who falls further behind is disconnected.
+pub const max_outbox_size = 64 << 10  // A guest who falls further behind misses news.
+const missed_news = "You fell too far behind, and missed some news. Try: me, look, chores, notes"
 const output_added = tasks.Notify.new()
 
 // Identifies a connected guest.
 pub data Seat { village: Name, name: Name }
 
-// What a guest has yet to be sent. If `is_last` is set, the connection ends after that.
-pub data Outbox { text: Text = "", is_last: Bool = false }
+// What a guest has yet to be sent. Once it's full, it takes no more news until it has been emptied.
+data Outbox { text: Text = "", is_full: Bool = false }
 
 pub shared port Shared = SharedState<World>
 
@@ -46,7 +47,7 @@ pub fn World.join(edit self, edit tx: Tx, seat: Seat) {
   @deserted.remove(seat.village)
   messages = play.arrive(edit @villages.at_to_edit(seat.village), seat.name)
   @outboxes.put(seat, Outbox {})
-  @deliver(edit tx, seat.village, messages)
+  @deliver(edit tx, seat, messages)
 }
 
 // A village that's forgotten to make room gets the same language if it's founded again.
@@ -62,30 +63,42 @@ pub fn World.leave(edit self, edit tx: Tx, seat: Seat) {
   messages = play.depart(edit @villages.at_to_edit(seat.village), seat.name)
   @outboxes.remove(seat)
   if @villages.at(seat.village).guests.is_empty() { @deserted.push_back(seat.village) }
-  @deliver(edit tx, seat.village, messages)
+  @deliver(edit tx, seat, messages)
 }
 
 pub fn World.run(edit self, edit tx: Tx, seat: Seat, command: Command) {
   messages = play.run(edit @villages.at_to_edit(seat.village), seat.name, command)
-  @deliver(edit tx, seat.village, messages)
+  @deliver(edit tx, seat, messages)
 }
 
-fn World.deliver(edit self, edit tx: Tx, village: Name, messages: [Message]) {
+fn World.deliver(edit self, edit tx: Tx, actor: Seat, messages: [Message]) {
   for message in messages {
-    @tell(edit tx, Seat { village, name: message.to }, message.text)
+    if message.to == actor.name {
+      @reply(actor, message.text)
+    } else {
+      @pass_on(edit tx, Seat { village: actor.village, name: message.to }, message.text)
+    }
   }
 }
 
-pub fn World.tell(edit self, edit tx: Tx, seat: Seat, text: Str) {
-  if @outboxes.at(seat).is_last { return }
+// Answers a guest's own line. It needs no limit and no doorbell, since the guest's connection
+// empties the outbox before it reads another.
+pub fn World.reply(edit self, seat: Seat, text: Str) {
+  @outboxes.at_to_edit(seat).text.add(framed(text))
+}
+
+// Tells a guest what another has done. Others decide how much of that there is, so too much of it
+// mustn't cost the guest their place.
+fn World.pass_on(edit self, edit tx: Tx, seat: Seat, news: Str) {
+  if @outboxes.at(seat).is_full { return }
   edit outbox = @outboxes.at_to_edit(seat)
-  outbox.is_last = outbox.text.size + text.size > max_outbox_size
-  outbox.text.add(framed(if outbox.is_last { "You fell too far behind. Goodbye." } else { text }))
+  outbox.is_full = outbox.text.size + news.size > max_outbox_size
+  outbox.text.add(framed(if outbox.is_full { missed_news } else { news }))
   tx.wake_all(seat.doorbell())
 }
 
 pub fn World.has_output(self, seat: Seat) -> Bool { not @outboxes.at(seat).text.is_empty() }
 
-pub fn World.take_outbox(edit self, seat: Seat) -> Outbox {
-  replace(edit @outboxes.at_to_edit(seat), Outbox {})
+pub fn World.take_outbox(edit self, seat: Seat) -> Text {
+  replace(edit @outboxes.at_to_edit(seat), Outbox {}).text
 }

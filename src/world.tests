@@ -1,16 +1,33 @@
 fn seat_in(village: Name) -> Seat { Seat { village, name: "ann" } }
 
-test "a guest may fall 64 KB behind, and is sent nothing after the goodbye" {
+const missed = "You fell too far behind, and missed some news. Try: me, look, chores, notes\n\n"
+
+test "a guest may fall 64 KB behind, and then misses all news until she has caught up" {
   var world = World { seed: 0 }, tx = Tx.for_test()
   seat = seat_in("mossy")
   world.join(edit tx, seat)
   _ = world.take_outbox(seat)
-  for _ in 0..64 { world.tell(edit tx, seat, "x".repeat(1022)) }
-  expect not world.outboxes.at(seat).is_last
+  for _ in 0..64 { world.pass_on(edit tx, seat, "x".repeat(1022)) }
+  expect not world.outboxes.at(seat).is_full
 
-  for _ in 0..2 { world.tell(edit tx, seat, "x") }
-  outbox = world.take_outbox(seat)
-  expect outbox.is_last and outbox.text[65_536..] == "You fell too far behind. Goodbye.\n\n"
+  for _ in 0..2 { world.pass_on(edit tx, seat, "x") }
+  expect world.take_outbox(seat)[65_536..] == missed
+  world.pass_on(edit tx, seat, "y")
+  expect world.take_outbox(seat) == "y\n\n"
+}
+
+test "a guest who is missing news is still answered, and is told where the gap is" {
+  var world = World { seed: 0 }, tx = Tx.for_test()
+  (ann, mal) = (seat_in("mossy"), Seat { village: "mossy", name: "mal" })
+  for seat in [mal, ann] { world.join(edit tx, seat) }
+  _ = world.take_outbox(ann)
+
+  // Each of these is 512 bytes as it's sent.
+  text = "x".repeat(504)
+  for _ in 0..300 { world.run(edit tx, mal, :chat(text)) }
+  world.run(edit tx, ann, :chat("stop"))
+  world.run(edit tx, mal, :chat("no"))
+  expect world.take_outbox(ann) == "{"<mal> {text}\n\n".repeat(128)}{missed}<ann> stop\n\n"
 }
 
 // Such a village would have no guest to leave it, so it would never be forgotten.
