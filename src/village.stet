@@ -128,6 +128,11 @@ pub type Village {
     every offer in @offers { (old @offers).has(offer) }
   }
 
+  // **An offer stands until one of these ends it,** and each says which offers it ends.
+  claim every pub method except [offer, withdraw, accept, depart, swim_home, turn_tide_if_due] {
+    @offers == old @offers
+  }
+
   // **An offer's number is never used again,** so accepting one can't agree to another.
   claim every method { @offers_made >= old @offers_made }
   claim every offer in @offers { offer.number <= @offers_made }
@@ -175,6 +180,8 @@ pub fn Village.depart(edit self, name: Name) {
     was = (old self).place(number)
     if was == :worn(name) { @place(number) is :abandoned } else { @place(number) == was }
   }
+
+  claim every offer in old @offers { offer.from == name or offer.to == name or @offers.has(offer) }
 
   @drop_offers(name)
   if @worn_by(name) is some(number) { @places[number - 1] = :abandoned }
@@ -479,6 +486,8 @@ pub fn Village.accept(edit self, name: Name, number: Int) -> Offer {
     every offer in @offers { offer.number != number }
   }
 
+  claim every offer in old @offers { offer.number == number or @offers.has(offer) }
+
   // **Both agreed to this very exchange,** with the limbs that they still had.
   claim if succeeds {
     (old @offers).has(result)
@@ -518,6 +527,7 @@ fn Village.drop_offers(edit self, name: Name) {
 pub fn Village.swim_home(edit self, name: Name) -> Int {
   claim succeeds == (old self).can(name, :swim)
   claim if fails { identical(self, old self) }
+  claim every offer in old @offers { offer.from == name or offer.to == name or @offers.has(offer) }
   claim if succeeds {
     every number: BodyNumber {
       was = (old self).place(number)
