@@ -94,6 +94,11 @@ pub type Village {
     }
   }
 
+  // **No two guests have one name,** since a name is what gives a guest their body and offers.
+  claim every i in 0..@guests.size {
+    every j in 0..i { @guests[i].name != @guests[j].name }
+  }
+
   // Nobody wears two bodies.
   claim every one: BodyNumber {
     every other: BodyNumber {
@@ -169,6 +174,9 @@ pub fn Village.new(seed: Int, name: Name) -> Village {
 // ## Guests
 
 pub fn Village.arrive(edit self, name: Name) {
+  claim if fails { identical(self, old self) }
+  claim if succeeds { @guests == old @guests + [Guest { name, notes: [] }] }
+
   is_taken = Local.from_name(name) is not none or @guests.any(guest => guest.name == name)
   if is_taken { fail Refusal.name_taken }
   if @guests.size >= max_guests { fail Refusal.village_full }
@@ -176,6 +184,8 @@ pub fn Village.arrive(edit self, name: Name) {
 }
 
 pub fn Village.depart(edit self, name: Name) {
+  claim every guest in @guests { guest.name != name and (old @guests).has(guest) }
+  claim every guest in old @guests { guest.name == name or @guests.has(guest) }
   claim every number: BodyNumber {
     was = (old self).place(number)
     if was == :worn(name) { @place(number) is :abandoned } else { @place(number) == was }
