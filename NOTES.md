@@ -11,6 +11,22 @@ SPEC.md is a short brief. These are the readings that the owner is likeliest to 
   shares.
 - **Is the meaning in what's given, or in what comes back too?** Only in what the speaker gives.
   Otherwise nobody could say a thing without first finding a listener with the right limbs.
+- **Should a group be able to keep strangers out?** Anyone who knows a village's name may join it.
+  A stranger can strand everyone with 16 quick `watch`es, flood the chat, or pad a chat line so that
+  it wraps and looks like the game's own words. A password for each village would stop that.
+- **Should a body wait for a guest who is cut off?** Anyone may wear it at once, pearls and all, so
+  rule 5 only protects a guest while they're connected. It could be kept for them for a while.
+- **Should groups have to plan more than they do?** The brief says that they must, but a lone player
+  can win a perfect tide, as test/solo.stet does. And `wear` and then `home` gets that player a new
+  tide and new chores for nothing. A shorter tide, or no early end to one, would make fins dearer.
+- **Should an offer show limbs to a guest who can't see?** It does, and it's free. By offering all
+  six sockets before and after, such a guest can work out another visitor's exchange. An offer could
+  take a stalk, but then a blind guest couldn't ask a friend for one.
+- **Should an offer end once limbs have moved?** It's refused with "It takes a new one", but it can
+  be accepted again if the limbs are put back, which its maker may not expect.
+- **Should one address be limited to a few villages?** None is. 10,000 quick visits make the server
+  forget every empty village, and 10,000 open connections stop anyone from founding another. A limit
+  would also hit a school or an office that shares an address.
 
 ## Rules that must always hold
 1. An exchange happens whole or not at all.
