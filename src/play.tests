@@ -328,6 +328,16 @@ test "an offer is no good once either side's limbs have moved" {
   expect enter(edit village, "bob", "accept 1") fails :stale_offer
 }
 
+test "an offer can be accepted once its limbs are put back, as its refusal says" {
+  var village = visited()
+  _ = enter(edit village, "ann", "offer bob back")
+  _ = enter(edit village, "ann", "move back left")
+  expect (enter(edit village, "bob", "accept 1")["bob"] catch refusal { refusal.explain() })
+    == "Limbs have moved since that offer was made. Put them back, and it can be accepted."
+  _ = enter(edit village, "ann", "move back left")
+  expect enter(edit village, "bob", "accept 1")["bob"].starts_with("ann speaks to bob:")
+}
+
 test "an offer ends when it's replaced or withdrawn, or its maker goes home" {
   var village = visited()
   _ = enter(edit village, "ann", "offer bob back")

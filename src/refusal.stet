@@ -38,7 +38,8 @@ pub fn Refusal.explain(self) -> Text {
     :no_such_local => "The locals are oolo, mott, brill, zeb and ixie."
     :no_such_visitor => "No other visitor in the village has that name. For a local, use: ask"
     :no_such_offer => "You have no such offer."
-    :stale_offer => "Limbs have moved since that offer was made. It takes a new one."
+    :stale_offer =>
+      "Limbs have moved since that offer was made. Put them back, and it can be accepted."
     :no_body => "You have no body. Try: look"
     :has_body => "You have a body already."
     :body_taken => "That body isn't free."
