@@ -16,7 +16,9 @@ pub type Command =
   | ask(Local, List<Socket>)
   | offer(Name, List<Socket>)
   | accept(Int)
+  | decline(Int)
   | withdraw
+  | offers
   | watch
   | notes
   | chores
@@ -33,7 +35,9 @@ pub table Verb | form: Str              | purpose: Str {
   ask          | "ask LOCAL SOCKET..."  | "speak to a local, by swapping the limbs in those sockets"
   offer        | "offer NAME SOCKET..." | "propose the same to another visitor"
   accept       | "accept NUMBER"        | "agree to an offer"
+  decline      | "decline NUMBER"       | "turn one down, even if you've accepted it"
   withdraw     | "withdraw"             | "take your offer back"
+  offers       | "offers"               | "list your open offers, and who has yet to accept"
   notes        | "notes"                | "list the requests you've seen, and what they meant"
   home         | "home"                 | "swim back to the boat with your pearls (takes two fins)"
   chat         | "chat TEXT"            | "talk to the other visitors, in your own language"
@@ -76,7 +80,9 @@ pub fn parse(line: [u8]) -> Request fails Refusal {
     (:chores, []) => :play(:chores)
     (:offer, [name, _, ..]) => :play(:offer(parse_name(name), parse_sockets(words[1..])))
     (:accept, [number]) => :play(:accept(number.to_int() else fail Refusal.usage(verb.form)))
+    (:decline, [number]) => :play(:decline(number.to_int() else fail Refusal.usage(verb.form)))
     (:withdraw, []) => :play(:withdraw)
+    (:offers, []) => :play(:offers)
     (:watch, []) => :play(:watch)
     (:home, []) => :play(:home)
     (:notes, []) => :play(:notes)

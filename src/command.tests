@@ -13,6 +13,8 @@ expect parse("ask mott tail left tail") fails :repeated_socket
 expect parse("offer Bob back") == :play(:offer("bob", [:back]))
 expect parse("accept 12") == :play(:accept(12))
 expect parse("accept 99999999999999999999") fails :usage("accept NUMBER")
+expect parse("decline 12") == :play(:decline(12))
+expect parse("decline it") fails :usage("decline NUMBER")
 expect parse("dance") fails :not_a_command
 expect parse("join mossy") fails :usage("join VILLAGE NAME")
 expect parse("join mossy <ann>") fails :bad_name
@@ -26,6 +28,7 @@ test "a word that stands alone is its own command, and a slip after it isn't obe
     ("look", :play(:look)),
     ("chores", :play(:chores)),
     ("withdraw", :play(:withdraw)),
+    ("offers", :play(:offers)),
     ("watch", :play(:watch)),
     ("notes", :play(:notes)),
     ("home", :play(:home)),

@@ -215,6 +215,24 @@ fn Model.ask(edit self, name: Str, me: Int, local: Local, sockets: [Socket]) {
   }
 }
 
+fn Model.end_proposal(edit self, number: Int, news: Str) {
+  proposal = @proposals.swap_remove(number) else panic("it's open")
+  for name in [proposal.from, proposal.to] { @due[name] = news }
+}
+
+// The entry that `offers` shows this guest, if they're party to the proposal.
+fn Model.entry(self, name: Str, number: Int) -> Text? {
+  Proposal { from, to, sockets, bodies } = @proposals[number]
+  if name != from and name != to { return none }
+  other = if name == from { to } else { from }
+  [
+    "Offer {number}, from {from} to {to}:",
+    "  you'd give  {listed(bodies[@worn[name]], sockets)}",
+    "  you'd get   {listed(bodies[@worn[other]], sockets)}",
+    "Yet to accept: {to}.",
+  ].join("\n")
+}
+
 // Returns false if the command is refused. `overhear` carries out a watch.
 fn Model.allows(edit self, name: Str, command: Command) -> Bool {
   if command is :wear(number) {
@@ -225,7 +243,7 @@ fn Model.allows(edit self, name: Str, command: Command) -> Bool {
     return true
   }
 
-  me = @worn.get(name) else return command is :look | :notes
+  me = @worn.get(name) else return command is :look | :notes | :offers
   match command {
     :look | :watch => return has(@bodies[me], 1, "stalk")
     :move(from, to) => {
@@ -260,16 +278,21 @@ fn Model.allows(edit self, name: Str, command: Command) -> Bool {
       @due[proposal.from] = "{shown}{changes(proposal.bodies[other], @bodies[other])}"
       @trades += 1
     }
+    :decline(number) => {
+      if @proposals.get(number)?.to != name { return false }
+      @end_proposal(number, "{name} declines offer {number}.")
+    }
     :withdraw => {
-      if not @proposals.any((_, proposal) => proposal.from == name) { return false }
-      @proposals.retain((_, proposal) => proposal.from != name)
+      number =
+        @proposals.keys().first_where(number => @proposals[number].from == name) else return false
+      @end_proposal(number, "Offer {number} is withdrawn.")
     }
     :home => {
       if not has(@bodies[me], 2, "fin") { return false }
       @at_home.push(me)
       @take_off(name)
     }
-    :wear(_) | :me | :notes | :chores | :chat(_) => {}
+    :wear(_) | :me | :notes | :offers | :chores | :chat(_) => {}
   }
 
   true
@@ -278,7 +301,7 @@ fn Model.allows(edit self, name: Str, command: Command) -> Bool {
 // Checks the replies to a command that the model has just carried out.
 fn Model.check_told(self, name: Str, command: Command, messages: [Message]) {
   match command {
-    :offer(_, _) =>
+    :offer(_, _) | :decline(_) | :withdraw =>
       expect Map.of(messages, message => (Text(message.to), copy message.text)) == @due
     :ask(_, _) | :watch | :accept(_) => for guest in guests {
       left = 16 - @water
@@ -291,6 +314,11 @@ fn Model.check_told(self, name: Str, command: Command, messages: [Message]) {
       notes = (@notes.get(name) else []).join("\n")
       expect told(messages, name)
         == if notes.is_empty() { "You haven't seen anyone make a request yet." } else { notes }
+    }
+    :offers => {
+      entries = @proposals.keys().sorted().filter_map(number => @entry(name, number)).join("\n")
+      expect told(messages, name)
+        == if entries.is_empty() { "You have no open offers." } else { entries }
     }
     :look => {
       is_ashore = @worn.has(name)
@@ -306,7 +334,7 @@ fn Model.check_told(self, name: Str, command: Command, messages: [Message]) {
       expect limbs_in(told(messages, name)) == in_view.flat_map(body => copy @bodies[body])
     }
     :wear(_) | :me | :move(_, _) => expect limbs_in(told(messages, name)) == @bodies[@worn[name]]
-    :withdraw | :home | :chores | :chat(_) => {}
+    :home | :chores | :chat(_) => {}
   }
 }
 
@@ -344,7 +372,7 @@ fn Model.suggest(self, edit rng: random.Rng, name: Str) -> Command {
     if proposal.to == name and rng.chance(0.5) { return :accept(number) }
   }
 
-  match rng.below(26) {
+  match rng.below(28) {
     0 | 1 | 2 => return :wear(rng.between(1, 6))
     3 => return :watch
     4 => return :look
@@ -355,6 +383,8 @@ fn Model.suggest(self, edit rng: random.Rng, name: Str) -> Command {
     12 => return :ask(local, sockets)
     24 => return :notes
     25 => return :me
+    26 => return :offers
+    27 => return :decline(@proposals_made - rng.below(2))
     else => {}
   }
 

@@ -85,11 +85,13 @@ fn carry_out(edit village: Village, name: Name, command: Command) -> List<Messag
       deal = village.accept(name, number)
       trade_news(village, deal)
     }
+    :decline(number) =>
+      tell_parties(village.decline(name, number), "{name} declines offer {number}.")
     :withdraw => {
       withdrawn = village.withdraw(name)
-      text = "Offer {withdrawn.number} is withdrawn."
-      reply(name, text) + reply(withdrawn.to, text)
+      tell_parties(withdrawn, "Offer {withdrawn.number} is withdrawn.")
     }
+    :offers => reply(name, views.offer_list(village, name))
     :watch => {
       (speaker, talk) = village.watch(name)
       gossip_news(village, speaker.name, talk)
@@ -166,12 +168,10 @@ fn witnessed(village: Village, witness: Name, speaker: Str, talk: Conversation) 
   "{seen}\n{views.reaction(talk)}"
 }
 
-// The two feel each other's limbs, so the terms don't need a stalk.
 fn offer(edit village: Village, name: Name, to: Name, sockets: [Socket]) -> List<Message> {
   made = village.offer(name, to, sockets)
-  (mine, theirs) = (made.from_body.bundle(sockets), made.to_body.bundle(sockets))
-  own = views.terms("You make offer {made.number} to {to}", mine, theirs)
-  other = views.terms("{name} makes you an offer", theirs, mine)
+  own = "You make offer {made.number} to {to}:\n{views.terms(made, name)}"
+  other = "{name} makes you an offer:\n{views.terms(made, to)}"
   reply(name, own) + reply(to, "{other}\nTo agree: accept {made.number}")
 }
 
@@ -209,6 +209,10 @@ fn reply(name: Name, text: Str) -> List<Message> { [Message { to: name, text }] 
 
 fn tell_everyone(village: Village, text: Str) -> List<Message> {
   village.guests.map(guest => Message { to: guest.name, text })
+}
+
+fn tell_parties(offer: Offer, text: Str) -> List<Message> {
+  reply(offer.from, text) + reply(offer.to, text)
 }
 
 // Tells one guest `own`, and the rest `others`.

@@ -293,7 +293,10 @@ fn overheard(outsider: Name, errand: Errand) -> List<Text> {
   }
 
   var heard: List<Text> = [told[outsider]]
-  for line in ["look", "watch", "notes", "me", "chores", "accept 1", "withdraw", "move left tail"] {
+  for line in [
+    "look", "watch", "notes", "me", "chores", "offers", "accept 1", "decline 1", "withdraw",
+    "move left tail",
+  ] {
     heard.push(enter(edit village, outsider, line)[outsider] catch refusal { refusal.explain() })
   }
 
@@ -312,6 +315,37 @@ test "both sides hear that an offer is withdrawn, and nobody else does" {
   expect enter(edit village, "bob", "withdraw") fails :no_such_offer
   expect enter(edit village, "ann", "withdraw")
     == Map.of_pairs([("ann", "Offer 1 is withdrawn.\n"), ("bob", "Offer 1 is withdrawn.\n")])
+}
+
+test "only the guest that an offer was put to can decline it, and both sides are told" {
+  var village = visited()
+  _ = enter(edit village, "ann", "offer bob back")
+  _ = enter(edit village, "bob", "offer ann left")
+  expect enter(edit village, each("ann", "cat"), "decline 1") fails :no_such_offer
+  text = "bob declines offer 1.\n"
+  expect enter(edit village, "bob", "decline 1") == Map.of_pairs([("ann", text), ("bob", text)])
+  expect enter(edit village, "bob", each("accept 1", "decline 1")) fails :no_such_offer
+  expect village.water == 0
+  expect enter(edit village, "ann", "accept 2")["ann"].starts_with("bob speaks to ann:")
+}
+
+test "a guest's list has the offers that they made or were made, each from their own side" {
+  var village = visited()
+  _ = enter(edit village, "ann", "offer bob back")
+  _ = enter(edit village, "bob", "offer ann crown")
+  expect enter(edit village, "ann", "offers")["ann"].lines() == [
+    "Offer 1, from ann to bob:",
+    "  you'd give  back hook-claw",
+    "  you'd get   back whip-fin",
+    "Yet to accept: bob.",
+    "Offer 2, from bob to ann:",
+    "  you'd give  crown whip-fin",
+    "  you'd get   crown glow-stalk",
+    "Yet to accept: ann.",
+  ]
+  expect enter(edit village, "cat", "offers")
+    == Map.of_pairs([("cat", "You have no open offers.\n")])
+  expect village.water == 0
 }
 
 test "an offer is only made to another visitor with a body" {

@@ -4,8 +4,9 @@ import ./chores { Board }
 import ./crowd { BodyNumber, Local }
 import ./english
 import ./limbs { Ability, Body, Bundle, Socket }
+import ./names { Name }
 import ./tide { Fate, Report, high_water }
-import ./village { Conversation, Note, Village }
+import ./village { Conversation, Note, Offer, Village }
 
 // A drawing of a body, and what it can do.
 pub fn portrait(body: Body) -> Text {
@@ -98,8 +99,20 @@ pub fn handover(giver: Str, given: Bundle, returned: Bundle) -> Text {
   "{giver}:\n  given     {listing(given)}\n  returned  {listing(returned)}"
 }
 
-pub fn terms(heading: Str, given: Bundle, returned: Bundle) -> Text {
-  "{heading}:\n  you'd give  {listing(given)}\n  you'd get   {listing(returned)}"
+// The two feel each other's limbs, so the terms don't need a stalk.
+pub fn terms(offer: Offer, viewer: Name) -> Text {
+  (given, returned) = (offer.from_body.bundle(offer.sockets), offer.to_body.bundle(offer.sockets))
+  (mine, theirs) = if viewer == offer.from { (given, returned) } else { (returned, given) }
+  "  you'd give  {listing(mine)}\n  you'd get   {listing(theirs)}"
+}
+
+pub fn offer_list(village: Village, viewer: Name) -> Text {
+  entries = village.offers_of(viewer).map(offer => {
+    heading = "Offer {offer.number}, from {offer.from} to {offer.to}"
+    "{heading}:\n{terms(offer, viewer)}\nYet to accept: {offer.to}."
+  })
+
+  if entries.is_empty() { "You have no open offers." } else { entries.join("\n") }
 }
 
 // Locals never translate. All that can be seen of a meaning is what they do about it.

@@ -134,9 +134,15 @@ pub type Village {
   }
 
   // **An offer stands until one of these ends it,** and each says which offers it ends.
-  claim every pub method except [offer, withdraw, accept, depart, swim_home, turn_tide_if_due] {
-    @offers == old @offers
-  }
+  claim every pub method except [
+    offer,
+    withdraw,
+    decline,
+    accept,
+    depart,
+    swim_home,
+    turn_tide_if_due,
+  ] { @offers == old @offers }
 
   // **An offer's number is never used again,** so accepting one can't agree to another.
   claim every method { @offers_made >= old @offers_made }
@@ -479,6 +485,32 @@ pub fn Village.withdraw(edit self, name: Name) -> Offer {
   @offers.remove(@offers.find_where(offer => offer.from == name) else fail Refusal.no_such_offer)
 }
 
+pub fn Village.decline(edit self, name: Name, number: Int) -> Offer {
+  // **A guest can always end an offer that was put to them,** and no other goes with it.
+  claim succeeds == any offer in old @offers { offer.number == number and offer.to == name }
+  claim if fails { identical(self, old self) }
+  claim if succeeds {
+    (old @offers).has(result)
+      and result.number == number
+      and every offer in @offers { offer.number != number }
+  }
+
+  claim every offer in old @offers { offer.number == number or @offers.has(offer) }
+
+  @offers.remove(@find_offer(name, number))
+}
+
+// The open offers that this guest made, or that were put to them.
+pub fn Village.offers_of(self, name: Name) -> List<Offer> {
+  @offers.filter(offer => offer.from == name or offer.to == name)
+}
+
+// The position of the offer with this number, which must have been put to this guest.
+fn Village.find_offer(self, name: Name, number: Int) -> Int {
+  @offers.find_where(offer => offer.number == number and offer.to == name)
+    else fail Refusal.no_such_offer
+}
+
 pub fn Village.accept(edit self, name: Name, number: Int) -> Offer {
   claim if fails { identical(self, old self) } else { @water == old @water + 1 }
 
@@ -514,8 +546,7 @@ pub fn Village.accept(edit self, name: Name, number: Int) -> Offer {
       )
   }
 
-  index = @offers.find_where(offer => offer.number == number and offer.to == name)
-    else fail Refusal.no_such_offer
+  index = @find_offer(name, number)
   from = @offers[index].from
   if @body(from) != @offers[index].from_body or @body(name) != @offers[index].to_body {
     fail Refusal.stale_offer

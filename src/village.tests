@@ -93,6 +93,7 @@ test "only a request gives any of the language away" (seed: Int) {
     "chores",
     "move left tail",
     "offer bob back left crown",
+    "offers",
     "accept 1",
     "withdraw",
     "ask mott back",
