@@ -2,6 +2,7 @@
 import ./crowd { BodyNumber, Local }
 import ./limbs { Socket }
 import ./names { Name }
+import ./offers { Parts }
 import ./refusal { Refusal }
 
 pub type Request = blank | rules | help | quit | join(village: Name, name: Name) | play(Command)
@@ -15,6 +16,7 @@ pub type Command =
   | move(Socket, Socket)
   | ask(Local, List<Socket>)
   | offer(Name, List<Socket>)
+  | chorus(Local, Parts)
   | accept(Int)
   | decline(Int)
   | withdraw
@@ -24,27 +26,31 @@ pub type Command =
   | chores
   | home
 
-pub table Verb | form: Str              | purpose: Str {
-  join         | "join VILLAGE NAME"    | "sail to a village; friends who name the same one meet"
-  wear         | "wear NUMBER"          | "take one of the bodies on the beach"
-  chores       | "chores"               | "list what the village wants done"
-  me           | "me"                   | "feel your own limbs"
-  look         | "look"                 | "see everyone's limbs (takes a stalk), or the free bodies"
-  move         | "move SOCKET SOCKET"   | "swap two of your own limbs (takes a claw)"
-  watch        | "watch"                | "wait for two locals to talk (takes a stalk)"
-  ask          | "ask LOCAL SOCKET..."  | "speak to a local, by swapping the limbs in those sockets"
-  offer        | "offer NAME SOCKET..." | "propose the same to another visitor"
-  accept       | "accept NUMBER"        | "agree to an offer"
-  decline      | "decline NUMBER"       | "turn one down, even if you've accepted it"
-  withdraw     | "withdraw"             | "take your offer back"
-  offers       | "offers"               | "list your open offers, and who has yet to accept"
-  notes        | "notes"                | "list the requests you've seen, and what they meant"
-  home         | "home"                 | "swim back to the boat with your pearls (takes two fins)"
-  chat         | "chat TEXT"            | "talk to the other visitors, in your own language"
-  rules        | "rules"                | "explain the game"
-  help         | "help"                 | "show this list"
-  quit         | "quit"                 | "disconnect"
+pub table Verb | form: Str                | purpose: Str {
+  join         | "join VILLAGE NAME"      | "sail to a village; friends who name the same one meet"
+  wear         | "wear NUMBER"            | "take one of the bodies on the beach"
+  chores       | "chores"                 | "list what the village wants done"
+  me           | "me"                     | "feel your own limbs"
+  look         | "look"                   | "see everyone's limbs (takes a stalk), or the free bodies"
+  move         | "move SOCKET SOCKET"     | "swap two of your own limbs (takes a claw)"
+  watch        | "watch"                  | "wait for two locals to talk (takes a stalk)"
+  ask          | "ask LOCAL SOCKET..."    | "speak to a local, by swapping the limbs in those sockets"
+  offer        | "offer NAME SOCKET..."   | "propose the same to another visitor"
+  chorus       | "chorus LOCAL PART, ..." | "propose to speak together; a PART is NAME SOCKET..."
+  accept       | "accept NUMBER"          | "agree to an offer or a chorus"
+  decline      | "decline NUMBER"         | "turn one down, even if you've accepted it"
+  withdraw     | "withdraw"               | "take your offer back"
+  offers       | "offers"                 | "list your open offers, and who has yet to accept"
+  notes        | "notes"                  | "list the requests you've seen, and what they meant"
+  home         | "home"                   | "swim back to the boat with your pearls (takes two fins)"
+  chat         | "chat TEXT"              | "talk to the other visitors, in your own language"
+  rules        | "rules"                  | "explain the game"
+  help         | "help"                   | "show this list"
+  quit         | "quit"                   | "disconnect"
 }
+
+// In full, this is too wide for the table above.
+const chorus_form = "chorus LOCAL NAME SOCKET..., NAME SOCKET..."
 
 pub fn parse(line: [u8]) -> Request fails Refusal {
   text = (line.utf8() else fail Refusal.unprintable).replace("\t", " ")
@@ -79,6 +85,11 @@ pub fn parse(line: [u8]) -> Request fails Refusal {
     }
     (:chores, []) => :play(:chores)
     (:offer, [name, _, ..]) => :play(:offer(parse_name(name), parse_sockets(words[1..])))
+    (:chorus, [local, _, ..]) => {
+      listener = Local.from_name(local) else fail Refusal.no_such_local
+      :play(:chorus(listener, parse_parts(lower[local.size..])))
+    }
+    (:chorus, _) => fail Refusal.usage(chorus_form)
     (:accept, [number]) => :play(:accept(number.to_int() else fail Refusal.usage(verb.form)))
     (:decline, [number]) => :play(:decline(number.to_int() else fail Refusal.usage(verb.form)))
     (:withdraw, []) => :play(:withdraw)
@@ -103,4 +114,21 @@ fn parse_sockets(words: [Str]) -> List<Socket> {
   }
 
   sockets
+}
+
+// Reads "ann back, bob left crown".
+fn parse_parts(text: Str) -> Parts {
+  var parts = Parts { givers: [none, none, none, none, none, none] }
+  for part in text.split(',') {
+    words = part.words().list()
+    name = parse_name(words.first() else fail Refusal.usage(chorus_form))
+    if parts.givers.has(name) { fail Refusal.repeated_voice }
+    if words.size == 1 { fail Refusal.silent_voice(name) }
+    for socket in parse_sockets(words[1..]) {
+      if parts.giver(socket) is not none { fail Refusal.repeated_socket }
+      parts.givers[Int(socket)] = name
+    }
+  }
+
+  parts
 }

@@ -11,6 +11,25 @@ expect parse("ask mott") fails :usage("ask LOCAL SOCKET...")
 expect parse("ask bob tail") fails :no_such_local
 expect parse("ask mott tail left tail") fails :repeated_socket
 expect parse("offer Bob back") == :play(:offer("bob", [:back]))
+
+expect parse("Chorus Mott  Ann back,bob left crown")
+  == :play(:chorus(:mott, Parts { givers: ["bob", "bob", none, none, "ann", none] }))
+
+expect parse("chorus mott left back , back left")
+  == :play(:chorus(:mott, Parts { givers: [none, "back", none, none, "left", none] }))
+
+expect parse("chorus mott") fails :usage("chorus LOCAL NAME SOCKET..., NAME SOCKET...")
+expect parse("chorus mott ann back,") fails :usage(_)
+expect parse("chorus mott ann back,, bob left") fails :usage(_)
+expect parse("chorus ann back, bob left") fails :no_such_local
+expect parse("chorus mott ann back bob left") fails :bad_socket
+expect parse("chorus mott ann back back, bob left") fails :repeated_socket
+expect parse("chorus mott ann back, <bob> left") fails :bad_name
+
+expect parse(
+  "chorus mott a crown, b left, c right, d chest, e back, f tail, g tail"
+) fails :repeated_socket
+
 expect parse("accept 12") == :play(:accept(12))
 expect parse("accept 99999999999999999999") fails :usage("accept NUMBER")
 expect parse("decline 12") == :play(:decline(12))

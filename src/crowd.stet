@@ -85,7 +85,7 @@ pub fn Crowd.exchange(edit self, one: Creature, other: Creature, sockets: [Socke
 }
 
 // `own`, but with `other`'s limbs in the named sockets.
-fn mixed(own: Body, other: Body, sockets: [Socket]) -> Body {
+pub fn mixed(own: Body, other: Body, sockets: [Socket]) -> Body {
   var body = copy own
   for socket in Socket.all {
     if sockets.has(socket) { body.limbs[Int(socket)] = other.at(socket) }

@@ -292,7 +292,7 @@ fn Model.allows(edit self, name: Str, command: Command) -> Bool {
       @at_home.push(me)
       @take_off(name)
     }
-    :wear(_) | :me | :notes | :offers | :chores | :chat(_) => {}
+    :chorus(_, _) | :wear(_) | :me | :notes | :offers | :chores | :chat(_) => {}
   }
 
   true
@@ -334,7 +334,7 @@ fn Model.check_told(self, name: Str, command: Command, messages: [Message]) {
       expect limbs_in(told(messages, name)) == in_view.flat_map(body => copy @bodies[body])
     }
     :wear(_) | :me | :move(_, _) => expect limbs_in(told(messages, name)) == @bodies[@worn[name]]
-    :home | :chores | :chat(_) => {}
+    :chorus(_, _) | :home | :chores | :chat(_) => {}
   }
 }
 

@@ -3,10 +3,11 @@ import ./command { Command }
 import ./english
 import ./limbs { Body, Socket }
 import ./names { Name }
+import ./offers { Offer, Trade }
 import ./refusal { Refusal }
 import ./tide { high_water }
 import ./views
-import ./village { Conversation, Offer, Village }
+import ./village { Conversation, Village }
 
 const unseen = "You hear limbs pop out of their sockets, but can't see whose."
 
@@ -81,9 +82,14 @@ fn carry_out(edit village: Village, name: Name, command: Command) -> List<Messag
       request_news(village, name, before, talk)
     }
     :offer(to, sockets) => offer(edit village, name, to, sockets)
+    :chorus(listener, parts) => {
+      made = village.propose(name, listener, parts)
+      proposal_news(village, made)
+    }
     :accept(number) => {
       deal = village.accept(name, number)
-      trade_news(village, deal)
+      :trade(trade) = deal.terms else panic("only a trade can be accepted")
+      trade_news(village, deal.from, trade)
     }
     :decline(number) =>
       tell_parties(village.decline(name, number), "{name} declines offer {number}.")
@@ -170,18 +176,25 @@ fn witnessed(village: Village, witness: Name, speaker: Str, talk: Conversation) 
 
 fn offer(edit village: Village, name: Name, to: Name, sockets: [Socket]) -> List<Message> {
   made = village.offer(name, to, sockets)
-  own = "You make offer {made.number} to {to}:\n{views.terms(made, name)}"
-  other = "{name} makes you an offer:\n{views.terms(made, to)}"
+  own = "You make offer {made.number} to {to}:\n{views.terms(village, made, name)}"
+  other = "{name} makes you an offer:\n{views.terms(village, made, to)}"
   reply(name, own) + reply(to, "{other}\nTo agree: accept {made.number}")
 }
 
-fn trade_news(village: Village, deal: Offer) -> List<Message> {
+fn proposal_news(village: Village, made: Offer) -> List<Message> {
+  made.parties().map(name => {
+    prompt = if name == made.from { "" } else { "\nTo agree: accept {made.number}" }
+    Message { to: name, text: "{views.open_offer(village, made, name)}{prompt}" }
+  })
+}
+
+fn trade_news(village: Village, from: Name, deal: Trade) -> List<Message> {
   claim if succeeds { reaches_everyone(village, result) }
 
   // **It takes a stalk to see two other guests trade.**
   claim if succeeds {
     every message in result {
-      message.to == deal.from
+      message.to == from
         or message.to == deal.to
         or village.can(message.to, :see)
         or message.text == unseen
@@ -189,10 +202,10 @@ fn trade_news(village: Village, deal: Offer) -> List<Message> {
   }
 
   (given, returned) = (deal.from_body.bundle(deal.sockets), deal.to_body.bundle(deal.sockets))
-  seen = views.handover("{deal.from} speaks to {deal.to}", given, returned)
+  seen = views.handover("{from} speaks to {deal.to}", given, returned)
   village.guests.map(guest => {
-    text = if guest.name == deal.from {
-      "{seen}{views.consequences(deal.from_body, village.body(deal.from))}"
+    text = if guest.name == from {
+      "{seen}{views.consequences(deal.from_body, village.body(from))}"
     } else if guest.name == deal.to {
       "{seen}{views.consequences(deal.to_body, village.body(deal.to))}"
     } else if village.can(guest.name, :see) {
@@ -212,7 +225,7 @@ fn tell_everyone(village: Village, text: Str) -> List<Message> {
 }
 
 fn tell_parties(offer: Offer, text: Str) -> List<Message> {
-  reply(offer.from, text) + reply(offer.to, text)
+  offer.parties().map(name => Message { to: name, text })
 }
 
 // Tells one guest `own`, and the rest `others`.

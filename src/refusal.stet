@@ -1,5 +1,6 @@
 // Why a command wasn't carried out. A command that's refused changes nothing.
 import ./limbs { Ability }
+import ./names { Name }
 
 pub type Refusal =
   | not_a_command
@@ -15,6 +16,12 @@ pub type Refusal =
   | repeated_socket
   | no_such_local
   | no_such_visitor
+  | repeated_voice
+  | silent_voice(Name)
+  | too_few_voices
+  | not_a_voice
+  | absent_voice(Name)
+  | too_late_for_chorus
   | no_such_offer
   | stale_offer
   | no_body
@@ -37,6 +44,13 @@ pub fn Refusal.explain(self) -> Text {
     :repeated_socket => "Name each socket only once."
     :no_such_local => "The locals are oolo, mott, brill, zeb and ixie."
     :no_such_visitor => "No other visitor in the village has that name. For a local, use: ask"
+    :repeated_voice => "Name each voice only once."
+    :silent_voice(name) => "Every voice needs a socket, and {name} has none."
+    :too_few_voices =>
+      "A chorus takes two to six voices, with commas between. To speak alone, use: ask"
+    :not_a_voice => "You have to be a voice in your own chorus."
+    :absent_voice(name) => "Every voice must be wearing a body, and {name} isn't."
+    :too_late_for_chorus => "A chorus uses two exchanges, and only one is left."
     :no_such_offer => "You have no such offer."
     :stale_offer =>
       "Limbs have moved since that offer was made. Put them back, and it can be accepted."

@@ -12,6 +12,12 @@ const refusals: List<Refusal> = [
   :repeated_socket,
   :no_such_local,
   :no_such_visitor,
+  :repeated_voice,
+  :silent_voice("bob"),
+  :too_few_voices,
+  :not_a_voice,
+  :absent_voice("bob"),
+  :too_late_for_chorus,
   :no_such_offer,
   :stale_offer,
   :no_body,

@@ -2,7 +2,8 @@
 import ./crowd { BodyNumber }
 import ./names { Name }
 
-pub const high_water = 16  // Every exchange raises the water by one.
+pub const high_water = 16       // Every exchange raises the water by one.
+pub const chorus_exchanges = 2  // A chorus counts as this many, however many speak.
 
 // What became of a body that went up to the village. It has no wearer if it was abandoned.
 pub data Fate { number: BodyNumber, wearer: Name?, pearls: Int, is_home: Bool }

@@ -5,8 +5,9 @@ import ./crowd { BodyNumber, Local }
 import ./english
 import ./limbs { Ability, Body, Bundle, Socket }
 import ./names { Name }
+import ./offers { Chorus, Offer }
 import ./tide { Fate, Report, high_water }
-import ./village { Conversation, Note, Offer, Village }
+import ./village { Conversation, Note, Village }
 
 // A drawing of a body, and what it can do.
 pub fn portrait(body: Body) -> Text {
@@ -99,19 +100,63 @@ pub fn handover(giver: Str, given: Bundle, returned: Bundle) -> Text {
   "{giver}:\n  given     {listing(given)}\n  returned  {listing(returned)}"
 }
 
-// The two feel each other's limbs, so the terms don't need a stalk.
-pub fn terms(offer: Offer, viewer: Name) -> Text {
-  (given, returned) = (offer.from_body.bundle(offer.sockets), offer.to_body.bundle(offer.sockets))
-  (mine, theirs) = if viewer == offer.from { (given, returned) } else { (returned, given) }
-  "  you'd give  {listing(mine)}\n  you'd get   {listing(theirs)}"
+// The parties feel each other's limbs, so only a local's take a stalk.
+pub fn terms(village: Village, offer: Offer, viewer: Name) -> Text {
+  match offer.terms {
+    :trade(trade) => {
+      (given, returned) =
+        (trade.from_body.bundle(trade.sockets), trade.to_body.bundle(trade.sockets))
+      (mine, theirs) = if viewer == offer.from { (given, returned) } else { (returned, given) }
+      "  you'd give  {listing(mine)}\n  you'd get   {listing(theirs)}"
+    }
+    :chorus(chorus) => {
+      outlook = if village.can(viewer, :see) {
+        prospects(chorus, viewer)
+      } else {
+        "You can't see what you'd get."
+      }
+
+      "{parts(chorus, "would give")}\n{outlook}"
+    }
+  }
 }
 
-pub fn offer_list(village: Village, viewer: Name) -> Text {
-  entries = village.offers_of(viewer).map(offer => {
-    heading = "Offer {offer.number}, from {offer.from} to {offer.to}"
-    "{heading}:\n{terms(offer, viewer)}\nYet to accept: {offer.to}."
-  })
+// A line for each voice, as in "ann gave  back sail-fin".
+fn parts(chorus: Chorus, verb: Str) -> Text {
+  chorus.voices()
+    .map(voice => "  {voice.name} {verb}  {listing(chorus.given_by(voice))}")
+    .join("\n")
+}
 
+// What a voice would get from a chorus, and would no longer be able to do.
+fn prospects(chorus: Chorus, name: Name) -> Text {
+  before = (chorus.voices().first_where(voice => voice.name == name)
+    else panic("only a voice is shown the terms")).body
+  after = crowd.mixed(before, chorus.listener_body, chorus.sockets(name))
+  var text = "  you'd get  {listing(chorus.returned_to(name))}"
+  for ability in Ability.all {
+    if before.can(ability) and not after.can(ability) {
+      text.add("\nYou could no longer {ability.name}: that takes {ability.limbs}.")
+    }
+  }
+
+  text
+}
+
+pub fn open_offer(village: Village, offer: Offer, viewer: Name) -> Text {
+  heading = match offer.terms {
+    :trade(trade) => "Offer {offer.number}, from {offer.from} to {trade.to}"
+    :chorus(chorus) =>
+      "Offer {offer.number}, from {offer.from}, is a chorus to {chorus.listener.name}"
+  }
+
+  "{heading}:\n{terms(village, offer, viewer)}\n{awaited(offer)}"
+}
+
+fn awaited(offer: Offer) -> Text { "Yet to accept: {offer.awaited().join(", ")}." }
+
+pub fn offer_list(village: Village, viewer: Name) -> Text {
+  entries = village.offers_of(viewer).map(offer => open_offer(village, offer, viewer))
   if entries.is_empty() { "You have no open offers." } else { entries.join("\n") }
 }
 

@@ -7,8 +7,9 @@ import ./gossip { Gossip }
 import ./language { Language, Sentence }
 import ./limbs { Ability, Body, Bundle, Kind, Socket }
 import ./names { Name }
+import ./offers { Chorus, Offer, Parts, Terms, Trade, Voice }
 import ./refusal { Refusal }
-import ./tide { Fate, Report, high_water }
+import ./tide { Fate, Report, chorus_exchanges, high_water }
 
 const max_guests = 12
 const max_notes = 30
@@ -30,17 +31,6 @@ pub data Conversation {
   response: Response,
   chore: Chore? = none,  // the chore that this got done
 }
-
-// An exchange that one guest has proposed to another. It's only good for the two bodies as they
-// were.
-pub data Offer {
-  number: Int,
-  from: Name,
-  to: Name,
-  sockets: List<Socket>,
-  from_body: Body,
-  to_body: Body,
-} where from != to
 
 // Where one of the visitors' bodies is.
 pub type Place =
@@ -129,13 +119,14 @@ pub type Village {
   claim every method except [turn_tide_if_due] { @best_haul == old @best_haul }
 
   // Nobody makes an offer in another guest's name.
-  claim every method except [offer] {
+  claim every method except [offer, propose, put_forward] {
     every offer in @offers { (old @offers).has(offer) }
   }
 
   // **An offer stands until one of these ends it,** and each says which offers it ends.
   claim every pub method except [
     offer,
+    propose,
     withdraw,
     decline,
     accept,
@@ -153,11 +144,20 @@ pub type Village {
     }
   }
 
-  // An offer ends when either guest leaves their body, so it can't bind the next of that name.
-  claim every offer in @offers { is_worn(@places, offer.from) and is_worn(@places, offer.to) }
+  // An offer ends when any party leaves their body, so it can't bind the next of that name.
+  claim every offer in @offers { are_parties_worn(@places, offer) }
 
 spec fn is_worn(places: [Place; 6], name: Name) -> Bool {
   any number: BodyNumber { places[number - 1] == :worn(name) }
+}
+
+spec fn are_parties_worn(places: [Place; 6], offer: Offer) -> Bool {
+  is_worn(places, offer.from) and match offer.terms {
+    :trade(trade) => is_worn(places, trade.to)
+    :chorus(chorus) => every socket: Socket {
+      if chorus.giver(socket) is some(voice) { is_worn(places, voice.name) }
+    }
+  }
 }
 
 // The same seed and name always found the same village.
@@ -197,7 +197,7 @@ pub fn Village.depart(edit self, name: Name) {
     if was == :worn(name) { @place(number) is :abandoned } else { @place(number) == was }
   }
 
-  claim every offer in old @offers { offer.from == name or offer.to == name or @offers.has(offer) }
+  claim every offer in old @offers { offer.involves(name) or @offers.has(offer) }
 
   @drop_offers(name)
   if @worn_by(name) is some(number) { @places[number - 1] = :abandoned }
@@ -449,10 +449,8 @@ pub fn Village.notes(self, name: Name) -> [Note] {
   guest.notes
 }
 
-// ## Trading with another visitor
+// ## Offers and choruses
 
-// This replaces the guest's earlier offer. Each has a new number, so the other guest can't be
-// tricked into accepting one in place of another.
 pub fn Village.offer(edit self, from: Name, to: Name, sockets: [Socket]) -> Offer {
   claim succeeds == (from != to and @worn_by(from) is not none and @worn_by(to) is not none)
   claim if fails { identical(self, old self) } else { @offers.has(result) }
@@ -460,16 +458,41 @@ pub fn Village.offer(edit self, from: Name, to: Name, sockets: [Socket]) -> Offe
   claim every offer in @offers { (old @offers).has(offer) or (succeeds and offer == result) }
   claim if succeeds {
     result.from == from
-      and result.to == to
-      and result.sockets == sockets
-      and result.from_body == @body(from)
-      and result.to_body == @body(to)
+      and result.terms == :trade(Trade { to, sockets, from_body: @body(from), to_body: @body(to) })
       and result.number == @offers_made == old @offers_made + 1
   }
 
   from_body = @body(from)
   if to == from or @worn_by(to) is none { fail Refusal.no_such_visitor }
-  offer = Offer { number: @offers_made + 1, from, to, sockets, from_body, to_body: @body(to) }
+  @put_forward(from, :trade(Trade { to, sockets, from_body, to_body: @body(to) }))
+}
+
+// Makes a chorus the guest's offer. Proposing it is how that guest agrees to it.
+pub fn Village.propose(edit self, from: Name, listener: Local, parts: Parts) -> Offer {
+  if @worn_by(from) is none { fail Refusal.no_body }
+  if not parts.givers.has(from) { fail Refusal.not_a_voice }
+  if parts.givers.all(giver => giver is none or giver == from) { fail Refusal.too_few_voices }
+
+  var givers: [Voice?; 6] = [none, none, none, none, none, none]
+  for socket in Socket.all {
+    name = parts.giver(socket) else continue
+    if @worn_by(name) is none { fail Refusal.absent_voice(name) }
+    givers[Int(socket)] = Voice { name, body: @body(name) }
+  }
+
+  @check_time_for_chorus()
+  listener_body = @crowd.body(:local(listener))
+  @put_forward(from, :chorus(Chorus { listener, listener_body, givers, agreed: [from] }))
+}
+
+fn Village.check_time_for_chorus(self) {
+  if @water > high_water - chorus_exchanges { fail Refusal.too_late_for_chorus }
+}
+
+// This replaces the guest's earlier offer. Each has a new number, so no other guest can be tricked
+// into accepting one in place of another.
+fn Village.put_forward(edit self, from: Name, take terms: Terms) -> Offer {
+  offer = Offer { number: @offers_made + 1, from, terms }
   @offers_made += 1
   @offers.retain(earlier => earlier.from != from)
   @offers.push(offer)
@@ -487,7 +510,7 @@ pub fn Village.withdraw(edit self, name: Name) -> Offer {
 
 pub fn Village.decline(edit self, name: Name, number: Int) -> Offer {
   // **A guest can always end an offer that was put to them,** and no other goes with it.
-  claim succeeds == any offer in old @offers { offer.number == number and offer.to == name }
+  claim succeeds == any offer in old @offers { offer.number == number and offer.is_put_to(name) }
   claim if fails { identical(self, old self) }
   claim if succeeds {
     (old @offers).has(result)
@@ -502,12 +525,12 @@ pub fn Village.decline(edit self, name: Name, number: Int) -> Offer {
 
 // The open offers that this guest made, or that were put to them.
 pub fn Village.offers_of(self, name: Name) -> List<Offer> {
-  @offers.filter(offer => offer.from == name or offer.to == name)
+  @offers.filter(offer => offer.involves(name))
 }
 
 // The position of the offer with this number, which must have been put to this guest.
 fn Village.find_offer(self, name: Name, number: Int) -> Int {
-  @offers.find_where(offer => offer.number == number and offer.to == name)
+  @offers.find_where(offer => offer.number == number and offer.is_put_to(name))
     else fail Refusal.no_such_offer
 }
 
@@ -517,9 +540,10 @@ pub fn Village.accept(edit self, name: Name, number: Int) -> Offer {
   // A fair offer always goes through, and only once.
   claim if any offer in old @offers {
     offer.number == number
-      and offer.to == name
-      and (old self).body(offer.from) == offer.from_body
-      and (old self).body(name) == offer.to_body
+      and offer.terms is :trade(trade)
+      and trade.to == name
+      and (old self).body(offer.from) == trade.from_body
+      and (old self).body(name) == trade.to_body
   } {
     succeeds
   }
@@ -534,33 +558,33 @@ pub fn Village.accept(edit self, name: Name, number: Int) -> Offer {
   claim if succeeds {
     (old @offers).has(result)
       and result.number == number
-      and result.to == name
-      and (old self).body(result.from) == result.from_body
-      and (old self).body(name) == result.to_body
+      and result.terms is :trade(trade)
+      and trade.to == name
+      and (old self).body(result.from) == trade.from_body
+      and (old self).body(name) == trade.to_body
       and crowd.is_exchange(
         old @crowd,
         @crowd,
         @creature(result.from),
         @creature(name),
-        result.sockets,
+        trade.sockets,
       )
   }
 
   index = @find_offer(name, number)
-  from = @offers[index].from
-  if @body(from) != @offers[index].from_body or @body(name) != @offers[index].to_body {
+  offer = copy @offers[index]
+  :trade(trade) = offer.terms else fail Refusal.no_such_offer
+  if @body(offer.from) != trade.from_body or @body(name) != trade.to_body {
     fail Refusal.stale_offer
   }
 
-  offer = @offers.remove(index)
-  @crowd.exchange(@creature(offer.from), @creature(name), offer.sockets)
+  _ = @offers.remove(index)
+  @crowd.exchange(@creature(offer.from), @creature(name), trade.sockets)
   @water += 1
   offer
 }
 
-fn Village.drop_offers(edit self, name: Name) {
-  @offers.retain(offer => offer.from != name and offer.to != name)
-}
+fn Village.drop_offers(edit self, name: Name) { @offers.retain(offer => not offer.involves(name)) }
 
 // ## Going home
 
@@ -568,7 +592,7 @@ fn Village.drop_offers(edit self, name: Name) {
 pub fn Village.swim_home(edit self, name: Name) -> Int {
   claim succeeds == (old self).can(name, :swim)
   claim if fails { identical(self, old self) }
-  claim every offer in old @offers { offer.from == name or offer.to == name or @offers.has(offer) }
+  claim every offer in old @offers { offer.involves(name) or @offers.has(offer) }
   claim if succeeds {
     every number: BodyNumber {
       was = (old self).place(number)

@@ -94,6 +94,8 @@ test "only a request gives any of the language away" (seed: Int) {
     "move left tail",
     "offer bob back left crown",
     "offers",
+    "chorus mott ann back, bob left crown",
+    "offers",
     "accept 1",
     "withdraw",
     "ask mott back",

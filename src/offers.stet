@@ -1,0 +1,77 @@
+// The exchanges that one guest can put to others. Each is only good for the bodies as they were.
+import ./crowd { Local }
+import ./limbs { Body, Bundle, Socket }
+import ./names { Name }
+
+pub data Offer { number: Int, from: Name, terms: Terms }
+  where terms is not :trade(_) or (terms is :trade(trade) and trade.to != from)
+
+pub type Terms = trade(Trade) | chorus(Chorus)
+
+// An exchange between the guest who offers it and one other.
+pub data Trade { to: Name, sockets: List<Socket>, from_body: Body, to_body: Body }
+
+// Who is to give the limb in each socket, if anyone.
+pub data Parts { givers: [Name?; 6] }
+
+pub data Voice { name: Name, body: Body }
+
+// One sentence that several guests say to a local together.
+pub data Chorus {
+  listener: Local,
+  listener_body: Body,
+  givers: [Voice?; 6],  // by socket, so no socket can have two
+  agreed: List<Name>,
+}
+
+pub fn Offer.is_put_to(self, name: Name) -> Bool {
+  match @terms {
+    :trade(trade) => name == trade.to
+    :chorus(chorus) => name != @from and chorus.has(name)
+  }
+}
+
+pub fn Offer.involves(self, name: Name) -> Bool { name == @from or @is_put_to(name) }
+
+pub fn Offer.parties(self) -> List<Name> {
+  match @terms {
+    :trade(trade) => [@from, trade.to]
+    :chorus(chorus) => chorus.names()
+  }
+}
+
+// Those who have yet to accept.
+pub fn Offer.awaited(self) -> List<Name> {
+  match @terms {
+    :trade(trade) => [trade.to]
+    :chorus(chorus) => chorus.names().filter(name => not chorus.agreed.has(name))
+  }
+}
+
+pub fn Parts.giver(self, socket: Socket) -> read Name? { @givers[Int(socket)] }
+
+pub fn Chorus.giver(self, socket: Socket) -> read Voice? { @givers[Int(socket)] }
+
+pub fn Chorus.has(self, name: Name) -> Bool {
+  @givers.any(giver => giver is some(voice) and voice.name == name)
+}
+
+// Each voice once, in the order of their sockets.
+pub fn Chorus.voices(self) -> List<Voice> {
+  var voices = List<Voice>()
+  for giver in @givers {
+    if giver is some(voice) { voices.push_unique(voice) }
+  }
+
+  voices
+}
+
+pub fn Chorus.names(self) -> List<Name> { @voices().map(voice => voice.name) }
+
+pub fn Chorus.sockets(self, name: Name) -> List<Socket> {
+  Socket.all.filter(socket => @giver(socket) is some(voice) and voice.name == name)
+}
+
+pub fn Chorus.given_by(self, voice: Voice) -> Bundle { voice.body.bundle(@sockets(voice.name)) }
+
+pub fn Chorus.returned_to(self, name: Name) -> Bundle { @listener_body.bundle(@sockets(name)) }
