@@ -1,6 +1,6 @@
 // All the bodies of one village. No other module can move a limb.
 import random
-import ./limbs { Body, Family, Kind, Socket }
+import ./limbs { Body, Bundle, Family, Kind, Socket }
 
 pub type Local = oolo | mott | brill | zeb | ixie
 
@@ -82,6 +82,52 @@ pub fn Crowd.exchange(edit self, one: Creature, other: Creature, sockets: [Socke
   (first, second) = (@body(one), @body(other))
   @bodies[one.index()] = mixed(first, second, sockets)
   @bodies[other.index()] = mixed(second, first, sockets)
+}
+
+// Which of the visitors' bodies, if any, swaps each socket when several speak together.
+pub data Cast { givers: [BodyNumber?; 6] }
+
+pub fn Cast.giver(self, socket: Socket) -> BodyNumber? { @givers[Int(socket)] }
+
+// How many limbs this body gives.
+pub fn Cast.words(self, number: BodyNumber) -> Int { @givers.count(giver => giver == number) }
+
+// **A chorus is whole.** Every socket that has a giver is swapped, and nothing else changes.
+pub spec fn is_joint_exchange(before: Crowd, after: Crowd, cast: Cast, listener: Local) -> Bool {
+  every creature: Creature {
+    every socket: Socket {
+      source: Creature = match cast.giver(socket) {
+        some(number) if creature == :visitor(number) => :local(listener)
+        some(number) if creature == :local(listener) => :visitor(number)
+        else => creature
+      }
+
+      after.body(creature).at(socket) == before.body(source).at(socket)
+    }
+  }
+}
+
+// Returns what the listener was given, and what it returned.
+pub fn Crowd.exchange_jointly(edit self, cast: Cast, listener: Local) -> (Bundle, Bundle) {
+  claim is_joint_exchange(old self, self, cast, listener)
+  claim every socket: Socket {
+    (given, returned) = (result.0.at(socket), result.1.at(socket))
+    match cast.giver(socket) {
+      some(number) => given == (old self).body(:visitor(number)).at(socket)
+        and returned == (old self).body(:local(listener)).at(socket)
+      none => given is none and returned is none
+    }
+  }
+
+  before = @body(:local(listener))
+  for socket in Socket.all {
+    if cast.giver(socket) is some(number) {
+      @exchange(:visitor(number), :local(listener), [socket])
+    }
+  }
+
+  sockets = Socket.all.filter(socket => cast.giver(socket) is not none)
+  (@body(:local(listener)).bundle(sockets), before.bundle(sockets))
 }
 
 // `own`, but with `other`'s limbs in the named sockets.

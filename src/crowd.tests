@@ -31,3 +31,16 @@ test "an exchange swaps the named sockets, and a second one undoes it" {
   crowd.rearrange(:visitor(1), :crown, :tail)
   expect crowd.body(:visitor(1)).limbs == [:glow, :whip, :hook, :comb, :glow, :sail]
 }
+
+test "in a joint exchange, each body swaps only its own sockets" {
+  var crowd = Crowd { bodies: [Body { limbs: [:eye; 6] }; 11] }
+  crowd.bodies[5] = Body { limbs: [:sail; 6] }
+  crowd.bodies[10] = Body { limbs: [:hook; 6] }
+
+  (given, returned) = crowd.exchange_jointly(Cast { givers: [6, 1, none, 6, none, none] }, :ixie)
+  expect given.limbs == [:hook, :sail, none, :hook, none, none]
+  expect returned.limbs == [:eye, :eye, none, :eye, none, none]
+  expect crowd.body(:visitor(1)).limbs == [:sail, :eye, :sail, :sail, :sail, :sail]
+  expect crowd.body(:visitor(6)).limbs == [:eye, :hook, :hook, :eye, :hook, :hook]
+  expect crowd.body(:local(:ixie)).limbs == [:hook, :sail, :eye, :hook, :eye, :eye]
+}
