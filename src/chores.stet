@@ -10,8 +10,11 @@ pub data Chore { request: Sentence, is_done: Bool = false }
 pub fn Chore.pearls(self) -> Int {
   claim result == Role.all.count(role => @request.word(role) is not none)
 
-  @request.size()
+  @share(@request.size())
 }
+
+// What a speaker earns for giving this many of its words.
+pub fn Chore.share(self, words: Int) -> Int { words }
 
 pub type Board { pub readonly chores: List<Chore> }
   // No request is posted twice, so one that has been paid for is no longer wanted.

@@ -22,3 +22,9 @@ pub fn translation(sentence: Sentence) -> Text {
 pub fn gloss(sentence: Sentence) -> Text {
   Role.all.filter_map(role => "{role.name}: {(try sentence.word(role)).name}").join(", ")
 }
+
+// As in "ann, bob and cat".
+pub fn series(items: [Text]) -> Text {
+  if items.size < 2 { return items.join("") }
+  "{items[..items.size - 1].join(", ")} and {items[items.size - 1]}"
+}

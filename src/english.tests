@@ -2,6 +2,8 @@ const sample = Sentence { words: [:water, :fire, none, :stone, none, none] }
 
 expect translation(sample) == "wash the lamps in the quarry"
 expect gloss(sample) == "deed: water, thing: fire, place: stone"
+expect series(["ann", "bob"]) == "ann and bob"
+expect series(["ann", "bob", "cat"]) == "ann, bob and cat"
 
 test "each phrase is worded for its role" {
   [deed, thing, tool, place, friend, time] = phrases(each(Word.all))

@@ -56,6 +56,10 @@ pub fn Chorus.has(self, name: Name) -> Bool {
   @givers.any(giver => giver is some(voice) and voice.name == name)
 }
 
+pub fn Chorus.is_agreed(self) -> Bool {
+  @givers.all(giver => giver is none or (giver is some(voice) and @agreed.has(voice.name)))
+}
+
 // Each voice once, in the order of their sockets.
 pub fn Chorus.voices(self) -> List<Voice> {
   var voices = List<Voice>()
@@ -64,6 +68,10 @@ pub fn Chorus.voices(self) -> List<Voice> {
   }
 
   voices
+}
+
+pub fn Chorus.voice(self, name: Name) -> Voice? {
+  @voices().first_where(voice => voice.name == name)
 }
 
 pub fn Chorus.names(self) -> List<Name> { @voices().map(voice => voice.name) }

@@ -1,9 +1,10 @@
 // Carries out a guest's command in a village, and decides who is told what.
+import ./chores { Chore }
 import ./command { Command }
 import ./english
 import ./limbs { Body, Socket }
 import ./names { Name }
-import ./offers { Offer, Trade }
+import ./offers { Chorus, Offer, Trade }
 import ./refusal { Refusal }
 import ./tide { high_water }
 import ./views
@@ -86,10 +87,11 @@ fn carry_out(edit village: Village, name: Name, command: Command) -> List<Messag
       made = village.propose(name, listener, parts)
       proposal_news(village, made)
     }
-    :accept(number) => {
-      deal = village.accept(name, number)
-      :trade(trade) = deal.terms else panic("only a trade can be accepted")
-      trade_news(village, deal.from, trade)
+    :accept(number) => match village.accept(name, number) {
+      :traded(from, trade) => trade_news(village, from, trade)
+      :pending(offer) =>
+        tell_parties(offer, "{name} accepts offer {number}. {views.awaited(offer)}")
+      :spoken(chorus, talk) => chorus_news(village, chorus, talk)
     }
     :decline(number) =>
       tell_parties(village.decline(name, number), "{name} declines offer {number}.")
@@ -141,15 +143,8 @@ fn request_news(village: Village, name: Name, before: Body, talk: Conversation) 
     }
   }
 
-  listener = talk.listener
-  felt = views.handover("You speak to {listener.name}", talk.given, talk.returned)
-  seen = if village.can(name, :see) {
-    views.reaction(talk)
-  } else {
-    "You can't see what {listener.name} makes of it."
-  }
-
-  own = "{felt}\n{seen}{views.consequences(before, village.body(name))}"
+  felt = views.handover("You speak to {talk.listener.name}", talk.given, talk.returned)
+  own = "{felt}\n{aftermath(village, name, before, talk)}"
   gong = gong_for(village, name, talk)
   village.guests.map(guest => {
     text = if guest.name == name { copy own } else { witnessed(village, guest.name, name, talk) }
@@ -157,14 +152,75 @@ fn request_news(village: Village, name: Name, before: Body, talk: Conversation) 
   })
 }
 
+// What a speaker sees the local do, and what has become of the body that they had `before`.
+fn aftermath(village: Village, name: Name, before: Body, talk: Conversation) -> Text {
+  seen = if village.can(name, :see) {
+    views.reaction(talk)
+  } else {
+    "You can't see what {talk.listener.name} makes of it."
+  }
+
+  "{seen}{views.consequences(before, village.body(name))}"
+}
+
+fn chorus_news(village: Village, chorus: Chorus, talk: Conversation) -> List<Message> {
+  claim if succeeds { reaches_everyone(village, result) }
+
+  // **It takes a stalk to see other guests' chorus.** The gong is for everyone.
+  claim if succeeds {
+    every message in result {
+      chorus.has(message.to)
+        or village.can(message.to, :see)
+        or message.text == "{unseen}{gong_for_chorus(village, chorus, talk)}"
+    }
+  }
+
+  gong = gong_for_chorus(village, chorus, talk)
+  village.guests.map(guest => Message {
+    to: guest.name,
+    text: "{chorus_account(village, guest.name, chorus, talk)}{gong}",
+  })
+}
+
+// A voice who can't see knows from the terms who gave what, but feels only their own new limbs.
+fn chorus_account(village: Village, name: Name, chorus: Chorus, talk: Conversation) -> Text {
+  can_see = village.can(name, :see)
+  if not can_see and not chorus.has(name) { return unseen }
+  returned = if can_see {
+    "returned  {views.listing(talk.returned)}"
+  } else {
+    "you got  {views.listing(chorus.returned_to(name))}"
+  }
+
+  ending = match chorus.voice(name) {
+    some(voice) => aftermath(village, name, voice.body, talk)
+    none => views.reaction(talk)
+  }
+
+  heading = "{english.series(chorus.names())} speak to {talk.listener.name}"
+  "{heading}:\n{views.parts(chorus, "gave")}\n  {returned}\n{ending}"
+}
+
 // Even those who can't see are told of a chore that's done.
 fn gong_for(village: Village, name: Name, talk: Conversation) -> Text {
   claim if talk.chore is none { result.is_empty() }
 
   chore = talk.chore else return ""
+  sound_gong(village, chore, "{name} earns {views.pearls(chore.pearls())}")
+}
+
+fn gong_for_chorus(village: Village, chorus: Chorus, talk: Conversation) -> Text {
+  claim if talk.chore is none { result.is_empty() }
+
+  chore = talk.chore else return ""
+  shares = chorus.names()
+    .map(name => "{name} earns {views.pearls(chore.share(chorus.sockets(name).size))}")
+  sound_gong(village, chore, english.series(shares))
+}
+
+fn sound_gong(village: Village, chore: Chore, earnings: Str) -> Text {
   ending = if village.board.unpaid() == 0 { "\nThat was the last chore!" } else { "" }
-  request = english.translation(chore.request)
-  "\nGONG! {name} earns {views.pearls(chore.pearls())} for: {request}.{ending}"
+  "\nGONG! {earnings} for: {english.translation(chore.request)}.{ending}"
 }
 
 // What a bystander gets from a conversation.

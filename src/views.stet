@@ -122,7 +122,7 @@ pub fn terms(village: Village, offer: Offer, viewer: Name) -> Text {
 }
 
 // A line for each voice, as in "ann gave  back sail-fin".
-fn parts(chorus: Chorus, verb: Str) -> Text {
+pub fn parts(chorus: Chorus, verb: Str) -> Text {
   chorus.voices()
     .map(voice => "  {voice.name} {verb}  {listing(chorus.given_by(voice))}")
     .join("\n")
@@ -130,8 +130,7 @@ fn parts(chorus: Chorus, verb: Str) -> Text {
 
 // What a voice would get from a chorus, and would no longer be able to do.
 fn prospects(chorus: Chorus, name: Name) -> Text {
-  before = (chorus.voices().first_where(voice => voice.name == name)
-    else panic("only a voice is shown the terms")).body
+  before = (chorus.voice(name) else panic("only a voice is shown the terms")).body
   after = crowd.mixed(before, chorus.listener_body, chorus.sockets(name))
   var text = "  you'd get  {listing(chorus.returned_to(name))}"
   for ability in Ability.all {
@@ -153,7 +152,7 @@ pub fn open_offer(village: Village, offer: Offer, viewer: Name) -> Text {
   "{heading}:\n{terms(village, offer, viewer)}\n{awaited(offer)}"
 }
 
-fn awaited(offer: Offer) -> Text { "Yet to accept: {offer.awaited().join(", ")}." }
+pub fn awaited(offer: Offer) -> Text { "Yet to accept: {offer.awaited().join(", ")}." }
 
 pub fn offer_list(village: Village, viewer: Name) -> Text {
   entries = village.offers_of(viewer).map(offer => open_offer(village, offer, viewer))

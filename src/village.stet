@@ -2,7 +2,7 @@
 import random
 import sha256
 import ./chores { Board, Chore }
-import ./crowd { BodyNumber, Creature, Crowd, Local }
+import ./crowd { BodyNumber, Cast, Creature, Crowd, Local }
 import ./gossip { Gossip }
 import ./language { Language, Sentence }
 import ./limbs { Ability, Body, Bundle, Kind, Socket }
@@ -31,6 +31,12 @@ pub data Conversation {
   response: Response,
   chore: Chore? = none,  // the chore that this got done
 }
+
+// What came of accepting an offer.
+pub type Outcome =
+  | traded(from: Name, trade: Trade)
+  | pending(Offer)  // It's a chorus, and other voices have yet to accept.
+  | spoken(Chorus, Conversation)
 
 // Where one of the visitors' bodies is.
 pub type Place =
@@ -78,7 +84,7 @@ pub type Village {
   }
 
   // A local's limbs only move when it's in a conversation.
-  claim every pub method except [ask, watch] {
+  claim every pub method except [ask, watch, accept] {
     every local: Local {
       @crowd.body(:local(local)) == (old @crowd).body(:local(local))
     }
@@ -100,7 +106,7 @@ pub type Village {
   claim every method except [wear, depart, swim_home, turn_tide_if_due] { @places == old @places }
 
   // **Only a request earns pearls or gets a chore done.** The tide clears both.
-  claim every method except [ask, turn_tide_if_due] {
+  claim every method except [ask, accept, join_in, speak_together, turn_tide_if_due] {
     @pouches == old @pouches and @board == old @board
   }
 
@@ -118,8 +124,8 @@ pub type Village {
   claim every method { @best_haul >= old @best_haul }
   claim every method except [turn_tide_if_due] { @best_haul == old @best_haul }
 
-  // Nobody makes an offer in another guest's name.
-  claim every method except [offer, propose, put_forward] {
+  // Nobody makes or accepts an offer in another guest's name.
+  claim every method except [offer, propose, put_forward, accept, join_in] {
     every offer in @offers { (old @offers).has(offer) }
   }
 
@@ -408,7 +414,11 @@ fn Village.converse(
   returned = @crowd.body(:local(listener)).bundle(sockets)
   @crowd.exchange(speaker, :local(listener), sockets)
   @water += 1
+  @hear(listener, given, returned)
+}
 
+// What a local makes of the limbs that it has just been given, however many gave them.
+fn Village.hear(edit self, listener: Local, given: Bundle, returned: Bundle) -> Conversation {
   meaning = @language.meaning(given)
   response = respond(@crowd.body(:local(listener)), meaning)
   if response is not :small_talk { @take_notes(Note { given, meaning }) }
@@ -534,10 +544,11 @@ fn Village.find_offer(self, name: Name, number: Int) -> Int {
     else fail Refusal.no_such_offer
 }
 
-pub fn Village.accept(edit self, name: Name, number: Int) -> Offer {
-  claim if fails { identical(self, old self) } else { @water == old @water + 1 }
+pub fn Village.accept(edit self, name: Name, number: Int) -> Outcome {
+  claim if fails { identical(self, old self) }
+  claim every offer in old @offers { offer.number == number or @offers.has(offer) }
 
-  // A fair offer always goes through, and only once.
+  // A fair trade always goes through.
   claim if any offer in old @offers {
     offer.number == number
       and offer.terms is :trade(trade)
@@ -545,43 +556,87 @@ pub fn Village.accept(edit self, name: Name, number: Int) -> Offer {
       and (old self).body(offer.from) == trade.from_body
       and (old self).body(name) == trade.to_body
   } {
-    succeeds
+    succeeds and result is :traded(_, _)
   }
 
-  claim if succeeds {
-    every offer in @offers { offer.number != number }
+  // An exchange goes through only once.
+  claim if succeeds and result is not :pending(_) {
+    every offer in @offers { offer.number != number and (old @offers).has(offer) }
   }
 
-  claim every offer in old @offers { offer.number == number or @offers.has(offer) }
-
-  // **Both agreed to this very exchange,** with the limbs that they still had.
-  claim if succeeds {
-    (old @offers).has(result)
-      and result.number == number
-      and result.terms is :trade(trade)
+  // **Both agreed to this very trade,** with the limbs that they still had.
+  claim if succeeds and result is :traded(from, trade) {
+    (old @offers).has(Offer { number, from, terms: :trade(trade) })
       and trade.to == name
-      and (old self).body(result.from) == trade.from_body
+      and (old self).body(from) == trade.from_body
       and (old self).body(name) == trade.to_body
-      and crowd.is_exchange(
-        old @crowd,
-        @crowd,
-        @creature(result.from),
-        @creature(name),
-        trade.sockets,
-      )
+      and crowd.is_exchange(old @crowd, @crowd, @creature(from), @creature(name), trade.sockets)
+      and @water == old @water + 1
+      and @pouches == old @pouches
+      and @board == old @board
   }
 
   index = @find_offer(name, number)
   offer = copy @offers[index]
-  :trade(trade) = offer.terms else fail Refusal.no_such_offer
-  if @body(offer.from) != trade.from_body or @body(name) != trade.to_body {
-    fail Refusal.stale_offer
+  match offer.terms {
+    :chorus(chorus) => @join_in(index, name, chorus)
+    :trade(trade) => {
+      if @body(offer.from) != trade.from_body or @body(name) != trade.to_body {
+        fail Refusal.stale_offer
+      }
+
+      _ = @offers.remove(index)
+      @crowd.exchange(@creature(offer.from), @creature(name), trade.sockets)
+      @water += 1
+      :traded(offer.from, trade)
+    }
+  }
+}
+
+// Has a voice agree to the chorus at this index of the offers. The last to agree sets it off.
+fn Village.join_in(edit self, index: Int, name: Name, take chorus: Chorus) -> Outcome {
+  if chorus.agreed.has(name) { fail Refusal.already_accepted }
+  @check_time_for_chorus()
+  if not @is_as_proposed(chorus) { fail Refusal.stale_offer }
+
+  chorus.agreed.push(name)
+  if not chorus.is_agreed() {
+    @offers[index].terms = :chorus(chorus)
+    return :pending(@offers[index])
   }
 
   _ = @offers.remove(index)
-  @crowd.exchange(@creature(offer.from), @creature(name), trade.sockets)
-  @water += 1
-  offer
+  talk = @speak_together(@cast(chorus), chorus.listener)
+  :spoken(chorus, talk)
+}
+
+fn Village.is_as_proposed(self, chorus: Chorus) -> Bool {
+  @crowd.body(:local(chorus.listener)) == chorus.listener_body and chorus.givers.all(giver => {
+    voice = giver else return true
+    @worn_by(voice.name) is some(number) and @crowd.body(:visitor(number)) == voice.body
+  })
+}
+
+// The bodies that a chorus's voices are wearing.
+fn Village.cast(self, chorus: Chorus) -> Cast {
+  var cast = Cast { givers: [none; 6] }
+  for socket in Socket.all {
+    if chorus.giver(socket) is some(voice) { cast.givers[Int(socket)] = @worn_by(voice.name) }
+  }
+
+  cast
+}
+
+fn Village.speak_together(edit self, cast: Cast, listener: Local) -> Conversation {
+  (given, returned) = @crowd.exchange_jointly(cast, listener)
+  @water += chorus_exchanges
+  var talk = @hear(listener, given, returned)
+  if talk.response is :obeys { talk.chore = @board.complete(talk.meaning) }
+  if talk.chore is some(chore) {
+    for number in body_numbers { @pouches[number - 1] += chore.share(cast.words(number)) }
+  }
+
+  talk
 }
 
 fn Village.drop_offers(edit self, name: Name) { @offers.retain(offer => not offer.involves(name)) }
