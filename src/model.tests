@@ -6,6 +6,7 @@ import ./crowd { Local }
 import ./english
 import ./language { Role, Sentence, Word }
 import ./limbs { Kind, Socket }
+import ./offers { Parts }
 import ./play { Message }
 import ./village { Village }
 
@@ -83,7 +84,25 @@ const popping = "You hear limbs pop out of their sockets, but can't see whose."
 
 // ## The model
 
-data Proposal { from: Text, to: Text, sockets: List<Socket>, bodies: List<List<Kind>> }
+data Part { name: Text, sockets: List<Socket> }
+
+// With a local, it's a chorus. In a trade, both parts have the same sockets, and the maker's is
+// first.
+data Proposal {
+  from: Text,
+  local: Local?,
+  parts: List<Part>,
+  bodies: List<List<Kind>>,
+  accepted: List<Text> = [],
+}
+
+fn Proposal.has(self, name: Str) -> Bool { @parts.any(part => part.name == name) }
+
+fn Proposal.awaited(self) -> List<Text> {
+  @parts.map(part => copy part.name).filter(name => name != @from and not @accepted.has(name))
+}
+
+fn Proposal.reminder(self) -> Text { "Yet to accept: {@awaited().join(", ")}." }
 
 type Model {
   socket_of: List<Socket>,
@@ -101,6 +120,7 @@ type Model {
   due: Map<Text, Text> = Map(),  // what each guest should be told of the latest exchange or offer
   chores_done: Int = 0,
   trades: Int = 0,
+  shared_chores: Int = 0,
   strandings: Int = 0,
 }
 
@@ -141,19 +161,22 @@ fn Model.speak(
   shown = @swap_limbs(speaker, Int(local), sockets)
   seen = reaction(local, @bodies[Int(local)], said)
   @tell_watchers("{title} speaks to {local.name}:\n{shown}\n{seen}")
+  @take_notes(said, note)
+  (shown, seen)
+}
+
+fn Model.take_notes(edit self, said: [Word?; 6], note: Str) {
   for name in guests {
     if not @can(name, :see) or said[0] is none or said[1] is none { continue }
     edit notes = @notes.get_or_insert(name, [])
-    notes.push_unique(copy note)
+    notes.push_unique(note)
     if notes.size > 30 { _ = notes.remove(0) }
   }
-
-  (shown, seen)
 }
 
 fn Model.take_off(edit self, name: Str) {
   _ = @worn.swap_remove(name)
-  @proposals.retain((_, proposal) => proposal.from != name and proposal.to != name)
+  @proposals.retain((_, proposal) => not proposal.has(name))
 }
 
 // What the limbs in these sockets say, role by role.
@@ -204,33 +227,159 @@ fn Model.ask(edit self, name: Str, me: Int, local: Local, sockets: [Socket]) {
   outcome = if @can(name, :see) { seen } else { "You can't see what {local.name} makes of it." }
   @due[name] = "You speak to {local.name}:\n{shown}\n{outcome}{changes(before, @bodies[me])}"
 
+  @settle(said, local, [Part { name, sockets }])
+}
+
+// Pays the speakers, if what they said gets a chore done.
+fn Model.settle(edit self, said: [Word?; 6], local: Local, parts: [Part]) {
   at = @chores.find(said) else return
   if not skill_for(said[0] else return).is_in(@bodies[Int(local)]) { return }
   _ = @chores.remove(at)
-  @pearls[me] += sockets.size
   @chores_done += 1
+  if parts.size > 1 { @shared_chores += 1 }
+
+  var shares = List<Text>()
+  for part in parts {
+    pearls = part.sockets.size
+    @pearls[@worn[part.name]] += pearls
+    shares.push("{part.name} earns {pearls.with_noun("pearl", "pearls")}")
+  }
+
   for guest in guests {
-    @due[guest].add("\nGONG! {name} earns {sockets.size} pearls for: {translated(said)}.")
+    @due[guest].add("\nGONG! {english.series(shares)} for: {translated(said)}.")
     if @chores.is_empty() { @due[guest].add("\nThat was the last chore!") }
   }
 }
 
+fn Model.put(edit self, from: Str, local: Local?, parts: [Part]) {
+  @proposals.retain((_, proposal) => proposal.from != from)
+  @proposals_made += 1
+  @proposals[@proposals_made] = Proposal { from, local, parts, bodies: @bodies }
+}
+
+// Returns false if it's refused.
+fn Model.propose(edit self, from: Str, local: Local, typed: Parts) -> Bool {
+  var sockets_of = Map<Text, List<Socket>>()
+  for socket in Socket.all {
+    if typed.givers[Int(socket)] is some(name) { sockets_of.get_or_insert(name, []).push(socket) }
+  }
+
+  if sockets_of.size < 2 or not sockets_of.has(from) or 16 - @water < 2 { return false }
+  if sockets_of.any((name, _) => not @worn.has(name)) { return false }
+  @put(from, local, sockets_of.map((name, sockets) => Part { name, sockets }))
+  for name, _ in sockets_of {
+    @due[name] = @entry(name, @proposals_made) else panic("a voice is a party")
+    if name != from { @due[name].add("\nTo agree: accept {@proposals_made}") }
+  }
+
+  true
+}
+
+// Returns false if it's refused.
+fn Model.accept(edit self, name: Str, number: Int) -> Bool {
+  proposal = copy (@proposals.get(number) else return false)
+  var involved = proposal.parts.map(part => @worn[part.name])
+  if proposal.local is some(local) {
+    if 16 - @water < 2 { return false }
+    involved.push(Int(local))
+  }
+
+  if not proposal.awaited().has(name) or involved.any(at => proposal.bodies[at] != @bodies[at]) {
+    return false
+  }
+
+  if proposal.awaited().size > 1 {
+    @proposals[number].accepted.push(name)
+    for part in proposal.parts {
+      @due[part.name] = "{name} accepts offer {number}. {@proposals[number].reminder()}"
+    }
+
+    return true
+  }
+
+  _ = @proposals.swap_remove(number)
+  if proposal.local is some(local) { @sing(local, proposal.parts) } else { @trade(proposal) }
+  true
+}
+
+fn Model.trade(edit self, proposal: Proposal) {
+  [maker, taker] = proposal.parts else panic("a trade has two sides")
+  swapped = @swap_limbs(@worn[maker.name], @worn[taker.name], maker.sockets)
+  shown = "{maker.name} speaks to {taker.name}:\n{swapped}"
+  @tell_watchers(shown)
+  for part in proposal.parts {
+    body = @worn[part.name]
+    @due[part.name] = "{shown}{changes(proposal.bodies[body], @bodies[body])}"
+  }
+
+  @trades += 1
+}
+
+fn Model.sing(edit self, local: Local, parts: [Part]) {
+  (before, water, listener) = (copy @bodies, @water, Int(local))
+  var shown = "{english.series(parts.map(part => copy part.name))} speak to {local.name}:"
+  for part in parts {
+    shown.add("\n  {part.name} gave  {listed(before[@worn[part.name]], part.sockets)}")
+    _ = @swap_limbs(@worn[part.name], listener, part.sockets)
+  }
+
+  @water = water + 2
+  sockets = parts.flat_map(part => copy part.sockets)
+  said = @said(@bodies[listener], sockets)
+  seen = "{shown}\n  returned  {listed(before[listener], sockets)}\n{reaction(local, @bodies[listener], said)}"
+  @tell_watchers(seen)
+  @take_notes(said, "{listed(@bodies[listener], sockets)}\n  = {glossed(said)}")
+  for part in parts {
+    me = @worn[part.name]
+    felt = "{shown}\n  you got  {listed(@bodies[me], part.sockets)}\nYou can't see what {local.name} makes of it."
+    @due[part.name] =
+      "{if @can(part.name, :see) { seen } else { felt }}{changes(before[me], @bodies[me])}"
+  }
+
+  @settle(said, local, parts)
+}
+
 fn Model.end_proposal(edit self, number: Int, news: Str) {
   proposal = @proposals.swap_remove(number) else panic("it's open")
-  for name in [proposal.from, proposal.to] { @due[name] = news }
+  for part in proposal.parts { @due[part.name] = news }
 }
 
 // The entry that `offers` shows this guest, if they're party to the proposal.
 fn Model.entry(self, name: Str, number: Int) -> Text? {
-  Proposal { from, to, sockets, bodies } = @proposals[number]
-  if name != from and name != to { return none }
-  other = if name == from { to } else { from }
-  [
-    "Offer {number}, from {from} to {to}:",
-    "  you'd give  {listed(bodies[@worn[name]], sockets)}",
-    "  you'd get   {listed(bodies[@worn[other]], sockets)}",
-    "Yet to accept: {to}.",
-  ].join("\n")
+  proposal = @proposals[number]
+  own = try proposal.parts.first_where(part => part.name == name)
+  mine = proposal.bodies[@worn[name]]
+  var lines = List<Text>()
+  if proposal.local is some(local) {
+    lines.push("Offer {number}, from {proposal.from}, is a chorus to {local.name}:")
+    for part in proposal.parts {
+      lines.push(
+        "  {part.name} would give  {listed(proposal.bodies[@worn[part.name]], part.sockets)}"
+      )
+    }
+
+    var after = copy mine
+    for socket in own.sockets {
+      after[Int(socket)] = proposal.bodies[Int(local)][Int(socket)]
+    }
+
+    if @can(name, :see) {
+      lines.push("  you'd get  {listed(after, own.sockets)}")
+      for skill in Skill.all.filter(skill => skill.is_in(mine) and not skill.is_in(after)) {
+        lines.push("You could no longer {skill.name}: that takes {skill.limbs}.")
+      }
+    } else {
+      lines.push("You can't see what you'd get.")
+    }
+  } else {
+    other = proposal.parts[if name == proposal.from { 1 } else { 0 }].name
+    lines.push("Offer {number}, from {proposal.from} to {proposal.parts[1].name}:")
+    lines.push("  you'd give  {listed(mine, own.sockets)}")
+    lines.push("  you'd get   {listed(proposal.bodies[@worn[other]], own.sockets)}")
+  }
+
+  lines.push(proposal.reminder())
+  lines.join("\n")
 }
 
 // Returns false if the command is refused. `overhear` carries out a watch.
@@ -254,32 +403,18 @@ fn Model.allows(edit self, name: Str, command: Command) -> Bool {
     :offer(to, sockets) => {
       other = @worn.get(to) else return false
       if other == me { return false }
-      @proposals.retain((_, proposal) => proposal.from != name)
-      @proposals_made += 1
-      @proposals[@proposals_made] = Proposal { from: name, to, sockets, bodies: @bodies }
+      @put(name, none, [Part { name, sockets }, Part { name: to, sockets }])
       (mine, theirs) = (listed(@bodies[me], sockets), listed(@bodies[other], sockets))
       @due[name] =
         "You make offer {@proposals_made} to {to}:\n  you'd give  {mine}\n  you'd get   {theirs}"
       @due[to] = "{name} makes you an offer:\n  you'd give  {theirs}\n  you'd get   {mine}"
       @due[to].add("\nTo agree: accept {@proposals_made}")
     }
-    :accept(number) => {
-      proposal = copy (@proposals.get(number) else return false)
-      other = @worn[proposal.from]
-      if proposal.to != name or [me, other].any(at => proposal.bodies[at] != @bodies[at]) {
-        return false
-      }
-
-      _ = @proposals.swap_remove(number)
-      swapped = @swap_limbs(other, me, proposal.sockets)
-      shown = "{proposal.from} speaks to {name}:\n{swapped}"
-      @tell_watchers(shown)
-      @due[name] = "{shown}{changes(proposal.bodies[me], @bodies[me])}"
-      @due[proposal.from] = "{shown}{changes(proposal.bodies[other], @bodies[other])}"
-      @trades += 1
-    }
+    :chorus(local, parts) => return @propose(name, local, parts)
+    :accept(number) => return @accept(name, number)
     :decline(number) => {
-      if @proposals.get(number)?.to != name { return false }
+      proposal = @proposals.get(number) else return false
+      if proposal.from == name or not proposal.has(name) { return false }
       @end_proposal(number, "{name} declines offer {number}.")
     }
     :withdraw => {
@@ -292,23 +427,25 @@ fn Model.allows(edit self, name: Str, command: Command) -> Bool {
       @at_home.push(me)
       @take_off(name)
     }
-    :chorus(_, _) | :wear(_) | :me | :notes | :offers | :chores | :chat(_) => {}
+    :wear(_) | :me | :notes | :offers | :chores | :chat(_) => {}
   }
 
   true
 }
 
 // Checks the replies to a command that the model has just carried out.
-fn Model.check_told(self, name: Str, command: Command, messages: [Message]) {
+fn Model.check_told(self, name: Str, command: Command, messages: [Message], has_risen: Bool) {
   match command {
-    :offer(_, _) | :decline(_) | :withdraw =>
-      expect Map.of(messages, message => (Text(message.to), copy message.text)) == @due
-    :ask(_, _) | :watch | :accept(_) => for guest in guests {
+    :ask(_, _) | :watch | :accept(_) if has_risen => for guest in guests {
       left = 16 - @water
       gauge = "Tide [{"~".repeat(@water)}{".".repeat(left)}] {left.with_noun("exchange", "exchanges")} left"
       is_at_risk = 1 <= left <= 3 and @worn.has(guest) and not @can(guest, :swim)
       warning = if is_at_risk { ". FIND TWO FINS!" } else { "" }
       expect told(messages, guest) == "{@due[guest]}\n{gauge}{warning}"
+    }
+    :ask(_, _) | :watch | :accept(_) | :offer(_, _) | :chorus(_, _) | :decline(_) | :withdraw => {
+      expect messages.size == @due.size
+      expect Map.of(messages, message => (Text(message.to), copy message.text)) == @due
     }
     :notes => {
       notes = (@notes.get(name) else []).join("\n")
@@ -334,7 +471,7 @@ fn Model.check_told(self, name: Str, command: Command, messages: [Message]) {
       expect limbs_in(told(messages, name)) == in_view.flat_map(body => copy @bodies[body])
     }
     :wear(_) | :me | :move(_, _) => expect limbs_in(told(messages, name)) == @bodies[@worn[name]]
-    :chorus(_, _) | :home | :chores | :chat(_) => {}
+    :home | :chores | :chat(_) => {}
   }
 }
 
@@ -369,10 +506,10 @@ fn Model.suggest(self, edit rng: random.Rng, name: Str) -> Command {
   sockets = rng.sample(Socket.all, rng.between(1, 6))
   local = Local.all[rng.below(5)]
   for number, proposal in @proposals {
-    if proposal.to == name and rng.chance(0.5) { return :accept(number) }
+    if proposal.awaited().has(name) and rng.chance(0.5) { return :accept(number) }
   }
 
-  match rng.below(28) {
+  match rng.below(29) {
     0 | 1 | 2 => return :wear(rng.between(1, 6))
     3 => return :watch
     4 => return :look
@@ -384,6 +521,11 @@ fn Model.suggest(self, edit rng: random.Rng, name: Str) -> Command {
     24 => return :notes
     25 => return :me
     26 => return :offers
+    28 => {
+      var parts = Parts { givers: [none, none, none, none, none, none] }
+      for socket in sockets { parts.givers[Int(socket)] = guests[rng.below(3)] }
+      return :chorus(local, parts)
+    }
     27 => return :decline(@proposals_made - rng.below(2))
     else => {}
   }
@@ -409,6 +551,34 @@ fn Model.suggest(self, edit rng: random.Rng, name: Str) -> Command {
   :ask(local, needed)
 }
 
+// The commands by which some of those ashore could do a chore together, if they have the limbs.
+fn Model.plan(self, edit rng: random.Rng) -> List<(Text, Command)> {
+  chore = rng.choice(@chores) else return []
+  var bodies = copy @bodies, steps = List<(Text, Command)>(), voices = List<Text>()
+  var parts = Parts { givers: [none, none, none, none, none, none] }
+  for role, socket in @socket_of {
+    word = chore[role] else continue
+    var sources = List<(Text, Socket)>()
+    for name, body in @worn {
+      for from in Socket.all {
+        if @word_of[Int(bodies[body][Int(from)])] == word and parts.giver(from) != name {
+          sources.push((name, from))
+        }
+      }
+    }
+
+    (name, from) = rng.choice(sources) else return []
+    if from != socket { steps.push((name, :move(from, socket))) }
+    bodies[@worn[name]].swap(Int(from), Int(socket))
+    parts.givers[Int(socket)] = name
+    voices.push_unique(name)
+  }
+
+  steps.push((voices[0], :chorus(Local.all[rng.below(5)], parts)))
+  for name in voices[1..] { steps.push((name, :accept(@proposals_made + 1))) }
+  steps
+}
+
 fn compare(seed: Int, steps: Int) -> Model {
   var village = Village(seed, "mossy"), rng = random.new(seed)
   for name in guests { _ = play.arrive(edit village, name) }
@@ -420,8 +590,9 @@ fn compare(seed: Int, steps: Int) -> Model {
   }
 
   limbs = model.bodies.join([]).sorted_by(kind => Int(kind))
+  var plan = List<(Text, Command)>()
   for _ in 0..steps {
-    name = guests[rng.below(3)]
+    var name = Text(guests[rng.below(3)])
     if rng.below(60) == 0 {
       _ = play.depart(edit village, name)
       _ = play.arrive(edit village, name)
@@ -430,14 +601,18 @@ fn compare(seed: Int, steps: Int) -> Model {
       _ = model.notes.swap_remove(name)
     }
 
-    command = model.suggest(edit rng, name)
+    var command = model.suggest(edit rng, name)
+    if plan.is_empty() and model.worn.size > 1 and rng.chance(0.1) { plan = model.plan(edit rng) }
+    if not plan.is_empty() and rng.chance(0.85) { (name, command) = plan.remove(0) }
+
     messages = play.run(edit village, name, command) catch _ { [] }
     model.due.clear()
+    water = model.water
     is_allowed = model.allows(name, command)
     expect messages.any(message => message.to == name) == is_allowed
     if is_allowed {
       if command is :watch { model.overhear(told(messages, name), bodies_of(village)) }
-      model.check_told(name, command, messages)
+      model.check_told(name, command, messages, model.water > water)
     }
 
     if model.end_tide() is some(haul) {
@@ -458,6 +633,7 @@ fn compare(seed: Int, steps: Int) -> Model {
 test "a village agrees with the model" (seed: Int) { _ = compare(seed, 150) }
 
 test "a long visit agrees too, and reaches every kind of event" {
-  model = compare(1, 5000)
+  model = compare(1, 8000)
   expect model.chores_done > 50 and model.trades > 20 and model.strandings > 20
+  expect model.shared_chores > 20
 }
