@@ -6,17 +6,27 @@ const chore_sizes = [2, 2, 3, 3, 4, 5]
 
 pub data Chore { request: Sentence, is_done: Bool = false }
 
-// A chore pays a pearl for each word that it takes to ask for it.
+// A great chore has all six roles, and an ordinary one never does.
+pub fn Chore.is_great(self) -> Bool { @request.size() == Role.all.size }
+
+// A chore pays a pearl for each word that it takes to ask for it, and a great one pays two.
 pub fn Chore.pearls(self) -> Int {
-  claim result == Role.all.count(role => @request.word(role) is not none)
+  spec words = Role.all.count(role => @request.word(role) is not none)
+
+  claim result == if words == 6 { 12 } else { words }
 
   @share(@request.size())
 }
 
 // What a speaker earns for giving this many of its words.
-pub fn Chore.share(self, words: Int) -> Int { words }
+pub fn Chore.share(self, words: Int) -> Int {
+  if @is_great() { 2 * words } else { words }
+}
 
-pub type Board { pub readonly chores: List<Chore> }
+pub type Board {
+  pub readonly chores: List<Chore>,
+  pub readonly voices: Int = 0,  // the most guests who have worn bodies at once in this tide
+}
   // No request is posted twice, so one that has been paid for is no longer wanted.
   claim every i in 0..@chores.size {
     every j in 0..i { @chores[i].request != @chores[j].request }
@@ -31,6 +41,23 @@ pub fn Board.post(edit rng: random.Rng) -> Board {
   }
 
   Board { chores }
+}
+
+// Great chores are posted once two guests have worn bodies at once.
+pub fn Board.has_great_chores(self) -> Bool { @voices >= 2 }
+
+// Call this whenever a body is taken, with the number that are being worn. If it's time for the
+// great chores, it posts `count` of them.
+pub fn Board.note_wearers(edit self, edit rng: random.Rng, wearers: Int, count: Int) {
+  if wearers >= 2 and not @has_great_chores() {
+    size = @chores.size + count
+    while @chores.size < size {
+      request = random_request(edit rng, Role.all.size)
+      if @chores.all(chore => chore.request != request) { @chores.push(Chore { request }) }
+    }
+  }
+
+  @voices = max(@voices, wearers)
 }
 
 // No word is used twice, so one limb of each kind is enough to say it.
@@ -55,9 +82,15 @@ pub fn Board.wants(self, request: Sentence) -> Bool {
   @chores.any(chore => chore.request == request and not chore.is_done)
 }
 
-// Ticks off the chore that's exactly this request, if there's one left to do, and returns it.
-pub fn Board.complete(edit self, request: Sentence) -> Chore? {
-  claim (result is not none) == (old self).wants(request)
+// Whether a chore would get done if this many voices asked for it, and the local obeyed.
+pub spec fn Board.would_pay(self, request: Sentence, voices: Int) -> Bool {
+  @wants(request) and (request.size() < 6 or voices >= @voices)
+}
+
+// Ticks off the chore that's exactly this request, if there's one left to do and enough voices have
+// asked for it, and returns it.
+pub fn Board.complete(edit self, request: Sentence, voices: Int = 1) -> Chore? {
+  claim (result is not none) == (old self).would_pay(request, voices)
   claim match result {
     some(chore) => chore.request == request and @unpaid() == (old self).unpaid() - chore.pearls()
     none => self == old self
@@ -65,10 +98,11 @@ pub fn Board.complete(edit self, request: Sentence) -> Chore? {
 
   // It's this chore that comes off the board, and no other.
   claim every other: Sentence {
-    @wants(other) == (other != request and (old self).wants(other))
+    @wants(other) == ((result is none or other != request) and (old self).wants(other))
   }
 
   index = try @chores.find_where(chore => chore.request == request and not chore.is_done)
+  if @chores[index].is_great() and voices < @voices { return none }
   @chores[index].is_done = true
   @chores[index]
 }

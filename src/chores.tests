@@ -1,3 +1,5 @@
+import ./english
+
 fn posted(seed: Int) -> Board {
   var rng = random.new(seed)
   Board.post(edit rng)
@@ -24,4 +26,28 @@ test "a chore is done once, and only by its exact request" {
   expect board.complete(request) == Chore { request, is_done: true }
   expect board.complete(request) is none
   expect board.unpaid() == 17
+}
+
+test "great chores are posted once, after the six, and each uses every role and word" (seed: Int) {
+  var board = posted(seed), rng = random.new(seed)
+  count = each(1..=5)
+  board.note_wearers(edit rng, 1, count)
+  expect board.chores == posted(seed).chores
+
+  for wearers in [2, 2, 4, 1, 3] { board.note_wearers(edit rng, wearers, count) }
+  expect board.chores.size == 6 + count and board.chores[..6] == posted(seed).chores
+  expect board.voices == 4 and board.unpaid() == 19 + 12 * count
+  for chore in board.chores[6..] {
+    expect Word.all.all(word => chore.request.words.has(word))
+    expect board.chores.count(other => other.request == chore.request) == 1
+  }
+}
+
+// Five of the 720 clash about once in 70 boards, so this has dozens that are drawn again.
+test "no two great chores are the same" {
+  for seed in 0..2000 {
+    var board = posted(0), rng = random.new(seed)
+    board.note_wearers(edit rng, 2, 5)
+    expect Set.of(board.chores.map(chore => english.gloss(chore.request))).size == 11
+  }
 }

@@ -7,6 +7,8 @@ pub type Local = oolo | mott | brill | zeb | ixie
 // The bodies that the village keeps for its visitors have numbers.
 pub type BodyNumber = Int where 1 <= it <= 6
 
+pub const body_numbers: [BodyNumber; 6] = [1, 2, 3, 4, 5, 6]
+
 pub type Creature = local(Local) | visitor(BodyNumber)
 
 pub type Crowd { bodies: [Body; 11] }
@@ -91,6 +93,9 @@ pub fn Cast.giver(self, socket: Socket) -> BodyNumber? { @givers[Int(socket)] }
 
 // How many limbs this body gives.
 pub fn Cast.words(self, number: BodyNumber) -> Int { @givers.count(giver => giver == number) }
+
+// How many bodies give any.
+pub fn Cast.voices(self) -> Int { body_numbers.count(number => @givers.has(number)) }
 
 // **A chorus is whole.** Every socket that has a giver is swapped, and nothing else changes.
 pub spec fn is_joint_exchange(before: Crowd, after: Crowd, cast: Cast, listener: Local) -> Bool {

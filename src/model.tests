@@ -116,11 +116,14 @@ type Model {
   proposals: Map<Int, Proposal> = Map(),
   proposals_made: Int = 0,
   water: Int = 0,
+  most_worn: Int = 0,  // in this tide
   notes: Map<Text, List<Text>> = Map(),
   due: Map<Text, Text> = Map(),  // what each guest should be told of the latest exchange or offer
   chores_done: Int = 0,
   trades: Int = 0,
   shared_chores: Int = 0,
+  great_chores_done: Int = 0,
+  shortfalls: Int = 0,
   strandings: Int = 0,
 }
 
@@ -224,23 +227,46 @@ fn Model.ask(edit self, name: Str, me: Int, local: Local, sockets: [Socket]) {
   before = copy @bodies[me]
   said = @said(before, sockets)
   (shown, seen) = @speak(name, me, local, sockets)
-  outcome = if @can(name, :see) { seen } else { "You can't see what {local.name} makes of it." }
+  outcome = if @can(name, :see) {
+    "{seen}{@shortfall(said, 1)}"
+  } else {
+    "You can't see what {local.name} makes of it."
+  }
+
   @due[name] = "You speak to {local.name}:\n{shown}\n{outcome}{changes(before, @bodies[me])}"
 
   @settle(said, local, [Part { name, sockets }])
+}
+
+fn is_great(said: [Word?; 6]) -> Bool { said.all(word => word is not none) }
+
+fn Model.is_short(self, said: [Word?; 6], voices: Int) -> Bool {
+  @chores.has(said) and is_great(said) and voices < @most_worn
+}
+
+// A local that's handed one limb of each kind is able to do any deed.
+fn Model.shortfall(self, said: [Word?; 6], voices: Int) -> Text {
+  if not @is_short(said, voices) { return "" }
+  "\nNobody is paid: that great chore takes {@most_worn} voices."
 }
 
 // Pays the speakers, if what they said gets a chore done.
 fn Model.settle(edit self, said: [Word?; 6], local: Local, parts: [Part]) {
   at = @chores.find(said) else return
   if not skill_for(said[0] else return).is_in(@bodies[Int(local)]) { return }
+  if @is_short(said, parts.size) {
+    @shortfalls += 1
+    return
+  }
+
   _ = @chores.remove(at)
+  if is_great(said) { @great_chores_done += 1 }
   @chores_done += 1
   if parts.size > 1 { @shared_chores += 1 }
 
   var shares = List<Text>()
   for part in parts {
-    pearls = part.sockets.size
+    pearls = part.sockets.size * if is_great(said) { 2 } else { 1 }
     @pearls[@worn[part.name]] += pearls
     shares.push("{part.name} earns {pearls.with_noun("pearl", "pearls")}")
   }
@@ -332,8 +358,7 @@ fn Model.sing(edit self, local: Local, parts: [Part]) {
   for part in parts {
     me = @worn[part.name]
     felt = "{shown}\n  you got  {listed(@bodies[me], part.sockets)}\nYou can't see what {local.name} makes of it."
-    @due[part.name] =
-      "{if @can(part.name, :see) { seen } else { felt }}{changes(before[me], @bodies[me])}"
+    @due[part.name] = "{if @can(part.name, :see) { seen + @shortfall(said, parts.size) } else { felt }}{changes(before[me], @bodies[me])}"
   }
 
   @settle(said, local, parts)
@@ -475,7 +500,27 @@ fn Model.check_told(self, name: Str, command: Command, messages: [Message], has_
   }
 }
 
-// The first message to this guest. Any others are about the turn of the tide.
+// Checks what everyone is told of the great chores when a body is taken. The model doesn't choose
+// them, so it takes them from `board`, which has the open chores.
+fn Model.count_wearers(edit self, board: [[Word?; 6]], messages: [Message]) {
+  var news = List<Text>()
+  if @worn.size > @most_worn and @worn.size == 2 {
+    posted = board[@chores.size..]
+    expect posted.size == 1 and posted.all(said => Word.all.all(word => said.has(word)))
+    @chores.extend(posted)
+    news.push("The village posts 1 great chore, for 2 voices. Try: chores")
+  } else if @worn.size > @most_worn >= 2 {
+    news.push("Each great chore now takes {@worn.size} voices.")
+  }
+
+  @most_worn = max(@most_worn, @worn.size)
+  for name in guests {
+    expect messages.filter(message => message.to == name)[1..].map(message => copy message.text)
+      == news
+  }
+}
+
+// The first message to this guest. Any others are about great chores, or the turn of the tide.
 fn told(messages: [Message], name: Str) -> Text {
   (messages.first_where(message => message.to == name) else panic("{name} is told nothing")).text
 }
@@ -493,7 +538,7 @@ fn Model.end_tide(edit self) -> Int? {
   haul = (@at_home + swimmers).sum(body => @pearls[body])
   @strandings += @worn.size - swimmers.size
   (@worn, @at_home, @abandoned, @proposals) = (Map(), [], Set(), Map())
-  (@pearls, @water) = ([0; 11], 0)
+  (@pearls, @water, @most_worn) = ([0; 11], 0, 0)
   haul
 }
 
@@ -553,7 +598,7 @@ fn Model.suggest(self, edit rng: random.Rng, name: Str) -> Command {
 
 // The commands by which some of those ashore could do a chore together, if they have the limbs.
 fn Model.plan(self, edit rng: random.Rng) -> List<(Text, Command)> {
-  chore = rng.choice(@chores) else return []
+  chore = (if rng.chance(0.3) { @chores.last() } else { rng.choice(@chores) }) else return []
   var bodies = copy @bodies, steps = List<(Text, Command)>(), voices = List<Text>()
   var parts = Parts { givers: [none, none, none, none, none, none] }
   for role, socket in @socket_of {
@@ -612,6 +657,7 @@ fn compare(seed: Int, steps: Int) -> Model {
     expect messages.any(message => message.to == name) == is_allowed
     if is_allowed {
       if command is :watch { model.overhear(told(messages, name), bodies_of(village)) }
+      if command is :wear(_) { model.count_wearers(open_chores(village), messages) }
       model.check_told(name, command, messages, model.water > water)
     }
 
@@ -635,5 +681,5 @@ test "a village agrees with the model" (seed: Int) { _ = compare(seed, 150) }
 test "a long visit agrees too, and reaches every kind of event" {
   model = compare(1, 8000)
   expect model.chores_done > 50 and model.trades > 20 and model.strandings > 20
-  expect model.shared_chores > 20
+  expect model.shared_chores > 20 and model.great_chores_done > 5 and model.shortfalls > 2
 }

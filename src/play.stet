@@ -1,5 +1,5 @@
 // Carries out a guest's command in a village, and decides who is told what.
-import ./chores { Chore }
+import ./chores { Board, Chore }
 import ./command { Command }
 import ./english
 import ./limbs { Body, Socket }
@@ -54,13 +54,14 @@ fn carry_out(edit village: Village, name: Name, command: Command) -> List<Messag
   match command {
     :chat(text) => tell_everyone(village, "<{name}> {text}")
     :wear(number) => {
+      before = copy village.board
       village.wear(name, number)
       announce(
         village,
         name,
         "You pull on body {number} and walk up to the village.\n{views.portrait(village.body(name))}",
         "{name} walks up to the village in body {number}.",
-      )
+      ) + great_chore_news(village, before)
     }
     :me => {
       number = village.worn_by(name) else fail Refusal.no_body
@@ -112,6 +113,18 @@ fn carry_out(edit village: Village, name: Name, command: Command) -> List<Messag
   }
 }
 
+// `before` is the board as it was until a guest took a body.
+fn great_chore_news(village: Village, before: Board) -> List<Message> {
+  board = village.board
+  if not board.has_great_chores() or board.voices == before.voices { return [] }
+  if before.has_great_chores() {
+    return tell_everyone(village, "Each great chore now takes {board.voices} voices.")
+  }
+
+  posted = views.great_chores(board.chores.size - before.chores.size)
+  tell_everyone(village, "The village posts {posted}, for {board.voices} voices. Try: chores")
+}
+
 // Whether each guest is sent one of these messages, and nobody else is.
 spec fn reaches_everyone(village: Village, messages: [Message]) -> Bool {
   messages.size == village.guests.size
@@ -155,12 +168,18 @@ fn request_news(village: Village, name: Name, before: Body, talk: Conversation) 
 // What a speaker sees the local do, and what has become of the body that they had `before`.
 fn aftermath(village: Village, name: Name, before: Body, talk: Conversation) -> Text {
   seen = if village.can(name, :see) {
-    views.reaction(talk)
+    "{views.reaction(talk)}{shortfall(village.board, talk)}"
   } else {
     "You can't see what {talk.listener.name} makes of it."
   }
 
   "{seen}{views.consequences(before, village.body(name))}"
+}
+
+// Only a great chore can still be wanted after a local has obeyed it.
+fn shortfall(board: Board, talk: Conversation) -> Text {
+  if talk.response is not :obeys or not board.wants(talk.meaning) { return "" }
+  "\nNobody is paid: that great chore takes {board.voices} voices."
 }
 
 fn chorus_news(village: Village, chorus: Chorus, talk: Conversation) -> List<Message> {

@@ -143,7 +143,7 @@ test "at high water, whoever spent a fin is stranded" {
     "The sea pours into the square!",
     "  ann can't swim, is STRANDED, and loses 3 pearls.",
     "  bob swam home with 0 pearls.",
-    "Chores left undone: 5. Pearls brought home: 0. The best here is 0.",
+    "Chores left undone: 6. Pearls brought home: 0. The best here is 0.",
     "The water drops, the bodies wash up on the beach, and new chores are posted.",
   ]
   expect enter(edit village, "ann", "me") fails :no_body
@@ -171,7 +171,7 @@ test "the tide turns early once everyone is home, and waits for a body that was 
     "Everyone is back in the boat.",
     "  cat swam home with 3 pearls.",
     "  bob swam home with 0 pearls.",
-    "Chores left undone: 5. Pearls brought home: 3. That's this village's best yet.",
+    "Chores left undone: 6. Pearls brought home: 3. That's this village's best yet.",
   ]
 }
 

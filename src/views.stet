@@ -190,13 +190,16 @@ pub fn chore_list(board: Board) -> Text {
     deed = chore.request.requested_deed() else panic("a chore is a request")
     lines.push("[ ] {request}")
     lines.push("      ({english.gloss(chore.request)})")
-    lines.push("      {pearls(chore.pearls())}; the helper needs {deed.takes.limbs}")
+    size = if chore.is_great() { "a great chore, for {board.voices} voices: " } else { "" }
+    lines.push("      {size}{pearls(chore.pearls())}; the helper needs {deed.takes.limbs}")
   }
 
   lines.join("\n")
 }
 
 pub fn pearls(count: Int) -> Text { count.with_noun("pearl", "pearls") }
+
+pub fn great_chores(count: Int) -> Text { count.with_noun("great chore", "great chores") }
 
 pub fn gauge(village: Village) -> Text {
   left = high_water - village.water

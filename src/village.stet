@@ -2,7 +2,7 @@
 import random
 import sha256
 import ./chores { Board, Chore }
-import ./crowd { BodyNumber, Cast, Creature, Crowd, Local }
+import ./crowd { BodyNumber, Cast, Creature, Crowd, Local, body_numbers }
 import ./gossip { Gossip }
 import ./language { Language, Sentence }
 import ./limbs { Ability, Body, Bundle, Kind, Socket }
@@ -13,7 +13,6 @@ import ./tide { Fate, Report, chorus_exchanges, high_water }
 
 const max_guests = 12
 const max_notes = 30
-const body_numbers: [BodyNumber; 6] = [1, 2, 3, 4, 5, 6]
 
 // A request that a guest has seen, and what it turned out to mean.
 pub data Note { given: Bundle, meaning: Sentence }
@@ -53,6 +52,7 @@ pub type Village {
   pub readonly crowd: Crowd,
   pub readonly board: Board,
   rng: random.Rng,
+  great_rng: random.Rng,  // Great chores have their own, so posting them changes nothing else.
   gossip: Gossip = Gossip(),
   pub readonly guests: List<Guest> = [],
   pub readonly water: Int = 0,
@@ -107,7 +107,11 @@ pub type Village {
 
   // **Only a request earns pearls or gets a chore done.** The tide clears both.
   claim every method except [ask, accept, join_in, speak_together, turn_tide_if_due] {
-    @pouches == old @pouches and @board == old @board
+    @pouches == old @pouches
+  }
+
+  claim every method except [wear, ask, accept, join_in, speak_together, turn_tide_if_due] {
+    @board == old @board
   }
 
   // Only an exchange raises the water.
@@ -173,13 +177,15 @@ pub fn Village.new(seed: Int, name: Name) -> Village {
     result.place(number) is :beach and result.pearls(number) == 0
   }
 
-  var rng = random.new(sha256.sha256("{seed} {name}").load_le64(0))
+  digest = sha256.sha256("{seed} {name}")
+  var rng = random.new(digest.load_le64(0))
   Village {
     name,
     language: Language.invent(edit rng),
     crowd: Crowd.deal(edit rng),
     board: Board.post(edit rng),
     rng,
+    great_rng: random.new(digest.load_le64(8)),
   }
 }
 
@@ -229,6 +235,7 @@ pub fn Village.wear(edit self, name: Name, number: BodyNumber) {
   if @worn_by(name) is not none { fail Refusal.has_body }
   if @place(number) is not (:beach | :abandoned) { fail Refusal.body_taken }
   @places[number - 1] = :worn(name)
+  @board.note_wearers(edit @great_rng, @places.count(place => place is :worn(_)), 1)
 }
 
 pub fn Village.creature(self, name: Name) -> Creature {
@@ -326,9 +333,10 @@ pub fn Village.ask(edit self, name: Name, listener: Local, sockets: [Socket]) ->
         and @crowd.body(:local(listener)).can(deed.takes))
   }
 
-  // **A chore pays only when it was asked for and done,** and then it always does.
+  // **A chore pays only when it was asked for and done,** and then an ordinary one always does.
   claim if succeeds {
-    (result.chore is not none) == (result.response is :obeys and (old @board).wants(result.meaning))
+    (result.chore is not none)
+      == (result.response is :obeys and (old @board).would_pay(result.meaning, 1))
   }
 
   // **The same request can't be paid for again,** and the other chores stay as they were.
@@ -631,7 +639,7 @@ fn Village.speak_together(edit self, cast: Cast, listener: Local) -> Conversatio
   (given, returned) = @crowd.exchange_jointly(cast, listener)
   @water += chorus_exchanges
   var talk = @hear(listener, given, returned)
-  if talk.response is :obeys { talk.chore = @board.complete(talk.meaning) }
+  if talk.response is :obeys { talk.chore = @board.complete(talk.meaning, cast.voices()) }
   if talk.chore is some(chore) {
     for number in body_numbers { @pouches[number - 1] += chore.share(cast.words(number)) }
   }

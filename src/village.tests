@@ -141,15 +141,15 @@ fn Village.prepare(edit self, name: Name, request: Sentence) -> List<Socket>? {
 
 test "only the chore that clears the board is called the last" {
   var village = visited()
-  left_over = each(0, 1)
+  left_over = each<Int?>(none, 0, 6)  // The seventh is the great chore.
   for index, chore in copy village.board.chores {
-    if index >= left_over and index != 2 { _ = village.board.complete(chore.request) }
+    if index != left_over and index != 2 { _ = village.board.complete(chore.request, 2) }
   }
 
   _ = village.prepare("ann", village.board.chores[2].request)
   [told, ..] = transcript(village, ["ask mott back left crown"]) else panic("ann is told")
   expect told.contains("GONG!")
-  expect told.contains("That was the last chore!") == (left_over == 0)
+  expect told.contains("That was the last chore!") == (left_over is none)
 }
 
 test "a chore pays its speaker once, and only if the helper is able" {
