@@ -133,3 +133,81 @@ test "a speaker who can't see isn't told why a great chore went unpaid" {
   expect told["bob"].any(line => line.starts_with("ixie hurries off to wrap the lamps"))
   expect told.all((_, lines) => lines.all(line => not line.contains("great chore")))
 }
+
+// Each step is a chore's place on the board, the local who is asked, and who gives each word.
+fn do_chores(edit village: Village, steps: [(Int, Str, Str)]) {
+  for (chore, local, givers) in steps {
+    parts = arrange(edit village, chore, givers.words().map(name => Name(name)))
+    expect say(edit village, local, parts)["dan"][1].starts_with("GONG!")
+  }
+}
+
+// Returns the report, from its count of chores to the line before the last.
+fn swim_home(edit village: Village, names: [Name]) -> List<Text> {
+  var lines = List<Text>()
+  for name in names { lines = copy enter(edit village, name, "home")["dan"] }
+  start = lines.find_where(line => line.starts_with("Chores left")) else panic("the tide goes on")
+  end = lines.find_where(line => line.starts_with("The water drops")) else panic("it's cut short")
+  lines[start..end]
+}
+
+// Has ann and bob take their bodies again, and returns what the village posts.
+fn come_back(edit village: Village) -> Text {
+  _ = enter(edit village, "ann", "wear 1")
+  enter(edit village, "bob", "wear 2")["dan"][1]
+}
+
+test "a perfect tide earns another great chore, a flawed one loses one, and a lone guest changes nothing" {
+  var village = ashore(["ann", "bob"])
+  do_chores(edit village, [
+    (2, "brill", "bob bob ann"),
+    (5, "mott", "ann bob ann bob ann"),
+    (1, "zeb", "bob ann"),
+    (0, "zeb", "bob bob"),
+    (4, "oolo", "ann bob bob ann"),
+    (3, "mott", "bob bob bob"),
+  ])
+  expect swim_home(edit village, ["ann", "bob"]) == [
+    "Chores left undone: 1. Pearls brought home: 19. That's this village's best yet.",
+    "The next tide has 1 great chore for a group.",
+  ]
+
+  expect come_back(edit village) == "The village posts 1 great chore, for 2 voices. Try: chores"
+  do_chores(edit village, [
+    (3, "oolo", "bob ann bob"),
+    (6, "zeb", "bob ann bob ann ann ann"),
+    (1, "oolo", "bob bob"),
+    (4, "zeb", "ann bob ann ann"),
+    (2, "zeb", "bob ann bob"),
+    (0, "zeb", "bob bob"),
+    (5, "oolo", "bob ann ann bob bob"),
+  ])
+  expect swim_home(edit village, ["ann", "bob"]) == [
+    "Chores left undone: 0. Pearls brought home: 31. That's this village's best yet.",
+    "A PERFECT TIDE! The whole village waves whatever it has left.",
+    "The next tide has 2 great chores for a group.",
+  ]
+
+  _ = enter(edit village, "ann", "wear 1")
+  expect chores(edit village).size == 6 * 3
+  expect swim_home(edit village, ["ann"])
+    == ["Chores left undone: 6. Pearls brought home: 0. The best here is 31."]
+
+  expect come_back(edit village) == "The village posts 2 great chores, for 2 voices. Try: chores"
+  expect swim_home(edit village, ["ann", "bob"]) == [
+    "Chores left undone: 8. Pearls brought home: 0. The best here is 31.",
+    "The next tide has 1 great chore for a group.",
+  ]
+  expect come_back(edit village) == "The village posts 1 great chore, for 2 voices. Try: chores"
+}
+
+test "posting great chores changes neither what the locals say nor the next tide's chores" {
+  var alone = ashore(["ann"]), together = ashore(["ann", "bob"])
+  for _ in 0..15 {
+    expect enter(edit alone, "ann", "watch")["ann"] == enter(edit together, "ann", "watch")["ann"]
+  }
+
+  _ = enter(edit alone, "ann", "watch")
+  _ = enter(edit together, "ann", "watch")
+  expect alone.board == together.board and alone.board != ashore([]).board
+}

@@ -117,6 +117,7 @@ type Model {
   proposals_made: Int = 0,
   water: Int = 0,
   most_worn: Int = 0,  // in this tide
+  great_chores: Int = 1,
   notes: Map<Text, List<Text>> = Map(),
   due: Map<Text, Text> = Map(),  // what each guest should be told of the latest exchange or offer
   chores_done: Int = 0,
@@ -506,9 +507,11 @@ fn Model.count_wearers(edit self, board: [[Word?; 6]], messages: [Message]) {
   var news = List<Text>()
   if @worn.size > @most_worn and @worn.size == 2 {
     posted = board[@chores.size..]
-    expect posted.size == 1 and posted.all(said => Word.all.all(word => said.has(word)))
+    expect posted.size == @great_chores and posted.all(said => Word.all.all(word => said.has(word)))
     @chores.extend(posted)
-    news.push("The village posts 1 great chore, for 2 voices. Try: chores")
+    news.push(
+      "The village posts {@great_chores.with_noun("great chore", "great chores")}, for 2 voices. Try: chores"
+    )
   } else if @worn.size > @most_worn >= 2 {
     news.push("Each great chore now takes {@worn.size} voices.")
   }
@@ -537,6 +540,12 @@ fn Model.end_tide(edit self) -> Int? {
   swimmers = @worn.values().filter(body => has(@bodies[body], 2, "fin"))
   haul = (@at_home + swimmers).sum(body => @pearls[body])
   @strandings += @worn.size - swimmers.size
+  if @most_worn >= 2 {
+    is_perfect = @chores.is_empty() and @abandoned.is_empty() and swimmers.size == @worn.size
+    if is_perfect and @great_chores < 5 { @great_chores += 1 }
+    if not is_perfect and @great_chores > 1 { @great_chores -= 1 }
+  }
+
   (@worn, @at_home, @abandoned, @proposals) = (Map(), [], Set(), Map())
   (@pearls, @water, @most_worn) = ([0; 11], 0, 0)
   haul
@@ -661,7 +670,11 @@ fn compare(seed: Int, steps: Int) -> Model {
       model.check_told(name, command, messages, model.water > water)
     }
 
+    was_group = model.most_worn >= 2
     if model.end_tide() is some(haul) {
+      forecast = "The next tide has {model.great_chores} great chore"
+      expect messages.count(message => message.text.contains(forecast))
+        == if was_group { 3 } else { 0 }
       expect messages.count(message => message.text.contains("brought home: {haul}.")) == 3
       model.chores = open_chores(village)
     }

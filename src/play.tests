@@ -138,12 +138,13 @@ test "at high water, whoever spent a fin is stranded" {
     expect not told["bob"].contains("FIND TWO FINS!") and not told["cat"].contains("FIND")
   }
 
-  expect enter(edit village, "bob", "watch")["cat"].lines()[2..8] == [
+  expect enter(edit village, "bob", "watch")["cat"].lines()[2..9] == [
     "=== Tide 1 is over ===",
     "The sea pours into the square!",
     "  ann can't swim, is STRANDED, and loses 3 pearls.",
     "  bob swam home with 0 pearls.",
     "Chores left undone: 6. Pearls brought home: 0. The best here is 0.",
+    "The next tide has 1 great chore for a group.",
     "The water drops, the bodies wash up on the beach, and new chores are posted.",
   ]
   expect enter(edit village, "ann", "me") fails :no_body

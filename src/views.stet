@@ -229,6 +229,10 @@ pub fn reckoning(report: Report) -> Text {
     lines.push("A PERFECT TIDE! The whole village waves whatever it has left.")
   }
 
+  if report.next_great_chores() is some(count) {
+    lines.push("The next tide has {great_chores(count)} for a group.")
+  }
+
   lines.push("The water drops, the bodies wash up on the beach, and new chores are posted.")
   lines.join("\n")
 }

@@ -88,3 +88,26 @@ test "a reckoning counts the pearls that got home, and equalling the best isn't 
       "The water drops, the bodies wash up on the beach, and new chores are posted.",
     ]
 }
+
+test "a reckoning says how many great chores come next, which is from one to five" {
+  (had, chores_left, is_home, next) = each<(tide.GreatCount, Int, Bool, Str)>(
+    (1, 0, true, "2 great chores"),
+    (4, 0, true, "5 great chores"),
+    (5, 0, true, "5 great chores"),
+    (5, 1, true, "4 great chores"),
+    (3, 0, false, "2 great chores"),
+    (2, 1, true, "1 great chore"),
+    (1, 1, true, "1 great chore"),
+  )
+  fates: List<Fate> = [Fate { number: 1, wearer: "ann", pearls: 0, is_home }]
+  report = Report {
+    tide: 1,
+    was_high: true,
+    chores_left,
+    fates,
+    previous_best: 0,
+    great_chores: had,
+  }
+
+  expect reckoning(report).lines().has("The next tide has {next} for a group.")
+}

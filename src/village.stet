@@ -9,7 +9,7 @@ import ./limbs { Ability, Body, Bundle, Kind, Socket }
 import ./names { Name }
 import ./offers { Chorus, Offer, Parts, Terms, Trade, Voice }
 import ./refusal { Refusal }
-import ./tide { Fate, Report, chorus_exchanges, high_water }
+import ./tide { Fate, GreatCount, Report, chorus_exchanges, high_water }
 
 const max_guests = 12
 const max_notes = 30
@@ -60,6 +60,7 @@ pub type Village {
   offers_made: Int = 0,
   tides_ended: Int = 0,
   best_haul: Int = 0,
+  great_chores: GreatCount = 1,  // how many are posted in a tide that has any
   places: [Place; 6] = all_on_the_beach,
   pouches: [Int; 6] = [0; 6],  // the pearls that each of the visitors' bodies carries
 }
@@ -235,7 +236,7 @@ pub fn Village.wear(edit self, name: Name, number: BodyNumber) {
   if @worn_by(name) is not none { fail Refusal.has_body }
   if @place(number) is not (:beach | :abandoned) { fail Refusal.body_taken }
   @places[number - 1] = :worn(name)
-  @board.note_wearers(edit @great_rng, @places.count(place => place is :worn(_)), 1)
+  @board.note_wearers(edit @great_rng, @places.count(place => place is :worn(_)), @great_chores)
 }
 
 pub fn Village.creature(self, name: Name) -> Creature {
@@ -756,10 +757,12 @@ pub fn Village.turn_tide_if_due(edit self) -> Report? {
     chores_left: @board.chores.count(chore => not chore.is_done),
     fates: @fates(),
     previous_best: @best_haul,
+    great_chores: if @board.has_great_chores() { @great_chores } else { none },
   }
 
   @tides_ended += 1
   @best_haul = max(@best_haul, report.haul())
+  if report.next_great_chores() is some(count) { @great_chores = count }
   @water = 0
   @offers.clear()
   @places = all_on_the_beach
