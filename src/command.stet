@@ -29,14 +29,14 @@ pub type Command =
 pub table Verb | form: Str                | purpose: Str {
   join         | "join VILLAGE NAME"      | "sail to a village; friends who name the same one meet"
   wear         | "wear NUMBER"            | "take one of the bodies on the beach"
-  chores       | "chores"                 | "list what the village wants done"
+  chores       | "chores"                 | "list what the village wants done, great chores included"
   me           | "me"                     | "feel your own limbs"
   look         | "look"                   | "see everyone's limbs (takes a stalk), or the free bodies"
   move         | "move SOCKET SOCKET"     | "swap two of your own limbs (takes a claw)"
   watch        | "watch"                  | "wait for two locals to talk (takes a stalk)"
   ask          | "ask LOCAL SOCKET..."    | "speak to a local, by swapping the limbs in those sockets"
   offer        | "offer NAME SOCKET..."   | "propose the same to another visitor"
-  chorus       | "chorus LOCAL PART, ..." | "propose to speak together; a PART is NAME SOCKET..."
+  chorus       | "chorus LOCAL PART, ..." | "propose speaking together, each PART a NAME and SOCKETs"
   accept       | "accept NUMBER"          | "agree to an offer or a chorus"
   decline      | "decline NUMBER"         | "turn one down, even if you've accepted it"
   withdraw     | "withdraw"               | "take your offer back"

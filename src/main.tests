@@ -43,6 +43,8 @@ test "a mistake is explained, and the player can go on" with scenarios {
     expect send("ann", "help").starts_with("join VILLAGE NAME ")
     rules = send("ann", "rules")
     expect rules.contains("Everyone shares 16 exchanges")
+    expect rules.contains("\nCHORUSES ") and rules.contains("\nGREAT CHORES ")
+    for verb in ["chorus", "decline", "offers"] { expect send("ann", "help").contains("\n{verb} ") }
     join("mossy", "ann")
     expect send("ann", "rules") == rules
     expect send("ann", "join sandy ann").starts_with("You've joined a village already.")
