@@ -235,6 +235,54 @@ test "an offer that's accepted as it's replaced swaps only what was shown" with 
   })
 }
 
+test "a chorus whose voices all accept at once is spoken once" with scenarios {
+  with_server(() => {
+    for i in 0..6 { go_ashore("v{i}", i + 1) }
+    _ = send("v5", "chorus mott v0 crown, v1 left, v2 right, v3 chest, v4 back, v5 tail")
+    _ = simulate(only: [], () => tasks.map_index(5, i => send("v{i}", "accept 1\naccept 1")))
+    news = receive("v5")
+    expect news.count("accepts offer 1.") == 4 and news.count("speak to mott:") == 1
+    expect news.ends_with("14 exchanges left\n\n")
+    expect send("v5", "look").lines()[2].words().list()
+      == ["mott", "whip-fin", "sail-fin", "glow-stalk", "sail-fin", "glow-stalk", "hook-claw"]
+  })
+}
+
+test "a voice who backs out as the last one accepts gives their whole part, or nobody gives any"
+    with scenarios {
+  line = each("decline 1", "move left tail", "home", "quit")
+  with_server(() => {
+    for index, name in ["ann", "bob", "cat"] { go_ashore(name, index + 1) }
+    _ = send("ann", "chorus oolo ann crown, bob left, cat tail")
+    _ = send("bob", "accept 1")
+    lines = [("bob", line), ("cat", "accept 1")]
+    replies = simulate(only: [], () => tasks.map(lines, ((name, typed)) => send(name, typed)))
+    was_spoken = replies[1].contains("speak to oolo:")
+    expect was_spoken != (replies[1].contains("no such offer") or replies[1].contains("Limbs have"))
+
+    _ = receive("ann")
+    square = send("ann", "look")
+    expect square.contains(if was_spoken { "14 exchanges left" } else { "16 exchanges left" })
+    expect square.lines()[1].words().list()[1..]
+      == if was_spoken {
+        ["whip-fin", "sail-fin", "glow-stalk", "sail-fin", "whip-fin", "comb-claw"]
+      } else {
+        ["glow-stalk", "eye-stalk", "glow-stalk", "sail-fin", "whip-fin", "hook-claw"]
+      }
+  })
+}
+
+test "guests who take bodies at once get one great chore, for all their voices" with scenarios {
+  with_server(() => {
+    for name in ["ann", "v0", "v1", "v2"] { join("mossy", name) }
+    _ = simulate(only: [], () => tasks.map_index(3, i => send("v{i}", "wear {i + 1}")))
+    news = receive("ann")
+    expect news.count("The village posts") == 1 and news.count("now takes 3 voices") == 1
+    board = send("ann", "chores")
+    expect board.count("[ ]") == 7 and board.contains("for 3 voices")
+  })
+}
+
 test "only one of those who want a tide's last exchange gets it" with scenarios {
   with_server(() => {
     for i in 0..3 { go_ashore("v{i}", i + 1) }
@@ -287,7 +335,7 @@ test "a flood of chat doesn't take a guest's body and pearls from her" with scen
 }
 
 // The ways in which one guest can cause news for another.
-type Nuisance = chat | offers | requests | watching | swimming | rejoining
+type Nuisance = chat | offers | choruses | requests | watching | swimming | rejoining
 
 const pest = "the-longest-of-names"
 
@@ -296,6 +344,7 @@ fn pester(nuisance: Nuisance) {
   (lines, times) = match nuisance {
     :chat => ("chat {"x".repeat(500)}", 300)
     :offers => ("wear 2\noffer ann crown left right chest back tail\nwithdraw", 500)
+    :choruses => ("wear 2\nchorus mott {pest} crown left right, ann chest back tail", 500)
     :requests => ("wear 2\nask mott tail", 1000)
     :watching => ("wear 2\nwatch", 1000)
     :swimming => ("wear 2\nhome", 200)

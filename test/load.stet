@@ -38,6 +38,9 @@ fn act(port: net.Port, village: Int, guest: Int) {
       "ask {locals[Random.below(5)]} {socket}",
       "offer g{Random.below(guests_each)} {socket}",
       "accept {Random.below(20)}",
+      "chorus {locals[Random.below(5)]} g{guest} crown left, g{Random.below(guests_each)} back",
+      "decline {Random.below(20)}",
+      "offers",
       "watch",
       "notes",
       "chat {"x".repeat(480)} round {round} of g{guest}.",
@@ -46,6 +49,41 @@ fn act(port: net.Port, village: Int, guest: Int) {
   }
 
   quit(server)
+}
+
+// Has six guests with the longest names each propose a chorus of all six, and speak those in turn.
+// Every tide has room for eight.
+fn sing(port: net.Port, village: Str) {
+  names = List.filled_by(6, index => "{index}".repeat(20))
+  parts = List.filled_by(6, index => "{names[index]} {sockets[index]}").join(", ")
+  servers = names.map(name => {
+    server = net.connect("127.0.0.1", port)
+    _ = send(server, "join {village} {name}", "drops anchor")
+    server
+  })
+
+  var number = 0
+  for round in 0..24 {
+    for index, server in servers {
+      _ = send(server, "wear {index + 1}\nchat ashore {round}", "<{names[index]}> ashore {round}")
+    }
+
+    for server in servers {
+      number += 1
+      _ = send(server, "chorus {locals[round % 5]} {parts}", "Offer {number}, ")
+    }
+
+    listed = send(servers[0], "offers\nchat listed", "> listed")
+    if listed.count("Offer {number - 5}, ") != 1 { panic("a chorus is missing: {listed}") }
+    for index in 0..4 {
+      _ = send(servers[index], "accept {number}", "{names[index]} accepts")
+    }
+
+    gauge = "] {14 - 2 * (round % 8)} exchanges left"
+    _ = send(servers[4], "accept {number}", gauge)
+  }
+
+  for server in servers { quit(server) }
 }
 
 // Counts each kind of limb, on the beach and then in the square, as a new tide begins.
@@ -78,6 +116,7 @@ fn main() {
 
   before = List.filled_by(busy_villages, village => census(port, "busy{village}"))
   _ = tasks.map_index(busy_villages * guests_each, i => act(port, i / guests_each, i % guests_each))
+  _ = tasks.map_index(busy_villages, village => sing(port, "choir{village}"))
   after = List.filled_by(busy_villages, village => census(port, "busy{village}"))
   if after != before or before[0].sum() != 66 { panic("limbs were {before}, and are {after}") }
 
