@@ -32,8 +32,12 @@ pub type Board {
     every j in 0..i { @chores[i].request != @chores[j].request }
   }
 
+  // A guest who plays alone has no great chores.
+  claim every chore in @chores { @voices >= 2 or chore.request.size() < 6 }
+
 pub fn Board.post(edit rng: random.Rng) -> Board {
   claim result.chores.size == 6 and every chore in result.chores { not chore.is_done }
+  claim result.voices == 0
 
   var chores = List<Chore>()
   while chores.size < chore_sizes.size {
@@ -46,9 +50,26 @@ pub fn Board.post(edit rng: random.Rng) -> Board {
 // Great chores are posted once two guests have worn bodies at once.
 pub fn Board.has_great_chores(self) -> Bool { @voices >= 2 }
 
+// Whether the board is as it should be, now that this many bodies are worn. The first time that two
+// are, it gains `count` great chores after the rest, and otherwise its chores stay as they were.
+pub spec fn Board.is_after_wearers(self, before: Board, wearers: Int, count: Size) -> Bool {
+  kept = before.chores.size
+  @voices == max(before.voices, wearers)
+    and @chores.size == kept + (if before.voices < 2 <= wearers { count } else { 0 })
+    and every i in 0..@chores.size {
+      if i < kept {
+        @chores[i] == before.chores[i]
+      } else {
+        @chores[i].request.size() == 6 and not @chores[i].is_done
+      }
+    }
+}
+
 // Call this whenever a body is taken, with the number that are being worn. If it's time for the
 // great chores, it posts `count` of them.
-pub fn Board.note_wearers(edit self, edit rng: random.Rng, wearers: Int, count: Int) {
+pub fn Board.note_wearers(edit self, edit rng: random.Rng, wearers: Int, count: Size) {
+  claim @is_after_wearers(old self, wearers, count)
+
   if wearers >= 2 and not @has_great_chores() {
     size = @chores.size + count
     while @chores.size < size {
@@ -62,6 +83,10 @@ pub fn Board.note_wearers(edit self, edit rng: random.Rng, wearers: Int, count: 
 
 // No word is used twice, so one limb of each kind is enough to say it.
 fn random_request(edit rng: random.Rng, size: Int) -> Sentence {
+  require 2 <= size <= 6
+
+  claim result.size() == size
+
   var roles: List<Role> = [:deed, :thing]
   roles.append(rng.sample(language.optional_roles, size - 2))
   words = rng.sample(Word.all, size)

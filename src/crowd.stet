@@ -92,22 +92,56 @@ pub data Cast { givers: [BodyNumber?; 6] }
 pub fn Cast.giver(self, socket: Socket) -> BodyNumber? { @givers[Int(socket)] }
 
 // How many limbs this body gives.
-pub fn Cast.words(self, number: BodyNumber) -> Int { @givers.count(giver => giver == number) }
+pub fn Cast.words(self, number: BodyNumber) -> Int {
+  claim result == Socket.all.count(socket => @giver(socket) == number)
+
+  @givers.count(giver => giver == number)
+}
+
+pub proof fn each_limb_has_one_giver(cast: Cast) {
+  claim body_numbers.sum(number => cast.words(number))
+    == Socket.all.count(socket => cast.giver(socket) is not none)
+}
 
 // How many bodies give any.
-pub fn Cast.voices(self) -> Int { body_numbers.count(number => @givers.has(number)) }
+pub fn Cast.voices(self) -> Int {
+  claim result == body_numbers.count(number => Socket.all.any(socket => @giver(socket) == number))
+
+  body_numbers.count(number => @givers.has(number))
+}
+
+// Whose limb a creature has in this socket, once the cast has spoken to the listener.
+pub spec fn Cast.source(self, listener: Local, creature: Creature, socket: Socket) -> Creature {
+  match @giver(socket) {
+    some(number) if creature == :visitor(number) => :local(listener)
+    some(number) if creature == :local(listener) => :visitor(number)
+    else => creature
+  }
+}
 
 // **A chorus is whole.** Every socket that has a giver is swapped, and nothing else changes.
 pub spec fn is_joint_exchange(before: Crowd, after: Crowd, cast: Cast, listener: Local) -> Bool {
   every creature: Creature {
     every socket: Socket {
-      source: Creature = match cast.giver(socket) {
-        some(number) if creature == :visitor(number) => :local(listener)
-        some(number) if creature == :local(listener) => :visitor(number)
-        else => creature
-      }
+      after.body(creature).at(socket)
+        == before.body(cast.source(listener, creature, socket)).at(socket)
+    }
+  }
+}
 
-      after.body(creature).at(socket) == before.body(source).at(socket)
+// Whether these are the limbs that the cast would give the listener, and get back.
+pub spec fn Crowd.would_swap(
+  self,
+  cast: Cast,
+  listener: Local,
+  given: Bundle,
+  returned: Bundle,
+) -> Bool {
+  every socket: Socket {
+    match cast.giver(socket) {
+      some(number) => given.at(socket) == @body(:visitor(number)).at(socket)
+        and returned.at(socket) == @body(:local(listener)).at(socket)
+      none => given.at(socket) is none and returned.at(socket) is none
     }
   }
 }
@@ -115,17 +149,18 @@ pub spec fn is_joint_exchange(before: Crowd, after: Crowd, cast: Cast, listener:
 // Returns what the listener was given, and what it returned.
 pub fn Crowd.exchange_jointly(edit self, cast: Cast, listener: Local) -> (Bundle, Bundle) {
   claim is_joint_exchange(old self, self, cast, listener)
-  claim every socket: Socket {
-    (given, returned) = (result.0.at(socket), result.1.at(socket))
-    match cast.giver(socket) {
-      some(number) => given == (old self).body(:visitor(number)).at(socket)
-        and returned == (old self).body(:local(listener)).at(socket)
-      none => given is none and returned is none
-    }
-  }
+  claim (old self).would_swap(cast, listener, result.0, result.1)
 
   before = @body(:local(listener))
-  for socket in Socket.all {
+  spec start = self
+  for at, socket in Socket.all {
+    invariant every creature: Creature {
+      every other: Socket {
+        source = if Int(other) < at { cast.source(listener, creature, other) } else { creature }
+        @body(creature).at(other) == start.body(source).at(other)
+      }
+    }
+
     if cast.giver(socket) is some(number) {
       @exchange(:visitor(number), :local(listener), [socket])
     }

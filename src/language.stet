@@ -70,3 +70,7 @@ pub proof fn no_two_bundles_mean_the_same(language: Language, one: Bundle, other
 
   claim one == other
 }
+
+pub proof fn each_limb_is_one_word(language: Language, given: Bundle) {
+  claim language.meaning(given).size() == Socket.all.count(socket => given.at(socket) is not none)
+}

@@ -4,7 +4,7 @@ import ./limbs { Body, Bundle, Socket }
 import ./names { Name }
 
 pub data Offer { number: Int, from: Name, terms: Terms }
-  where terms is not :trade(_) or (terms is :trade(trade) and trade.to != from)
+  where if terms is :trade(trade) { trade.to != from }
 
 pub type Terms = trade(Trade) | chorus(Chorus)
 
@@ -25,13 +25,22 @@ pub data Chorus {
 }
 
 pub fn Offer.is_put_to(self, name: Name) -> Bool {
+  claim if @terms is :trade(trade) { result == (name == trade.to) }
+  claim if @terms is :chorus(chorus) {
+    result == any socket: Socket { chorus.giver(socket)?.name == name and name != @from }
+  }
+
   match @terms {
     :trade(trade) => name == trade.to
     :chorus(chorus) => name != @from and chorus.has(name)
   }
 }
 
-pub fn Offer.involves(self, name: Name) -> Bool { name == @from or @is_put_to(name) }
+pub fn Offer.involves(self, name: Name) -> Bool {
+  claim result == (@is_put_to(name) or @from == name)
+
+  name == @from or @is_put_to(name)
+}
 
 pub fn Offer.parties(self) -> List<Name> {
   match @terms {
@@ -53,10 +62,16 @@ pub fn Parts.giver(self, socket: Socket) -> read Name? { @givers[Int(socket)] }
 pub fn Chorus.giver(self, socket: Socket) -> read Voice? { @givers[Int(socket)] }
 
 pub fn Chorus.has(self, name: Name) -> Bool {
+  claim result == any socket: Socket { @giver(socket)?.name == name }
+
   @givers.any(giver => giver is some(voice) and voice.name == name)
 }
 
 pub fn Chorus.is_agreed(self) -> Bool {
+  claim result == every socket: Socket {
+    if @giver(socket) is some(voice) { @agreed.has(voice.name) }
+  }
+
   @givers.all(giver => giver is none or (giver is some(voice) and @agreed.has(voice.name)))
 }
 

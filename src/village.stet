@@ -106,14 +106,20 @@ pub type Village {
   // **A body only changes hands in these four ways,** and none takes it from another guest.
   claim every method except [wear, depart, swim_home, turn_tide_if_due] { @places == old @places }
 
-  // **Only a request earns pearls or gets a chore done.** The tide clears both.
+  // **Only a request earns pearls,** from one speaker or a chorus. The tide clears them.
   claim every method except [ask, accept, join_in, speak_together, turn_tide_if_due] {
     @pouches == old @pouches
   }
 
+  // **Only a request gets a chore done.** Taking a body may add some, and the tide posts new ones.
   claim every method except [wear, ask, accept, join_in, speak_together, turn_tide_if_due] {
     @board == old @board
   }
+
+  // **A great chore takes everyone who is ashore,** and that number only falls with the tide.
+  claim @board.voices >= @places.count(place => place is :worn(_))
+  claim every method except [wear, turn_tide_if_due] { @board.voices == old @board.voices }
+  claim every method except [turn_tide_if_due] { @great_chores == old @great_chores }
 
   // Only an exchange raises the water.
   claim every pub method except [ask, watch, accept, turn_tide_if_due] { @water == old @water }
@@ -156,14 +162,14 @@ pub type Village {
   }
 
   // An offer ends when any party leaves their body, so it can't bind the next of that name.
-  claim every offer in @offers { are_parties_worn(@places, offer) }
+  claim every offer in @offers { are_parties_worn(@places, offer.from, offer.terms) }
 
 spec fn is_worn(places: [Place; 6], name: Name) -> Bool {
   any number: BodyNumber { places[number - 1] == :worn(name) }
 }
 
-spec fn are_parties_worn(places: [Place; 6], offer: Offer) -> Bool {
-  is_worn(places, offer.from) and match offer.terms {
+spec fn are_parties_worn(places: [Place; 6], from: Name, terms: Terms) -> Bool {
+  is_worn(places, from) and match terms {
     :trade(trade) => is_worn(places, trade.to)
     :chorus(chorus) => every socket: Socket {
       if chorus.giver(socket) is some(voice) { is_worn(places, voice.name) }
@@ -174,6 +180,7 @@ spec fn are_parties_worn(places: [Place; 6], offer: Offer) -> Bool {
 // The same seed and name always found the same village.
 pub fn Village.new(seed: Int, name: Name) -> Village {
   claim result.water == 0 and result.best_haul == 0 and result.offers.is_empty()
+  claim result.great_chores == 1 and result.board.voices == 0
   claim every number: BodyNumber {
     result.place(number) is :beach and result.pearls(number) == 0
   }
@@ -232,6 +239,9 @@ pub fn Village.wear(edit self, name: Name, number: BodyNumber) {
     == ((old self).worn_by(name) is none and (old self).place(number) is :beach | :abandoned)
   claim if fails { identical(self, old self) } else { @place(number) == :worn(name) }
   claim every other: BodyNumber { other == number or @place(other) == (old self).place(other) }
+  claim if succeeds {
+    @board.is_after_wearers(old @board, @places.count(place => place is :worn(_)), @great_chores)
+  }
 
   if @worn_by(name) is not none { fail Refusal.has_body }
   if @place(number) is not (:beach | :abandoned) { fail Refusal.body_taken }
@@ -339,6 +349,9 @@ pub fn Village.ask(edit self, name: Name, listener: Local, sockets: [Socket]) ->
     (result.chore is not none)
       == (result.response is :obeys and (old @board).would_pay(result.meaning, 1))
   }
+
+  // **Nobody does a great chore alone.**
+  claim if succeeds and result.chore is some(chore) { chore.request.size() < 6 }
 
   // **The same request can't be paid for again,** and the other chores stay as they were.
   claim if succeeds {
@@ -488,6 +501,29 @@ pub fn Village.offer(edit self, from: Name, to: Name, sockets: [Socket]) -> Offe
 
 // Makes a chorus the guest's offer. Proposing it is how that guest agrees to it.
 pub fn Village.propose(edit self, from: Name, listener: Local, parts: Parts) -> Offer {
+  claim succeeds
+    == (@water <= 14
+      and (any socket: Socket { parts.giver(socket) == from })
+      and (any socket: Socket { parts.giver(socket) is some(name) and name != from })
+      and every socket: Socket {
+        if parts.giver(socket) is some(name) { @worn_by(name) is not none }
+      })
+
+  claim if fails { identical(self, old self) } else { @offers.has(result) }
+  claim every offer in old @offers { offer.from == from or @offers.has(offer) }
+  claim every offer in @offers { (old @offers).has(offer) or (succeeds and offer == result) }
+
+  // **Nobody but its proposer has agreed to a new chorus.**
+  claim if succeeds {
+    result.from == from
+      and result.number == @offers_made == old @offers_made + 1
+      and result.terms is :chorus(chorus)
+      and chorus.agreed == [from]
+      and chorus.listener == listener
+      and @is_as_proposed(chorus)
+      and every socket: Socket { chorus.giver(socket)?.name == parts.giver(socket) }
+  }
+
   if @worn_by(from) is none { fail Refusal.no_body }
   if not parts.givers.has(from) { fail Refusal.not_a_voice }
   if parts.givers.all(giver => giver is none or giver == from) { fail Refusal.too_few_voices }
@@ -511,6 +547,8 @@ fn Village.check_time_for_chorus(self) {
 // This replaces the guest's earlier offer. Each has a new number, so no other guest can be tricked
 // into accepting one in place of another.
 fn Village.put_forward(edit self, from: Name, take terms: Terms) -> Offer {
+  proved require are_parties_worn(@places, from, terms)
+
   offer = Offer { number: @offers_made + 1, from, terms }
   @offers_made += 1
   @offers.retain(earlier => earlier.from != from)
@@ -553,6 +591,45 @@ fn Village.find_offer(self, name: Name, number: Int) -> Int {
     else fail Refusal.no_such_offer
 }
 
+// Whether this is the chorus that's on offer under this number, with just one more guest's consent.
+spec fn Village.is_joined(self, number: Int, name: Name, chorus: Chorus) -> Bool {
+  any offer in @offers {
+    offer.number == number
+      and offer.terms is :chorus(before)
+      and chorus.listener == before.listener
+      and chorus.listener_body == before.listener_body
+      and chorus.givers == before.givers
+      and chorus.agreed == before.agreed + [name]
+  }
+}
+
+// Whether the cast's conversation is the one that changed `before` into the village as it is now.
+spec fn Village.was_spoken(self, before: Village, cast: Cast, talk: Conversation) -> Bool {
+  crowd.is_joint_exchange(before.crowd, @crowd, cast, talk.listener)
+    and before.crowd.would_swap(cast, talk.listener, talk.given, talk.returned)
+    and talk.meaning == @language.meaning(talk.given)
+    and talk.response == respond(@crowd.body(:local(talk.listener)), talk.meaning)
+    and @water == before.water + 2
+}
+
+// **A chore pays once, and a great one only with enough voices. The shares add up to its price.**
+spec fn Village.was_paid_for(self, before: Village, cast: Cast, talk: Conversation) -> Bool {
+  is_due = talk.response is :obeys and before.board.would_pay(talk.meaning, cast.voices())
+  chore =
+    talk.chore else return not is_due and @board == before.board and @pouches == before.pouches
+  rate = if talk.meaning.size() == 6 { 2 } else { 1 }
+  is_due
+    and chore.request == talk.meaning
+    and (every request: Sentence {
+      @board.wants(request) == (request != talk.meaning and before.board.wants(request))
+    })
+    and (every number: BodyNumber {
+      @pearls(number)
+        == before.pearls(number) + rate * Socket.all.count(socket => cast.giver(socket) == number)
+    })
+    and @pouches.sum() == before.pouches.sum() + chore.pearls()
+}
+
 pub fn Village.accept(edit self, name: Name, number: Int) -> Outcome {
   claim if fails { identical(self, old self) }
   claim every offer in old @offers { offer.number == number or @offers.has(offer) }
@@ -585,6 +662,38 @@ pub fn Village.accept(edit self, name: Name, number: Int) -> Outcome {
       and @board == old @board
   }
 
+  // A voice can accept a chorus once, while there's time and its limbs are as they were.
+  claim every offer in old @offers {
+    if offer.number == number and offer.terms is :chorus(chorus) {
+      succeeds
+        == (offer.is_put_to(name)
+          and not chorus.agreed.has(name)
+          and old @water <= 14
+          and (old self).is_as_proposed(chorus))
+    }
+  }
+
+  // **A chorus moves no limb until every voice has agreed to it.** An accept is only its guest's.
+  claim if succeeds and result is :pending(offer) {
+    offer.terms is :chorus(chorus)
+      and (old self).is_joined(number, name, chorus)
+      and not chorus.is_agreed()
+      and offer.number == number
+      and @offers.has(offer)
+      and (every other in @offers { other == offer or (old @offers).has(other) })
+      and (any before in old @offers { before.number == number and before.from == offer.from })
+      and identical(self, Village { ..old self, offers: @offers })
+  }
+
+  // **Then it moves them all.**
+  claim if succeeds and result is :spoken(chorus, talk) {
+    (old self).is_joined(number, name, chorus)
+      and chorus.is_agreed()
+      and talk.listener == chorus.listener
+      and @was_spoken(old self, (old self).cast(chorus), talk)
+      and @was_paid_for(old self, (old self).cast(chorus), talk)
+  }
+
   index = @find_offer(name, number)
   offer = copy @offers[index]
   match offer.terms {
@@ -604,6 +713,8 @@ pub fn Village.accept(edit self, name: Name, number: Int) -> Outcome {
 
 // Has a voice agree to the chorus at this index of the offers. The last to agree sets it off.
 fn Village.join_in(edit self, index: Int, name: Name, take chorus: Chorus) -> Outcome {
+  proved require 0 <= index < @offers.size and @offers[index].terms == :chorus(chorus)
+
   if chorus.agreed.has(name) { fail Refusal.already_accepted }
   @check_time_for_chorus()
   if not @is_as_proposed(chorus) { fail Refusal.stale_offer }
@@ -620,6 +731,13 @@ fn Village.join_in(edit self, index: Int, name: Name, take chorus: Chorus) -> Ou
 }
 
 fn Village.is_as_proposed(self, chorus: Chorus) -> Bool {
+  claim result
+    == (@crowd.body(:local(chorus.listener)) == chorus.listener_body and every socket: Socket {
+      if chorus.giver(socket) is some(voice) {
+        @worn_by(voice.name) is some(number) and @crowd.body(:visitor(number)) == voice.body
+      }
+    })
+
   @crowd.body(:local(chorus.listener)) == chorus.listener_body and chorus.givers.all(giver => {
     voice = giver else return true
     @worn_by(voice.name) is some(number) and @crowd.body(:visitor(number)) == voice.body
@@ -628,6 +746,11 @@ fn Village.is_as_proposed(self, chorus: Chorus) -> Bool {
 
 // The bodies that a chorus's voices are wearing.
 fn Village.cast(self, chorus: Chorus) -> Cast {
+  claim every socket: Socket {
+    result.giver(socket)
+      == if chorus.giver(socket) is some(voice) { @worn_by(voice.name) } else { none }
+  }
+
   var cast = Cast { givers: [none; 6] }
   for socket in Socket.all {
     if chorus.giver(socket) is some(voice) { cast.givers[Int(socket)] = @worn_by(voice.name) }
@@ -637,12 +760,36 @@ fn Village.cast(self, chorus: Chorus) -> Cast {
 }
 
 fn Village.speak_together(edit self, cast: Cast, listener: Local) -> Conversation {
+  proved require every socket: Socket {
+    if cast.giver(socket) is some(number) { @place(number) is :worn(_) }
+  }
+
+  claim result.listener == listener and @was_spoken(old self, cast, result)
+  claim @was_paid_for(old self, cast, result)
+
   (given, returned) = @crowd.exchange_jointly(cast, listener)
   @water += chorus_exchanges
   var talk = @hear(listener, given, returned)
   if talk.response is :obeys { talk.chore = @board.complete(talk.meaning, cast.voices()) }
   if talk.chore is some(chore) {
-    for number in body_numbers { @pouches[number - 1] += chore.share(cast.words(number)) }
+    spec before = @pouches
+    for at, number in body_numbers {
+      invariant every other: BodyNumber {
+        @pouches[other - 1]
+          == before[other - 1] + if other <= at { chore.share(cast.words(other)) } else { 0 }
+      }
+
+      @pouches[number - 1] += chore.share(cast.words(number))
+    }
+
+    proof crowd.each_limb_has_one_giver(cast)
+    prove talk.meaning.size() == Socket.all.count(socket => cast.giver(socket) is not none) by {
+      language.each_limb_is_one_word(@language, given)
+    }
+
+    prove @pouches.sum() == before.sum() + chore.share(talk.meaning.size()) by {
+      cases chore.is_great()
+    }
   }
 
   talk
@@ -739,10 +886,26 @@ pub fn Village.turn_tide_if_due(edit self) -> Report? {
       })
   }
 
+  // A tide that had great chores decides how many come next, and no other does.
+  claim if result is some(report) {
+    if old @board.voices >= 2 {
+      report.next_great_chores() == @great_chores
+        and @great_chores
+          == if report.is_perfect() {
+            min(old @great_chores + 1, 5)
+          } else {
+            max(old @great_chores - 1, 1)
+          }
+    } else {
+      report.next_great_chores() is none and @great_chores == old @great_chores
+    }
+  }
+
   // The next tide has six chores to do, and no pearl, wearer or offer is carried over to it.
   claim if result is not none {
     @water == 0
       and @offers.is_empty()
+      and @board.voices == 0
       and @board.chores.count(chore => not chore.is_done) == 6
       and every number: BodyNumber { @place(number) is :beach and @pearls(number) == 0 }
   }
