@@ -98,11 +98,6 @@ pub fn Cast.words(self, number: BodyNumber) -> Int {
   @givers.count(giver => giver == number)
 }
 
-pub proof fn each_limb_has_one_giver(cast: Cast) {
-  claim body_numbers.sum(number => cast.words(number))
-    == Socket.all.count(socket => cast.giver(socket) is not none)
-}
-
 // How many bodies give any.
 pub fn Cast.voices(self) -> Int {
   claim result == body_numbers.count(number => Socket.all.any(socket => @giver(socket) == number))

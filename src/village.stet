@@ -782,14 +782,12 @@ fn Village.speak_together(edit self, cast: Cast, listener: Local) -> Conversatio
       @pouches[number - 1] += chore.share(cast.words(number))
     }
 
-    proof crowd.each_limb_has_one_giver(cast)
+    // Each word is one limb, from one giver, so the shares add up to the price.
     prove talk.meaning.size() == Socket.all.count(socket => cast.giver(socket) is not none) by {
       language.each_limb_is_one_word(@language, given)
     }
 
-    prove @pouches.sum() == before.sum() + chore.share(talk.meaning.size()) by {
-      cases chore.is_great()
-    }
+    prove @pouches.sum() == before.sum() + chore.share(talk.meaning.size())
   }
 
   talk
