@@ -48,12 +48,13 @@ These are readings of the ticket on choruses and great chores that the owner may
   name or socket comes twice. With one exchange left, it can't be proposed or accepted.
 - Each voice but the proposer accepts a chorus once, and all of them hear who has yet to. Any of
   those voices may decline it, even after accepting.
+- Voices are listed in the order of their sockets, and not as they were typed.
 - A chorus's terms show who would give which limbs, and never the meaning. A voice who can see at
   that moment is also shown what they'd get, and any ability that they'd lose. `offers` shows terms
   with the limbs as they were proposed.
 - Great chores are posted the first time in a tide that two guests are wearing bodies at once. A
   body that's home or abandoned doesn't count. Everyone is told, and again when the number of voices
-  rises.
+  rises, even if they're all done.
 - A great chore takes the number of voices that holds when it's spoken. If too few say it, the local
   obeys and it stays on the board unpaid, and the speakers who can see are told why.
 - Posting great chores doesn't change what the locals say, or which ordinary chores come next.
