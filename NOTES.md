@@ -1,15 +1,14 @@
 # Notes
 
 ## Open questions
-These are readings of the ticket on choruses and great chores that the owner may want changed.
+These are readings of the ticket on `renew` that the owner may want changed.
 
-- **Should a lone guest's report say how many great chores come next?** It doesn't, since a guest
-  who plays alone gets the same game as before. Only a tide that had great chores says so.
-- **What does a voice who can't see learn when a chorus is spoken?** Who gave what, as the terms
-  said, and the limbs that they got themselves. They aren't shown what the other voices got.
-- **Should one visitor be able to spoil a group's great chores?** Anyone who wears a body and leaves
-  raises the voices that they take for the rest of the tide, as the ticket says. Unless the group
-  finds another voice, that tide can't be perfect, and the next has one great chore fewer.
+- **When is accepting again needless?** When the voice's own terms are no worse and otherwise the
+  same, as set out under "Other rules". Rules 5 and 9 come first, so if the one limb that was out of
+  place is among those given, the sentence is a different one and everybody accepts again.
+- **Should an accept lapse when only the local's other limbs have changed?** It doesn't, though the
+  local may no longer be able to do the deed. The terms never promised that, and asking again only
+  when it matters would give some of the language away.
 
 ## Rules that must always hold
 1. An exchange happens whole or not at all.
@@ -22,6 +21,8 @@ These are readings of the ticket on choruses and great chores that the owner may
 8. Nothing that another guest does can disconnect me.
 9. A chorus moves no limb until every voice has agreed to that very chorus, and then moves them all.
 10. A great chore pays once, only with enough voices, and the shares add up to its price.
+11. Renewing moves no limb, uses no exchange, and leaves every other guest's offer as it was.
+12. An offer that has just been renewed is never refused because limbs have moved.
 
 ## Other rules
 - Every message from the server ends with an empty line, and has none inside it.
@@ -43,20 +44,32 @@ These are readings of the ticket on choruses and great chores that the owner may
 - A guest has one offer at a time, which may be a chorus. It ends when any party to it goes home or
   disconnects, or the tide turns. Its parties are told when it's withdrawn or declined.
 - An offer can't be accepted while a party's body, or that of a chorus's local, differs from when it
-  was made. It can be once the limbs are put back, and earlier accepts stand.
+  was made or last renewed. It can be once the limbs are put back, and earlier accepts stand. The
+  refusal says so, and that its maker can `renew` it.
+- A renewed offer always has a new number, and the old one can't be accepted or declined. So an
+  `accept` that crosses with a `renew` never agrees to terms that its guest hadn't been sent.
+- Renewing is how an offer's maker agrees to the new terms. Another voice's accept stands exactly
+  when every voice would give the same limbs as before, that voice would get the same limbs, and
+  they'd lose no ability that they wouldn't have lost before. It makes no difference whether they
+  can see. An accept that has lapsed doesn't come back.
+- Only its parties are told that an offer is renewed, and only those who have yet to accept are
+  asked to.
 - A chorus has two to six voices. Its proposer is one, each wears a body and has a socket, and no
-  name or socket comes twice. With one exchange left, it can't be proposed or accepted.
+  name or socket comes twice. With one exchange left, it can't be proposed, renewed or accepted.
 - Each voice but the proposer accepts a chorus once, and all of them hear who has yet to. Any of
   those voices may decline it, even after accepting.
 - Voices are listed in the order of their sockets, and not as they were typed.
 - A chorus's terms show who would give which limbs, and never the meaning. A voice who can see at
   that moment is also shown what they'd get, and any ability that they'd lose. `offers` shows terms
-  with the limbs as they were proposed.
+  with the limbs as they were proposed or last renewed.
+- When a chorus is spoken, a voice who can't see is told who gave what, and the limbs that they got
+  themselves, but not what the other voices got.
 - Great chores are posted the first time in a tide that two guests are wearing bodies at once. A
   body that's home or abandoned doesn't count. Everyone is told, and again when the number of voices
   rises, even if they're all done.
 - A great chore takes the number of voices that holds when it's spoken. If too few say it, the local
   obeys and it stays on the board unpaid, and the speakers who can see are told why.
+- A tide's report says how many great chores come next only if that tide had any.
 - Posting great chores doesn't change what the locals say, or which ordinary chores come next.
 - The server keeps 10,000 villages, and one address may found any number of them. To make room it
   forgets the one that has been empty longest, which keeps its language but starts afresh, with one
