@@ -20,6 +20,7 @@ pub type Command =
   | accept(Int)
   | decline(Int)
   | withdraw
+  | renew
   | offers
   | watch
   | notes
@@ -40,6 +41,7 @@ pub table Verb | form: Str                | purpose: Str {
   accept       | "accept NUMBER"          | "agree to an offer or a chorus"
   decline      | "decline NUMBER"         | "turn one down, even if you've accepted it"
   withdraw     | "withdraw"               | "take your offer back"
+  renew        | "renew"                  | "update your offer to the limbs as they are now"
   offers       | "offers"                 | "list your open offers, and who has yet to accept"
   notes        | "notes"                  | "list the requests you've seen, and what they meant"
   home         | "home"                   | "swim back to the boat with your pearls (takes two fins)"
@@ -93,6 +95,7 @@ pub fn parse(line: [u8]) -> Request fails Refusal {
     (:accept, [number]) => :play(:accept(number.to_int() else fail Refusal.usage(verb.form)))
     (:decline, [number]) => :play(:decline(number.to_int() else fail Refusal.usage(verb.form)))
     (:withdraw, []) => :play(:withdraw)
+    (:renew, []) => :play(:renew)
     (:offers, []) => :play(:offers)
     (:watch, []) => :play(:watch)
     (:home, []) => :play(:home)

@@ -47,6 +47,7 @@ test "a word that stands alone is its own command, and a slip after it isn't obe
     ("look", :play(:look)),
     ("chores", :play(:chores)),
     ("withdraw", :play(:withdraw)),
+    ("renew", :play(:renew)),
     ("offers", :play(:offers)),
     ("watch", :play(:watch)),
     ("notes", :play(:notes)),

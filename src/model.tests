@@ -126,6 +126,7 @@ type Model {
   great_chores_done: Int = 0,
   shortfalls: Int = 0,
   strandings: Int = 0,
+  renewals: Int = 0,
 }
 
 fn Model.can(self, name: Str, skill: Skill) -> Bool {
@@ -303,6 +304,24 @@ fn Model.propose(edit self, from: Str, local: Local, typed: Parts) -> Bool {
 }
 
 // Returns false if it's refused.
+fn Model.renew(edit self, from: Str) -> Bool {
+  earlier = @proposals.values().first_where(proposal => proposal.from == from) else return false
+  if earlier.local is not none and 16 - @water < 2 { return false }
+  @put(from, earlier.local, earlier.parts)
+  number = @proposals_made
+  for part in earlier.parts {
+    entry = @entry(part.name, number) else panic("it has the same parties")
+    @due[part.name] = "{from} renews an offer, under a new number.\n{entry}"
+    if @proposals[number].awaited().has(part.name) {
+      @due[part.name].add("\nTo agree: accept {number}")
+    }
+  }
+
+  @renewals += 1
+  true
+}
+
+// Returns false if it's refused.
 fn Model.accept(edit self, name: Str, number: Int) -> Bool {
   proposal = copy (@proposals.get(number) else return false)
   var involved = proposal.parts.map(part => @worn[part.name])
@@ -437,6 +456,7 @@ fn Model.allows(edit self, name: Str, command: Command) -> Bool {
       @due[to].add("\nTo agree: accept {@proposals_made}")
     }
     :chorus(local, parts) => return @propose(name, local, parts)
+    :renew => return @renew(name)
     :accept(number) => return @accept(name, number)
     :decline(number) => {
       proposal = @proposals.get(number) else return false
@@ -469,7 +489,14 @@ fn Model.check_told(self, name: Str, command: Command, messages: [Message], has_
       warning = if is_at_risk { ". FIND TWO FINS!" } else { "" }
       expect told(messages, guest) == "{@due[guest]}\n{gauge}{warning}"
     }
-    :ask(_, _) | :watch | :accept(_) | :offer(_, _) | :chorus(_, _) | :decline(_) | :withdraw => {
+    :ask(_, _)
+        | :watch
+        | :accept(_)
+        | :offer(_, _)
+        | :chorus(_, _)
+        | :decline(_)
+        | :withdraw
+        | :renew => {
       expect messages.size == @due.size
       expect Map.of(messages, message => (Text(message.to), copy message.text)) == @due
     }
@@ -561,9 +588,10 @@ fn Model.suggest(self, edit rng: random.Rng, name: Str) -> Command {
   local = Local.all[rng.below(5)]
   for number, proposal in @proposals {
     if proposal.awaited().has(name) and rng.chance(0.5) { return :accept(number) }
+    if proposal.from == name and rng.chance(0.2) { return :renew }
   }
 
-  match rng.below(29) {
+  match rng.below(30) {
     0 | 1 | 2 => return :wear(rng.between(1, 6))
     3 => return :watch
     4 => return :look
@@ -581,6 +609,7 @@ fn Model.suggest(self, edit rng: random.Rng, name: Str) -> Command {
       return :chorus(local, parts)
     }
     27 => return :decline(@proposals_made - rng.below(2))
+    29 => return :renew
     else => {}
   }
 
@@ -628,8 +657,18 @@ fn Model.plan(self, edit rng: random.Rng) -> List<(Text, Command)> {
     voices.push_unique(name)
   }
 
-  steps.push((voices[0], :chorus(Local.all[rng.below(5)], parts)))
-  for name in voices[1..] { steps.push((name, :accept(@proposals_made + 1))) }
+  // It may be proposed before the limbs are in place, and renewed once they are.
+  proposing: (Text, Command) = (voices[0], :chorus(Local.all[rng.below(5)], parts))
+  var number = @proposals_made + 1
+  if rng.chance(0.5) {
+    steps.insert(rng.between(0, steps.size), proposing)
+    steps.push((voices[0], :renew))
+    number += 1
+  } else {
+    steps.push(proposing)
+  }
+
+  for name in voices[1..] { steps.push((name, :accept(number))) }
   steps
 }
 
@@ -695,4 +734,5 @@ test "a long visit agrees too, and reaches every kind of event" {
   model = compare(1, 8000)
   expect model.chores_done > 50 and model.trades > 20 and model.strandings > 20
   expect model.shared_chores > 20 and model.great_chores_done > 5 and model.shortfalls > 2
+  expect model.renewals > 50
 }

@@ -100,6 +100,10 @@ fn carry_out(edit village: Village, name: Name, command: Command) -> List<Messag
       withdrawn = village.withdraw(name)
       tell_parties(withdrawn, "Offer {withdrawn.number} is withdrawn.")
     }
+    :renew => {
+      renewed = village.renew(name)
+      proposal_news(village, renewed, "{name} renews an offer, under a new number.\n")
+    }
     :offers => reply(name, views.offer_list(village, name))
     :watch => {
       (speaker, talk) = village.watch(name)
@@ -256,10 +260,10 @@ fn offer(edit village: Village, name: Name, to: Name, sockets: [Socket]) -> List
   reply(name, own) + reply(to, "{other}\nTo agree: accept {made.number}")
 }
 
-fn proposal_news(village: Village, made: Offer) -> List<Message> {
+fn proposal_news(village: Village, made: Offer, preface: Str = "") -> List<Message> {
   made.parties().map(name => {
-    prompt = if name == made.from { "" } else { "\nTo agree: accept {made.number}" }
-    Message { to: name, text: "{views.open_offer(village, made, name)}{prompt}" }
+    prompt = if made.awaited().has(name) { "\nTo agree: accept {made.number}" } else { "" }
+    Message { to: name, text: "{preface}{views.open_offer(village, made, name)}{prompt}" }
   })
 }
 

@@ -23,6 +23,7 @@ pub type Refusal =
   | absent_voice(Name)
   | too_late_for_chorus
   | no_such_offer
+  | nothing_to_renew
   | already_accepted
   | stale_offer
   | no_body
@@ -53,6 +54,7 @@ pub fn Refusal.explain(self) -> Text {
     :absent_voice(name) => "Every voice must be wearing a body, and {name} isn't."
     :too_late_for_chorus => "A chorus uses two exchanges, and only one is left."
     :no_such_offer => "You have no such offer."
+    :nothing_to_renew => "You have no open offer of your own to renew."
     :already_accepted => "You've accepted that already."
     :stale_offer =>
       "Limbs have moved since that offer was made. Put them back, and it can be accepted."

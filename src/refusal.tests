@@ -19,6 +19,7 @@ const refusals: List<Refusal> = [
   :absent_voice("bob"),
   :too_late_for_chorus,
   :no_such_offer,
+  :nothing_to_renew,
   :already_accepted,
   :stale_offer,
   :no_body,

@@ -556,6 +556,31 @@ fn Village.put_forward(edit self, from: Name, take terms: Terms) -> Offer {
   offer
 }
 
+// Makes the guest's offer again, with the limbs as they are now. It gets a new number, so an accept
+// that was typed for the old terms can't agree to these.
+pub fn Village.renew(edit self, name: Name) -> Offer {
+  earlier = @offers.first_where(offer => offer.from == name) else fail Refusal.nothing_to_renew
+  match earlier.terms {
+    :trade(trade) => @offer(name, trade.to, trade.sockets)
+    :chorus(chorus) => {
+      @check_time_for_chorus()
+      @put_forward(name, :chorus(@renewed(chorus, name)))
+    }
+  }
+}
+
+fn Village.renewed(self, earlier: Chorus, proposer: Name) -> Chorus {
+  var chorus = copy earlier
+  chorus.listener_body = @crowd.body(:local(earlier.listener))
+  for socket in Socket.all {
+    voice = earlier.giver(socket) else continue
+    chorus.givers[Int(socket)] = Voice { name: voice.name, body: @body(voice.name) }
+  }
+
+  chorus.agreed = [proposer]
+  chorus
+}
+
 pub fn Village.withdraw(edit self, name: Name) -> Offer {
   // **A guest can always take an offer back,** and nobody else's goes with it.
   claim succeeds == any offer in old @offers { offer.from == name }

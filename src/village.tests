@@ -96,6 +96,7 @@ test "only a request gives any of the language away" (seed: Int) {
     "offers",
     "chorus mott ann back, bob left crown",
     "offers",
+    "renew",
     "accept 1",
     "withdraw",
     "ask mott back",

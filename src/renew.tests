@@ -1,0 +1,122 @@
+// Renewing an offer, in the village mossy with the default seed.
+import ./chorus { ashore, enter, idle }
+
+const renews: Text = "ann renews an offer, under a new number."
+
+test "a chorus that was proposed before its limbs were in place is renewed, and spoken" {
+  var village = ashore(["ann", "bob", "cat"])
+  for line in ["chorus mott ann back, bob left crown", "move left back"] {
+    _ = enter(edit village, "ann", line)
+  }
+
+  for line in ["move left chest", "move crown right"] { _ = enter(edit village, "bob", line) }
+  expect enter(edit village, "bob", "accept 1") fails :stale_offer
+
+  before = copy village.crowd
+  told = enter(edit village, "ann", "renew")
+  parts: List<Text> = [
+    renews,
+    "Offer 2, from ann, is a chorus to mott:",
+    "  bob would give  crown hook-claw, left eye-stalk",
+    "  ann would give  back sail-fin",
+  ]
+  expect told["ann"]
+    == parts + [
+      "  you'd get  back hook-claw",
+      "You could no longer swim: that takes two fins.",
+      "Yet to accept: bob.",
+    ]
+  expect told["bob"]
+    == parts + [
+      "  you'd get  crown hook-claw, left eye-stalk",
+      "Yet to accept: bob.",
+      "To agree: accept 2",
+    ]
+  expect told.size == 2 and village.crowd == before and village.water == 0
+
+  expect enter(edit village, "bob", "accept 2")["bob"]
+    .has("mott hurries off to tune the statues with embers.")
+  expect village.pearls(1) == 1 and village.pearls(2) == 2 and village.water == 2
+}
+
+test "a renewed trade shows its two sides the limbs as they are now, under a new number" {
+  var village = ashore(["ann", "bob", "cat"])
+  _ = enter(edit village, "ann", "offer bob right")
+  _ = enter(edit village, "bob", "move right back")
+  told = enter(edit village, "ann", "renew")
+  expect told["ann"] == [
+    renews,
+    "Offer 2, from ann to bob:",
+    "  you'd give  right glow-stalk",
+    "  you'd get   right whip-fin",
+    "Yet to accept: bob.",
+  ]
+  listed: List<Text> = [
+    "Offer 2, from ann to bob:",
+    "  you'd give  right whip-fin",
+    "  you'd get   right glow-stalk",
+    "Yet to accept: bob.",
+  ]
+  expect told["bob"] == [renews] + listed + ["To agree: accept 2"] and told.size == 2
+  expect enter(edit village, "bob", "offers")["bob"] == listed
+
+  // He hadn't agreed to give a fin when he was shown that number.
+  expect enter(edit village, "bob", "accept 1") fails :no_such_offer
+  expect enter(edit village, "bob", "accept 2")["bob"]
+    .has("You can no longer swim: that takes two fins.")
+  expect village.water == 1
+}
+
+test "a renewed chorus has the local's limbs as they are now" {
+  var village = ashore(["ann", "bob", "cat"])
+  expect enter(edit village, "ann", "chorus mott ann back, bob left")["bob"][3..6] == [
+    "  you'd get  left eye-stalk",
+    "You could no longer swim: that takes two fins.",
+    "Yet to accept: bob.",
+  ]
+  _ = enter(edit village, "cat", "ask mott left")
+  expect enter(edit village, "ann", "renew")["bob"][4..]
+    == ["  you'd get  left whip-fin", "Yet to accept: bob.", "To agree: accept 2"]
+  expect village.water == 1
+}
+
+test "a guest can only renew an open offer of their own, and no other changes" {
+  var village = ashore(["ann", "bob", "cat"])
+  expect enter(edit village, each("ann", "dan"), "renew") fails :nothing_to_renew
+  _ = enter(edit village, "ann", "offer bob left")
+  expect enter(edit village, "bob", "renew") fails :nothing_to_renew
+  expect enter(edit village, "ann", "renew 1") fails :usage("renew")
+
+  _ = enter(edit village, "cat", "offer bob tail")
+  cats = village.offers_of("cat")
+  expect enter(edit village, "ann", "renew")["ann"][1] == "Offer 3, from ann to bob:"
+  expect village.offers_of("cat") == cats and cats.map(offer => offer.number) == [2]
+  _ = enter(edit village, "ann", "withdraw")
+  expect enter(edit village, "ann", "renew") fails :nothing_to_renew
+}
+
+test "with one exchange left, a trade can be renewed, but not a chorus" {
+  var village = ashore(["ann", "bob", "cat"])
+  idle(edit village, 14)
+  _ = enter(edit village, "ann", "chorus mott ann back, bob left")
+  _ = enter(edit village, "bob", "offer cat tail")
+  _ = enter(edit village, "ann", "renew")
+  _ = enter(edit village, "cat", "watch")
+  listed = enter(edit village, "ann", "offers")
+  expect enter(edit village, "ann", "renew") fails :too_late_for_chorus
+  expect enter(edit village, "ann", "offers") == listed
+  expect enter(edit village, "bob", "renew")["cat"].last() == "To agree: accept 4"
+  expect village.water == 15
+}
+
+test "a voice who can't see is shown none of the local's limbs by a renewal" {
+  var village = ashore(["ann", "bob"])
+  _ = enter(edit village, "bob", "chorus zeb ann back, bob left")
+  _ = enter(edit village, "bob", "ask mott crown chest")
+  expect enter(edit village, "bob", "renew")["bob"][2..] == [
+    "  bob would give  left sail-fin",
+    "  ann would give  back hook-claw",
+    "You can't see what you'd get.",
+    "Yet to accept: ann.",
+  ]
+}
