@@ -127,6 +127,8 @@ type Model {
   shortfalls: Int = 0,
   strandings: Int = 0,
   renewals: Int = 0,
+  accepts_kept: Int = 0,
+  accepts_lapsed: Int = 0,
 }
 
 fn Model.can(self, name: Str, skill: Skill) -> Bool {
@@ -303,12 +305,38 @@ fn Model.propose(edit self, from: Str, local: Local, typed: Parts) -> Bool {
   true
 }
 
+// What a voice agrees to: the limbs that each would give and that they'd get, and what they'd lose.
+data Stakes { limbs: List<Text>, losses: List<Skill> }
+
+fn Model.stakes(self, chorus: Proposal, name: Str) -> Stakes {
+  own = chorus.parts.first_where(part => part.name == name) else panic("{name} is a voice")
+  theirs = chorus.bodies[Int(chorus.local else panic("it's a chorus"))]
+  mine = chorus.bodies[@worn[name]]
+  after =
+    Socket.all.map(socket => (if own.sockets.has(socket) { theirs } else { mine })[Int(socket)])
+  given = chorus.parts.map(part => listed(chorus.bodies[@worn[part.name]], part.sockets))
+  Stakes {
+    limbs: given + [listed(theirs, own.sockets)],
+    losses: Skill.all.filter(skill => skill.is_in(mine) and not skill.is_in(after)),
+  }
+}
+
 // Returns false if it's refused.
 fn Model.renew(edit self, from: Str) -> Bool {
   earlier = @proposals.values().first_where(proposal => proposal.from == from) else return false
   if earlier.local is not none and 16 - @water < 2 { return false }
   @put(from, earlier.local, earlier.parts)
   number = @proposals_made
+  for name in earlier.accepted {
+    (was, now) = (@stakes(earlier, name), @stakes(@proposals[number], name))
+    if now.limbs == was.limbs and now.losses.all(skill => was.losses.has(skill)) {
+      @proposals[number].accepted.push(name)
+      @accepts_kept += 1
+    } else {
+      @accepts_lapsed += 1
+    }
+  }
+
   for part in earlier.parts {
     entry = @entry(part.name, number) else panic("it has the same parties")
     @due[part.name] = "{from} renews an offer, under a new number.\n{entry}"
@@ -661,7 +689,9 @@ fn Model.plan(self, edit rng: random.Rng) -> List<(Text, Command)> {
   proposing: (Text, Command) = (voices[0], :chorus(Local.all[rng.below(5)], parts))
   var number = @proposals_made + 1
   if rng.chance(0.5) {
-    steps.insert(rng.between(0, steps.size), proposing)
+    at = rng.between(0, steps.size)
+    steps.insert(at, proposing)
+    if voices.size > 2 { steps.insert(at + 1, (voices[1], :accept(number))) }
     steps.push((voices[0], :renew))
     number += 1
   } else {
@@ -670,6 +700,25 @@ fn Model.plan(self, edit rng: random.Rng) -> List<(Text, Command)> {
 
   for name in voices[1..] { steps.push((name, :accept(number))) }
   steps
+}
+
+// A chorus of all three that one voice accepts, and that's renewed after somebody's limbs move.
+fn Model.muddle(self, edit rng: random.Rng) -> List<(Text, Command)> {
+  (voices, sockets) = (rng.sample(guests, 3), rng.sample(Socket.all, 3))
+  var parts = Parts { givers: [none, none, none, none, none, none] }
+  for at, socket in sockets { parts.givers[Int(socket)] = voices[at] }
+  (local, moved) = (Local.all[rng.below(5)], rng.sample(Socket.all, 2))
+  [
+    (voices[0], :chorus(local, parts)),
+    (voices[1], :accept(@proposals_made + 1)),
+    (
+      voices[rng.below(3)],
+      if rng.chance(0.5) { :move(moved[0], moved[1]) } else { :ask(local, moved) },
+    ),
+    (voices[0], :renew),
+    (voices[2], :accept(@proposals_made + 2)),
+    (voices[1], :accept(@proposals_made + 2)),
+  ]
 }
 
 fn compare(seed: Int, steps: Int) -> Model {
@@ -696,6 +745,7 @@ fn compare(seed: Int, steps: Int) -> Model {
 
     var command = model.suggest(edit rng, name)
     if plan.is_empty() and model.worn.size > 1 and rng.chance(0.1) { plan = model.plan(edit rng) }
+    if plan.is_empty() and model.worn.size > 2 and rng.chance(0.1) { plan = model.muddle(edit rng) }
     if not plan.is_empty() and rng.chance(0.85) { (name, command) = plan.remove(0) }
 
     messages = play.run(edit village, name, command) catch _ { [] }
@@ -734,5 +784,5 @@ test "a long visit agrees too, and reaches every kind of event" {
   model = compare(1, 8000)
   expect model.chores_done > 50 and model.trades > 20 and model.strandings > 20
   expect model.shared_chores > 20 and model.great_chores_done > 5 and model.shortfalls > 2
-  expect model.renewals > 50
+  expect model.renewals > 50 and model.accepts_kept > 5 and model.accepts_lapsed > 5
 }

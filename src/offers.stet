@@ -1,6 +1,6 @@
 // The exchanges that one guest can put to others. Each is only good for the bodies as they were.
 import ./crowd { Local }
-import ./limbs { Body, Bundle, Socket }
+import ./limbs { Ability, Body, Bundle, Kind, Socket }
 import ./names { Name }
 
 pub data Offer { number: Int, from: Name, terms: Terms }
@@ -98,3 +98,25 @@ pub fn Chorus.sockets(self, name: Name) -> List<Socket> {
 pub fn Chorus.given_by(self, voice: Voice) -> Bundle { voice.body.bundle(@sockets(voice.name)) }
 
 pub fn Chorus.returned_to(self, name: Name) -> Bundle { @listener_body.bundle(@sockets(name)) }
+
+// The limb that a voice would give from this socket, if any would.
+fn Chorus.limb_given(self, socket: Socket) -> Kind? { (try @giver(socket)).body.at(socket) }
+
+pub fn Chorus.would_cost(self, name: Name, ability: Ability) -> Bool {
+  @givers.any(giver => {
+    voice = giver else return false
+    voice.name == name
+      and voice.body.can(ability)
+      and not crowd.mixed(voice.body, @listener_body, @sockets(name)).can(ability)
+  })
+}
+
+// Whether a voice who agreed to this chorus has agreed to its renewal too: it says the same, they'd
+// get the same, and it would cost them nothing more.
+pub fn Chorus.covers(self, renewal: Chorus, name: Name) -> Bool {
+  Socket.all.all(socket => renewal.limb_given(socket) == @limb_given(socket))
+    and renewal.returned_to(name) == @returned_to(name)
+    and Ability.all.all(
+      ability => @would_cost(name, ability) or not renewal.would_cost(name, ability)
+    )
+}

@@ -1,5 +1,7 @@
 // Renewing an offer, in the village mossy with the default seed.
 import ./chorus { ashore, enter, idle }
+import ./names { Name }
+import ./village { Village }
 
 const renews: Text = "ann renews an offer, under a new number."
 
@@ -119,4 +121,79 @@ test "a voice who can't see is shown none of the local's limbs by a renewal" {
     "You can't see what you'd get.",
     "Yet to accept: ann.",
   ]
+}
+
+// Has bob accept a chorus that's still waiting for cat. eve has no part in it.
+fn half_accepted(line: Str) -> Village {
+  var village = ashore(["ann", "bob", "cat", "eve"])
+  _ = enter(edit village, "ann", line)
+  _ = enter(edit village, "bob", "accept 1")
+  village
+}
+
+test "a voice doesn't accept again when only a limb outside the chorus has moved" {
+  var village = half_accepted("chorus oolo ann crown, bob left, cat tail")
+  _ = enter(edit village, "cat", "move crown chest")
+  expect enter(edit village, "cat", "accept 1") fails :stale_offer
+  told = enter(edit village, "ann", "renew")
+  expect told.size == 3 and told["ann"].last() == "Yet to accept: cat."
+  expect told["bob"].last() == "Yet to accept: cat."
+  expect told["cat"].last_items(2) == ["Yet to accept: cat.", "To agree: accept 2"]
+
+  expect enter(edit village, "bob", "accept 2") fails :already_accepted
+  expect enter(edit village, "cat", "accept 2")["cat"]
+    .has("oolo wobbles politely. That was only small talk.")
+  expect village.body("ann").at(:crown) == :glow and village.body("bob").at(:left) == :eye
+  expect village.body("cat").at(:tail) == :hook and village.water == 2
+}
+
+test "an accept stands only while the sentence, and what its voice would get, are the same" {
+  (name, line, does_stand) = each<(Name, Str, Bool)>(
+    ("bob", "me", true),
+    ("bob", "move crown tail", true),
+    ("eve", "ask oolo right chest back", true),
+    ("eve", "ask oolo crown tail", true),  // Only ann and cat would get something else.
+    ("eve", "ask oolo left", false),
+    ("ann", "move crown tail", false),
+    ("bob", "move left tail", false),
+    ("cat", "move crown tail", false),
+  )
+  var village = half_accepted("chorus oolo ann crown, bob left, cat tail")
+  before = copy village.crowd
+  _ = enter(edit village, name, line)
+  expect (village.crowd == before) == (line == "me")
+  expect enter(edit village, "ann", "renew")["ann"].last()
+    == if does_stand { "Yet to accept: cat." } else { "Yet to accept: bob, cat." }
+
+  moved = copy village.crowd
+  _ = enter(edit village, "cat", "accept 2")
+  expect (village.crowd != moved) == does_stand
+}
+
+test "an accept lapses if the same swap would now cost its voice an ability" {
+  var village = half_accepted("chorus mott ann back, bob crown, cat tail")
+  _ = enter(edit village, "bob", "ask oolo chest")  // That leaves him just the stalk in his crown.
+  expect enter(edit village, "ann", "renew")["bob"].last_items(3) == [
+    "You could no longer see: that takes a stalk.",
+    "Yet to accept: bob, cat.",
+    "To agree: accept 2",
+  ]
+}
+
+test "an accept stands if the same swap would now cost its voice less" {
+  var village = half_accepted("chorus oolo ann crown, bob left, cat tail")
+  expect enter(edit village, "bob", "offers")["bob"]
+    .has("You could no longer swim: that takes two fins.")
+  _ = enter(edit village, "bob", "ask brill crown")  // That's a third fin.
+  expect enter(edit village, "ann", "renew")["bob"].last_items(2)
+    == ["  you'd get  left eye-stalk", "Yet to accept: cat."]
+}
+
+test "an accept that has lapsed doesn't come back with the limbs" {
+  var village = half_accepted("chorus oolo ann crown, bob left, cat tail")
+  for line in ["move crown tail", "renew", "move crown tail"] {
+    _ = enter(edit village, "ann", line)
+  }
+
+  expect enter(edit village, "ann", "renew")["bob"].last() == "To agree: accept 3"
 }

@@ -130,11 +130,9 @@ pub fn parts(chorus: Chorus, verb: Str) -> Text {
 
 // What a voice would get from a chorus, and would no longer be able to do.
 fn prospects(chorus: Chorus, name: Name) -> Text {
-  before = (chorus.voice(name) else panic("only a voice is shown the terms")).body
-  after = crowd.mixed(before, chorus.listener_body, chorus.sockets(name))
   var text = "  you'd get  {listing(chorus.returned_to(name))}"
   for ability in Ability.all {
-    if before.can(ability) and not after.can(ability) {
+    if chorus.would_cost(name, ability) {
       text.add("\nYou could no longer {ability.name}: that takes {ability.limbs}.")
     }
   }

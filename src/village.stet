@@ -569,6 +569,7 @@ pub fn Village.renew(edit self, name: Name) -> Offer {
   }
 }
 
+// Renewing a chorus is how its proposer agrees to the new terms.
 fn Village.renewed(self, earlier: Chorus, proposer: Name) -> Chorus {
   var chorus = copy earlier
   chorus.listener_body = @crowd.body(:local(earlier.listener))
@@ -577,7 +578,7 @@ fn Village.renewed(self, earlier: Chorus, proposer: Name) -> Chorus {
     chorus.givers[Int(socket)] = Voice { name: voice.name, body: @body(voice.name) }
   }
 
-  chorus.agreed = [proposer]
+  chorus.agreed = earlier.agreed.filter(name => name == proposer or earlier.covers(chorus, name))
   chorus
 }
 
