@@ -30,6 +30,8 @@ pub fn rules() -> Text {
       of its limbs, as in: chorus mott ann back, bob left crown
       Nothing moves until every other voice accepts, with all the limbs as they
       were. Any of them may decline. A chore pays each voice a pearl a word.
+      If limbs have moved since you made a chorus or an offer, renew it for free.
+      Voices who have accepted only do so again if their terms have changed.
     GREAT CHORES  These are posted once two visitors wear bodies at once. Each has
       six words, pays two pearls a word, and takes a chorus of as many voices as
       the most who have worn bodies at once in this tide. A perfect tide (every

@@ -44,7 +44,11 @@ test "a mistake is explained, and the player can go on" with scenarios {
     rules = send("ann", "rules")
     expect rules.contains("Everyone shares 16 exchanges")
     expect rules.contains("\nCHORUSES ") and rules.contains("\nGREAT CHORES ")
-    for verb in ["chorus", "decline", "offers"] { expect send("ann", "help").contains("\n{verb} ") }
+    expect rules.contains(" renew ")
+    for verb in ["chorus", "decline", "offers", "renew"] {
+      expect send("ann", "help").contains("\n{verb} ")
+    }
+
     join("mossy", "ann")
     expect send("ann", "rules") == rules
     expect send("ann", "join sandy ann").starts_with("You've joined a village already.")

@@ -368,7 +368,7 @@ test "an offer can be accepted once its limbs are put back, as its refusal says"
   _ = enter(edit village, "ann", "offer bob back")
   _ = enter(edit village, "ann", "move back left")
   expect (enter(edit village, "bob", "accept 1")["bob"] catch refusal { refusal.explain() })
-    == "Limbs have moved since that offer was made. Put them back, and it can be accepted."
+    == "Limbs have moved since that offer was made. Put them back to accept it, or its maker can type: renew"
   _ = enter(edit village, "ann", "move back left")
   expect enter(edit village, "bob", "accept 1")["bob"].starts_with("ann speaks to bob:")
 }

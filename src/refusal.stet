@@ -56,8 +56,7 @@ pub fn Refusal.explain(self) -> Text {
     :no_such_offer => "You have no such offer."
     :nothing_to_renew => "You have no open offer of your own to renew."
     :already_accepted => "You've accepted that already."
-    :stale_offer =>
-      "Limbs have moved since that offer was made. Put them back, and it can be accepted."
+    :stale_offer => "Limbs have moved since that offer was made. Put them back to accept it, or its maker can type: renew"
     :no_body => "You have no body. Try: look"
     :has_body => "You have a body already."
     :body_taken => "That body isn't free."

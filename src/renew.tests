@@ -12,7 +12,9 @@ test "a chorus that was proposed before its limbs were in place is renewed, and 
   }
 
   for line in ["move left chest", "move crown right"] { _ = enter(edit village, "bob", line) }
-  expect enter(edit village, "bob", "accept 1") fails :stale_offer
+  expect (enter(edit village, "bob", "accept 1")["bob"][0] catch refusal {
+    refusal.explain()
+  }).ends_with("its maker can type: renew")
 
   before = copy village.crowd
   told = enter(edit village, "ann", "renew")
