@@ -239,6 +239,38 @@ test "an offer that's accepted as it's replaced swaps only what was shown" with 
   })
 }
 
+test "an offer that's accepted as it's renewed never swaps a limb that wasn't shown"
+    with scenarios {
+  line = each("offer bob back", "chorus mott ann back, bob left")
+  with_server(() => {
+    for index, name in ["ann", "bob"] { go_ashore(name, index + 1) }
+    _ = send("ann", line)
+    _ = send("ann", "move back crown")
+    _ = receive("bob")
+    lines = [("ann", "renew"), ("bob", "accept 1")]
+    replies = simulate(only: [], () => tasks.map(lines, ((name, typed)) => send(name, typed)))
+    expect replies[1].contains("no such offer") != replies[1].contains("Limbs have moved")
+    expect send("bob", "look").contains("16 exchanges left")
+    expect send("bob", "accept 2").contains("back whip-fin")
+  })
+}
+
+test "accepts that cross with a renewal either stand or are refused" with scenarios {
+  with_server(() => {
+    for i in 0..6 { go_ashore("v{i}", i + 1) }
+    _ = send("v5", "chorus mott v0 crown, v1 left, v2 right, v3 chest, v4 back, v5 tail")
+    lines = ["accept 1", "accept 1", "accept 1", "accept 1", "offers", "renew"]
+    replies = simulate(only: [], () => tasks.map_index(6, i => send("v{i}", lines[i])))
+    for i in 0..4 {
+      was_late = replies[i].contains("You have no such offer.")
+      expect send("v{i}", "accept 2").contains("You've accepted that already.") != was_late
+    }
+
+    last = send("v4", "accept 2")
+    expect last.count("speak to mott:") == 1 and last.ends_with("14 exchanges left\n\n")
+  })
+}
+
 test "a chorus whose voices all accept at once is spoken once" with scenarios {
   with_server(() => {
     for i in 0..6 { go_ashore("v{i}", i + 1) }
@@ -339,7 +371,7 @@ test "a flood of chat doesn't take a guest's body and pearls from her" with scen
 }
 
 // The ways in which one guest can cause news for another.
-type Nuisance = chat | offers | choruses | requests | watching | swimming | rejoining
+type Nuisance = chat | offers | choruses | renewals | requests | watching | swimming | rejoining
 
 const pest = "the-longest-of-names"
 
@@ -349,6 +381,7 @@ fn pester(nuisance: Nuisance) {
     :chat => ("chat {"x".repeat(500)}", 300)
     :offers => ("wear 2\noffer ann crown left right chest back tail\nwithdraw", 500)
     :choruses => ("wear 2\nchorus mott {pest} crown left right, ann chest back tail", 500)
+    :renewals => ("wear 2\noffer ann crown left right chest back tail\nrenew\nrenew", 200)
     :requests => ("wear 2\nask mott tail", 1000)
     :watching => ("wear 2\nwatch", 1000)
     :swimming => ("wear 2\nhome", 200)

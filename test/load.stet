@@ -39,6 +39,7 @@ fn act(port: net.Port, village: Int, guest: Int) {
       "offer g{Random.below(guests_each)} {socket}",
       "accept {Random.below(20)}",
       "chorus {locals[Random.below(5)]} g{guest} crown left, g{Random.below(guests_each)} back",
+      "renew",
       "decline {Random.below(20)}",
       "offers",
       "watch",
@@ -51,8 +52,8 @@ fn act(port: net.Port, village: Int, guest: Int) {
   quit(server)
 }
 
-// Has six guests with the longest names each propose a chorus of all six, and speak those in turn.
-// Every tide has room for eight.
+// Has six guests with the longest names each propose a chorus of all six, and speak those in turn,
+// renewing each before its last accept. Every tide has room for eight.
 fn sing(port: net.Port, village: Str) {
   names = List.filled_by(6, index => "{index}".repeat(20))
   parts = List.filled_by(6, index => "{names[index]} {sockets[index]}").join(", ")
@@ -78,6 +79,11 @@ fn sing(port: net.Port, village: Str) {
     for index in 0..4 {
       _ = send(servers[index], "accept {number}", "{names[index]} accepts")
     }
+
+    number += 1
+    renewed = send(servers[5], "renew\nchat renewed {round}", "> renewed {round}")
+    terms = renewed.cut_text("Offer {number}, ").1 else panic("it wasn't renewed: {renewed}")
+    if not terms.contains("Yet to accept: {names[4]}.") { panic("an accept was lost: {renewed}") }
 
     gauge = "] {14 - 2 * (round % 8)} exchanges left"
     _ = send(servers[4], "accept {number}", gauge)
