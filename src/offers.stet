@@ -102,21 +102,68 @@ pub fn Chorus.returned_to(self, name: Name) -> Bundle { @listener_body.bundle(@s
 // The limb that a voice would give from this socket, if any would.
 fn Chorus.limb_given(self, socket: Socket) -> Kind? { (try @giver(socket)).body.at(socket) }
 
+// The body that a voice would be left with.
+pub fn Chorus.body_after(self, voice: Voice) -> Body {
+  claim every socket: Socket {
+    result.at(socket)
+      == if @giver(socket)?.name == voice.name {
+        @listener_body.at(socket)
+      } else {
+        voice.body.at(socket)
+      }
+  }
+
+  crowd.mixed(voice.body, @listener_body, @sockets(voice.name))
+}
+
 pub fn Chorus.would_cost(self, name: Name, ability: Ability) -> Bool {
+  claim result == any socket: Socket {
+    @giver(socket) is some(voice)
+      and voice.name == name
+      and voice.body.can(ability)
+      and not @body_after(voice).can(ability)
+  }
+
   @givers.any(giver => {
     voice = giver else return false
-    voice.name == name
-      and voice.body.can(ability)
-      and not crowd.mixed(voice.body, @listener_body, @sockets(name)).can(ability)
+    voice.name == name and voice.body.can(ability) and not @body_after(voice).can(ability)
   })
 }
 
 // Whether a voice who agreed to this chorus has agreed to its renewal too: it says the same, they'd
 // get the same, and it would cost them nothing more.
 pub fn Chorus.covers(self, renewal: Chorus, name: Name) -> Bool {
+  claim if every socket: Socket { renewal.giver(socket)?.name == @giver(socket)?.name } {
+    result == renewal.is_no_surprise(self, name)
+  }
+
   Socket.all.all(socket => renewal.limb_given(socket) == @limb_given(socket))
     and renewal.returned_to(name) == @returned_to(name)
     and Ability.all.all(
       ability => @would_cost(name, ability) or not renewal.would_cost(name, ability)
     )
+}
+
+// Whether this has the same local, voices and sockets as `before`, and just the accepts that stand.
+pub spec fn Chorus.is_renewal(self, before: Chorus, proposer: Name) -> Bool {
+  @listener == before.listener
+    and (every socket: Socket { @giver(socket)?.name == before.giver(socket)?.name })
+    and every name: Name {
+      @agreed.has(name)
+        == (before.agreed.has(name) and (name == proposer or @is_no_surprise(before, name)))
+    }
+}
+
+// **No voice is held to a sentence, a limb or a loss that they didn't agree to.**
+spec fn Chorus.is_no_surprise(self, before: Chorus, name: Name) -> Bool {
+  (every socket: Socket {
+    if before.giver(socket) is some(was) {
+      @giver(socket) is some(now)
+        and now.body.at(socket) == was.body.at(socket)
+        and (was.name != name or @listener_body.at(socket) == before.listener_body.at(socket))
+    }
+  })
+    and every ability: Ability {
+      if @would_cost(name, ability) { before.would_cost(name, ability) }
+    }
 }

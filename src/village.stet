@@ -136,7 +136,7 @@ pub type Village {
   claim every method except [turn_tide_if_due] { @best_haul == old @best_haul }
 
   // Nobody makes or accepts an offer in another guest's name.
-  claim every method except [offer, propose, put_forward, accept, join_in] {
+  claim every method except [offer, propose, renew, put_forward, accept, join_in] {
     every offer in @offers { (old @offers).has(offer) }
   }
 
@@ -144,6 +144,7 @@ pub type Village {
   claim every pub method except [
     offer,
     propose,
+    renew,
     withdraw,
     decline,
     accept,
@@ -559,6 +560,37 @@ fn Village.put_forward(edit self, from: Name, take terms: Terms) -> Offer {
 // Makes the guest's offer again, with the limbs as they are now. It gets a new number, so an accept
 // that was typed for the old terms can't agree to these.
 pub fn Village.renew(edit self, name: Name) -> Offer {
+  claim succeeds == any offer in old @offers {
+    offer.from == name and (offer.terms is :trade(_) or old @water <= 14)
+  }
+
+  claim if fails { identical(self, old self) } else { @offers.has(result) }
+
+  // **Renewing moves no limb, uses no exchange, and leaves every other guest's offer as it was.**
+  claim identical(self, Village { ..old self, offers: @offers, offers_made: @offers_made })
+  claim every offer in old @offers { offer.from == name or @offers.has(offer) }
+  claim every offer in @offers { (old @offers).has(offer) or (succeeds and offer == result) }
+
+  // **No accept that was meant for an earlier offer can agree to this one.**
+  claim if succeeds {
+    result.from == name
+      and result.number == @offers_made == old @offers_made + 1
+      and every offer in old @offers { offer.number != result.number }
+  }
+
+  // **It isn't stale,** since it has the very bodies that `accept` will compare it with.
+  claim every offer in old @offers {
+    if succeeds and offer.from == name {
+      match offer.terms {
+        :trade(trade) => result.terms
+          == :trade(Trade { ..trade, from_body: @body(name), to_body: @body(trade.to) })
+        :chorus(before) => result.terms is :chorus(chorus)
+          and @is_as_proposed(chorus)
+          and chorus.is_renewal(before, name)
+      }
+    }
+  }
+
   earlier = @offers.first_where(offer => offer.from == name) else fail Refusal.nothing_to_renew
   match earlier.terms {
     :trade(trade) => @offer(name, trade.to, trade.sockets)
@@ -571,6 +603,10 @@ pub fn Village.renew(edit self, name: Name) -> Offer {
 
 // Renewing a chorus is how its proposer agrees to the new terms.
 fn Village.renewed(self, earlier: Chorus, proposer: Name) -> Chorus {
+  proved require are_parties_worn(@places, proposer, :chorus(earlier))
+
+  claim succeeds and @is_as_proposed(result) and result.is_renewal(earlier, proposer)
+
   var chorus = copy earlier
   chorus.listener_body = @crowd.body(:local(earlier.listener))
   for socket in Socket.all {
@@ -578,7 +614,17 @@ fn Village.renewed(self, earlier: Chorus, proposer: Name) -> Chorus {
     chorus.givers[Int(socket)] = Voice { name: voice.name, body: @body(voice.name) }
   }
 
+  spec terms = chorus
   chorus.agreed = earlier.agreed.filter(name => name == proposer or earlier.covers(chorus, name))
+
+  // What a chorus would cost doesn't depend on who has agreed to it.
+  prove every voice: Voice { chorus.body_after(voice) == terms.body_after(voice) }
+  prove every name: Name {
+    every ability: Ability {
+      chorus.would_cost(name, ability) == terms.would_cost(name, ability)
+    }
+  }
+
   chorus
 }
 
