@@ -43,3 +43,48 @@ These follow NOTES.md, but can hurt a player.
 5. **One address can use up the villages.** Founding 10,300 took 10 seconds, and NOTES.md has the
    server forget the empty ones to make room, best hauls included. With 10,000 occupied, a new
    village is refused. A village with a guest in it was unharmed.
+
+## 2027-01-07, at 28cbc7c
+One more bug, in how a connection is served. None was found in the rules of a village. The code is
+the same as in the review above, so its findings stand. The cases start as they do there.
+
+**Tried,** on the built server:
+- All four timeouts, waited out in real time, and the hour with news, half a line or a flood too.
+- 150,000 random commands over 1,377 tides, checked against limbs, offers, sight and reports worked
+  out from the text alone. They had up to 12 guests, reconnects, the largest and smallest seeds, and
+  names such as `left`, `1` and `-`. Few did a chore, and no chorus of over four voices was spoken.
+- Learning the language by watching, in 7,300 villages up to 30 tides old. It took 3 to 6 watches.
+- Slow readers, 12 guests all flooding at once, and 15,000 reset connections. Memory stayed at 4 MB
+  in the last two.
+- A full listener, a half-closed connection, SIGTERM, a restart, and first lines that resemble HTTP.
+
+### Bugs
+1. **By flooding a guest, another can hold back her `withdraw` or `decline`, and take her limb.**
+   - Input: ann types `offer bob crown`, and her client pauses in reading. bob sends 2,000 `chat`s
+     of 500 letters each, 100 every tenth of a second. ann sends `withdraw`. Thirty seconds later,
+     bob types `accept 1`.
+   - Right answer: his accept is refused, as it is without the flood. Her line reached the server
+     long before his, and README.md says that a maker can withdraw an offer until it goes through.
+     NOTES.md says that falling behind costs a guest news, and not that it holds up her commands.
+   - What it did: the trade went through, 10 times in 10, and ann could no longer swim. When she
+     read again, she was told that she'd missed some news, and "You have no such offer.", but
+     nothing of the trade or her fin.
+   - She needn't stop reading. At a steady 20 KB a second, with his accept a second after her
+     `withdraw`, it also went through 10 times in 10. With a fast reader it never did.
+   - A chorus is the same: cat types `chorus oolo ann left, bob crown, cat tail`, and ann accepts,
+     is flooded and sends `decline 1`. bob's accept, three seconds later, takes her fin.
+
+### For the owner to decide
+These follow NOTES.md, but can hurt a player.
+1. **Backing out with the wrong verb says that there's no offer, while it still binds.** ann types
+   `chorus oolo ann left, bob crown, cat tail`, and bob `accept 1`. Her `decline 1` and his
+   `withdraw` each get "You have no such offer." cat accepts, and ann can no longer swim. Should the
+   refusal name the right verb?
+2. **Rule 8 and the limit on not reading disagree.** ann sent a blank line every ten seconds, and
+   read nothing. After one flood from another guest, her connection was reset an hour later. Without
+   the flood, she stayed. Should a guest who's still sending be dropped?
+3. **One guest can keep a full group from playing.** Six wear bodies, and five swim home. They're
+   told "No body is free just now.", and can't raise the tide, so they wait for as long as the sixth
+   does nothing. A blank line is enough to restart that guest's hour.
+4. **Nobody is told that an offer to them was replaced.** ann types `offer bob left`, and then
+   `offer cat left`. bob hears nothing, and may go on counting on that fin.
