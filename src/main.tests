@@ -1,5 +1,6 @@
 // These tests run the real main on a simulated network and clock, so a wait takes no time and a
 // race can be repeated.
+import net
 import tasks
 import server/scenarios { checkpoint, close, send_sigterm, wait, write_bytes }
 import ./views
@@ -411,5 +412,75 @@ test "nothing that another guest does ends a visit before its hour of silence" w
     expect receive("ann").count("missed some news") == 1
     expect send("ann", "chat still here") == "<ann> still here\n\n"
     expect receive(pest).ends_with("<ann> still here\n\n")
+  })
+}
+
+// Joins on a bare socket, since a named connection reads whenever it writes.
+fn go_ashore_unread(name: Str, number: Int) -> net.Conn {
+  socket = net.connect("127.0.0.1", 8090)
+  socket.add("join mossy {name}\nwear {number}\n")
+  expect catch_up(socket).contains("You pull on body {number}")
+  socket
+}
+
+// Reads until nothing has arrived for a second.
+fn catch_up(socket: net.Conn) -> Text {
+  var bytes = List<u8>()
+  while tasks.limit_waits(1s, () => Net.read(socket, edit bytes, 1 << 16)) is :ok(_) {}
+  bytes.utf8_lossy()
+}
+
+// Sends 2,000 long chats, 100 every tenth of a second.
+fn flood_from(name: Str) {
+  for _ in 0..20 { _ = exchange(name, "chat {"x".repeat(500)}\n".repeat(100)) }
+}
+
+const missed = "You fell too far behind, and missed some news. Try: me, look, chores, notes\n\n"
+
+test "a flood doesn't hold back a guest's withdrawal" with scenarios {
+  with_server(() => {
+    ann = go_ashore_unread("ann", 1)
+    go_ashore("bob", 2)
+    _ = catch_up(ann)
+    ann.add("look\nme\n")
+    unchanged = catch_up(ann)
+    expect unchanged.contains("16 exchanges left") and unchanged.contains("You can swim")
+
+    ann.add("offer bob crown\n")
+    flood_from("bob")
+    ann.add("look\nme\nwithdraw\n")
+    expect receive("bob") == "Offer 1 is withdrawn.\n\n"
+    expect send("bob", "accept 1") == "You have no such offer.\n\n"
+    expect catch_up(ann).ends_with("{missed}{unchanged}Offer 1 is withdrawn.\n\n")
+    ann.add("look\nme\n")
+    expect catch_up(ann) == unchanged
+  })
+}
+
+test "a flood doesn't keep a guest who has quit in the village" with scenarios {
+  with_server(() => {
+    ann = go_ashore_unread("ann", 1)
+    go_ashore("bob", 2)
+    ann.add("offer bob crown\n")
+    flood_from("bob")
+    ann.add("quit\n")
+    expect receive("bob") == "ann has gone.\n\n"
+    expect send("bob", "accept 1") == "You have no such offer.\n\n"
+    expect catch_up(ann).ends_with("{missed}Goodbye.\n\n") and ann.next() is none
+  })
+}
+
+test "a flood doesn't hold back a voice's decline" with scenarios {
+  with_server(() => {
+    ann = go_ashore_unread("ann", 1)
+    for index, name in ["bob", "cat"] { go_ashore(name, index + 2) }
+    _ = send("cat", "chorus oolo ann left, bob crown, cat tail")
+    ann.add("accept 1\n")
+    flood_from("bob")
+    _ = receive("cat")
+    ann.add("decline 1\nme\n")
+    for name in ["bob", "cat"] { expect receive(name) == "ann declines offer 1.\n\n" }
+    expect send("bob", "accept 1") == "You have no such offer.\n\n"
+    expect catch_up(ann).contains("left: sail-fin")
   })
 }
