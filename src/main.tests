@@ -484,3 +484,80 @@ test "a flood doesn't hold back a voice's decline" with scenarios {
     expect catch_up(ann).contains("left: sail-fin")
   })
 }
+
+type LineCount = Int where 1 <= it <= 100
+type Kilobytes = Int where 1 <= it <= 200
+
+// What happens on a guest's connection: another floods her, she sends lines, or she reads some.
+type Traffic = flood | lines(LineCount) | reading(Kilobytes)
+
+// The ways in which a guest can end her own visit.
+type Parting = quit | hang_up | long_line
+
+// With her name, each of these is answered in 512 bytes.
+fn numbered(number: Int) -> Text { "{number}".pad_end(504, 'x') }
+
+test "only 64 KB of her own unread answers hold a guest up, and all of them reach her in order" (
+  traffic: [Traffic; 8],
+  parting: Parting,
+) with scenarios {
+  set_time_limit(120s)
+  with_server(() => {
+    ann = go_ashore_unread("ann", 1)
+    join("mossy", "bob")
+    var seen = List<u8>(), heard = "", sent = 0
+    for step in traffic {
+      match step {
+        :flood => for _ in 0..4 {
+          heard.add(exchange("bob", "chat {numbered(0)}\n".repeat(100)))
+        }
+
+        // If she's being held up, the network has no room for more.
+        :lines(count) => if heard.count("<ann>") == sent {
+          ann.add(List.filled_by(count, at => "chat {numbered(sent + at)}\n").join(""))
+          sent += count
+        }
+        :reading(size) => {
+          goal = seen.size + size * 1024
+          while seen.size < goal
+            and tasks.limit_waits(1s, () => Net.read(ann, edit seen, goal - seen.size)) is :ok(_) {}
+        }
+      }
+
+      heard.add(receive("bob"))
+      unread = heard.count("<ann>") - messages_from("ann", seen.utf8_lossy()).size
+      expect heard.count("<ann>") == sent or unread * 512 >= 65_536
+    }
+
+    match parting {
+      :quit => ann.add("quit\n")
+      :hang_up => Net.shutdown(ann)
+      :long_line => ann.add("x".repeat(600))
+    }
+
+    unread = sent - messages_from("ann", seen.utf8_lossy()).size
+    expect receive("bob").ends_with("ann has gone.\n\n") or unread * 512 >= 65_536
+    told = seen.utf8_lossy() + catch_up(ann)
+    expect messages_from("ann", told) == List.filled_by(sent, at => "<ann> {numbered(at)}")
+    expect told.ends_with("Goodbye.\n\n") == (parting is not :hang_up)
+  })
+}
+
+// The whole messages in which this guest chats.
+fn messages_from(name: Str, text: Str) -> List<Text> {
+  messages = text.split_text("\n\n").map(message => Text(message))
+  messages[..messages.size - 1].filter(message => message.starts_with("<{name}> "))
+}
+
+test "no kind of news holds up a guest's lines" with scenarios {
+  nuisance = each(Nuisance.all)
+  with_server(() => {
+    join("mossy", pest)
+    ann = go_ashore_unread("ann", 1)
+    if nuisance is :swimming { ann.add("home\n") }
+    pester(nuisance)
+    ann.add("chat no\n")
+    expect receive(pest) == "<ann> no\n\n"
+    expect catch_up(ann).ends_with("{missed}<ann> no\n\n")
+  })
+}
