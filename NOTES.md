@@ -75,7 +75,11 @@ These are readings of the ticket on `renew` that the owner may want changed.
   forgets the one that has been empty longest, which keeps its language but starts afresh, with one
   great chore.
 - A guest who falls 64 KB behind misses news of the others until they've caught up, and is told so.
-  Their own lines are always answered.
+  Their own lines are always answered, in order with the news.
+- A guest's lines are carried out promptly and in order, however much news they haven't read. Only
+  64 KB or more of unread answers to their own lines holds them up.
+- A guest leaves the village as soon as they quit, hang up or send too long a line, and is
+  still sent what they hadn't read. A shutdown doesn't wait for a guest to catch up on news.
 - A connection is closed after a line of over 512 bytes, or after silence: five minutes before
   joining, and an hour after. So is one that stops reading what it's sent: for a minute before
   joining, and an hour after.

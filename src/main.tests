@@ -561,3 +561,46 @@ test "no kind of news holds up a guest's lines" with scenarios {
     expect catch_up(ann).ends_with("{missed}<ann> no\n\n")
   })
 }
+
+test "a guest who sends without reading is held up, and is answered in full later" with scenarios {
+  with_server(() => {
+    ann = go_ashore_unread("ann", 1)
+    join("mossy", "bob")
+    ann.add("{"rules\n".repeat(500)}chat done\n")
+    expect receive("bob") == ""
+    told = catch_up(ann)
+    expect told.count("HOW TO PLAY") == 500 and told.ends_with("<ann> done\n\n")
+    expect receive("bob") == "<ann> done\n\n"
+  })
+}
+
+test "a guest who has quit gets her last answers, and none of the next of her name" with scenarios {
+  with_server(() => {
+    ann = go_ashore_unread("ann", 1)
+    join("mossy", "bob")
+    flood_from("bob")
+    ann.add("chat bye\nquit\nchat again\n")
+    expect receive("bob") == "<ann> bye\n\nann has gone.\n\n"
+
+    go_ashore("ann", 1)
+    _ = send("bob", "chat hello")
+    expect catch_up(ann).ends_with("{missed}<ann> bye\n\nGoodbye.\n\n")
+    expect send("ann", "chat hi") == "<bob> hello\n\n<ann> hi\n\n"
+  })
+}
+
+test "an hour of not reading ends a connection, even one that goes on sending" with scenarios {
+  with_server(() => {
+    ann = go_ashore_unread("ann", 1)
+    join("mossy", "bob")
+    flood_from("bob")
+    for _ in 0..2 {
+      wait(29m, jumps: 5)
+      ann.add("chat still here\n")
+      expect send("bob", "chat me too") == "<ann> still here\n\n<bob> me too\n\n"
+    }
+
+    wait(3m)
+    expect receive("bob") == "ann has gone.\n\n"
+  })
+}

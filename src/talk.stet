@@ -10,13 +10,14 @@ import ./refusal { Refusal }
 import ./world { Seat, Shared, framed }
 
 const max_line_size = 512
+const batch_size = 16 << 10
 const guest_idle_timeout = 1h  // A guest may do nothing but listen while the others plan.
 
 pub const options: listener.Options = listener.Options {
   idle_timeout: 5m,
   shutdown_timeout: 4s,
   files_per_connection: 0,
-  memory_per_connection: 20_480 + 2 * world.max_outbox_size,
+  memory_per_connection: 20_480 + batch_size + 2 * world.max_outbox_size,
   limits: tasks.Limits { cpu: :per_slice(10s), memory: 4 << 20 },
 }
 
@@ -49,7 +50,7 @@ pub fn handle_connection(edit connection: listener.Connection) {
           continue
         }
 
-        return visit(edit connection, member.seat)
+        return visit(edit connection, member)
       }
     }
   }
@@ -61,27 +62,96 @@ fn join(seat: Seat) -> Member fails Refusal {
   Member { seat }
 }
 
+// A guest's connection. They leave the village as soon as their lines end, and it stays open until
+// they've been sent the rest.
+type Session {
+  seat: Seat,
+  member: Member?,
+  unsent: Text = "",                    // what has been taken from the outbox
+  failure: listener.EndReason? = none,  // why their lines ended, unless they quit
+}
+
 // From here on, every reply goes through the outbox, to keep it in order with the village's news.
-fn visit(edit connection: listener.Connection, seat: Seat) {
+fn visit(edit connection: listener.Connection, take member: Member) {
   connection.idle_timeout = guest_idle_timeout
-  connection.write_timeout = guest_idle_timeout  // Or else a flood of news would cut that short.
-  var has_quit = false
-  loop {
-    connection.send(shared_state.change(Shared, (state, _) => state.take_outbox(seat)))
-    if has_quit { return }
+  connection.write_timeout = guest_idle_timeout
+  connection.flush()
+
+  seat = copy member.seat
+  var session = Session { seat, member }
+  while session.member is not none {
+    session.unsent.add(take_outbox(seat))
+
+    // Lines that arrived together are answered together.
+    if session.unsent.size >= batch_size or not connection.buffered().has('\n') {
+      session.send(edit connection)
+      if session.member is none { break }
+    }
 
     connection.mark_idle()
-    line = connection.read_line_or(
-      max_line_size,
-      seat.doorbell(),
-      () => shared_state.read(Shared, state => state.has_output(seat)),
-    ) else continue
-
-    has_quit = obey(seat, line) catch refusal {
-      reply(seat, refusal.explain())
-      false
-    }
+    session.obey_next_line(edit connection, () => has_output(seat))
   }
+
+  session.send(edit connection)
+  if session.failure is some(reason) { fail reason }
+}
+
+// Whether a write that had to wait has finished.
+shared port SlowWrite = Progress { finish, is_finished }
+
+type Progress { is_done: Bool = false }
+
+fn Progress.finish(edit self) { @is_done = true }
+
+fn Progress.is_finished(self) -> Bool { @is_done }
+
+// Unlike `connection.send`, this goes on obeying the guest while it waits for them to read.
+// Otherwise another guest could hold up a `withdraw` by flooding them with news.
+fn Session.send(edit self, edit connection: listener.Connection) {
+  if @unsent.is_empty() { return }
+  (socket, doorbell, text) = (connection.socket, @seat.doorbell(), replace(edit @unsent, ""))
+  :sent(size) = Net.write_some(socket, text) else fail listener.EndReason.aborted
+  if size == text.size { return }
+
+  with SlowWrite = Progress {} {
+    _ = tasks.all(
+      () => while @member is not none and not SlowWrite.is_finished() and not is_backed_up(@seat) {
+        @obey_next_line(edit connection, () => SlowWrite.is_finished())
+      },
+      () => {
+        // With any less time, a flood of news would cut the guest's visit short.
+        (outcome, _) = net.write_counted(socket, text.bytes[size..], guest_idle_timeout)
+        if outcome is not :sent { fail listener.EndReason.aborted }
+        SlowWrite.finish()
+        doorbell.wake_all()
+      },
+    )
+  }
+}
+
+// Waits for a line and carries it out, unless `stop_waiting` is true first.
+fn Session.obey_next_line(
+  edit self,
+  edit connection: listener.Connection,
+  stop_waiting: concurrent nonblocking fn() -> Bool,
+) {
+  line = (connection.read_line_or(max_line_size, @seat.doorbell(), stop_waiting) catch reason {
+    @failure = reason
+    return @leave()
+  }) else return
+
+  has_quit = obey(@seat, line) catch refusal {
+    reply(@seat, refusal.explain())
+    false
+  }
+
+  if has_quit { @leave() }
+}
+
+// The outbox goes with the seat, which another guest may take at once.
+fn Session.leave(edit self) {
+  @unsent.add(take_outbox(@seat))
+  @member = none
 }
 
 // Returns true if the guest has quit.
@@ -101,6 +171,14 @@ fn obey(seat: Seat, line: [u8]) -> Bool fails Refusal {
 
 fn reply(seat: Seat, text: Str) {
   shared_state.change(Shared, (state, _) => state.reply(seat, text))
+}
+
+fn has_output(seat: Seat) -> Bool { shared_state.read(Shared, state => state.has_output(seat)) }
+
+fn is_backed_up(seat: Seat) -> Bool { shared_state.read(Shared, state => state.is_backed_up(seat)) }
+
+fn take_outbox(seat: Seat) -> Text {
+  shared_state.change(Shared, (state, _) => state.take_outbox(seat))
 }
 
 pub fn send_goodbye(socket: net.Conn, reason: listener.EndReason) {

@@ -9,15 +9,22 @@ import ./refusal { Refusal }
 import ./village { Village }
 
 const max_villages = 10_000
-pub const max_outbox_size = 64 << 10  // A guest who falls further behind misses news.
+const max_news_size = 64 << 10  // A guest who falls further behind misses news.
+const max_answers_size = 64 << 10  // A guest's lines wait while this much is unread.
+pub const max_outbox_size = max_news_size + max_answers_size  // Its last answer may go over.
 const missed_news = "You fell too far behind, and missed some news. Try: me, look, chores, notes"
 const output_added = tasks.Notify.new()
 
 // Identifies a connected guest.
 pub data Seat { village: Name, name: Name }
 
-// What a guest has yet to be sent. Once it's full, it takes no more news until it has been emptied.
-data Outbox { text: Text = "", is_full: Bool = false }
+// What a guest has yet to be sent. News and the answers to their own lines are limited separately,
+// so that neither can crowd out the other.
+data Outbox {
+  text: Text = "",
+  answers_size: Int = 0,
+  is_full: Bool = false,  // It takes no more news until it has been emptied.
+}
 
 pub shared port Shared = SharedState<World>
 
@@ -81,10 +88,17 @@ fn World.deliver(edit self, edit tx: Tx, actor: Seat, messages: [Message]) {
   }
 }
 
-// Answers a guest's own line. It needs no limit and no doorbell, since the guest's connection
-// empties the outbox before it reads another.
+// Answers a guest's own line. It needs no limit and no doorbell, since only the guest's connection
+// calls it, and that stops reading lines once `is_backed_up` is true.
 pub fn World.reply(edit self, seat: Seat, text: Str) {
-  @outboxes.at_to_edit(seat).text.add(framed(text))
+  answer = framed(text)
+  edit outbox = @outboxes.at_to_edit(seat)
+  outbox.text.add(answer)
+  outbox.answers_size += answer.size
+}
+
+pub fn World.is_backed_up(self, seat: Seat) -> Bool {
+  @outboxes.at(seat).answers_size >= max_answers_size
 }
 
 // Tells a guest what another has done. Others decide how much of that there is, so too much of it
@@ -92,7 +106,7 @@ pub fn World.reply(edit self, seat: Seat, text: Str) {
 fn World.pass_on(edit self, edit tx: Tx, seat: Seat, news: Str) {
   if @outboxes.at(seat).is_full { return }
   edit outbox = @outboxes.at_to_edit(seat)
-  outbox.is_full = outbox.text.size + news.size > max_outbox_size
+  outbox.is_full = outbox.text.size - outbox.answers_size + news.size > max_news_size
   outbox.text.add(framed(if outbox.is_full { missed_news } else { news }))
   tx.wake_all(seat.doorbell())
 }

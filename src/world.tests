@@ -30,6 +30,21 @@ test "a guest who is missing news is still answered, and is told where the gap i
   expect world.take_outbox(ann) == "{"<mal> {text}\n\n".repeat(128)}{missed}<ann> stop\n\n"
 }
 
+test "a guest's own answers cost her no news, and only they back her up" {
+  var world = World { seed: 0 }, tx = Tx.for_test()
+  seat = seat_in("mossy")
+  world.join(edit tx, seat)
+  _ = world.take_outbox(seat)
+  for _ in 0..64 {
+    expect not world.is_backed_up(seat)
+    world.reply(seat, "x".repeat(1022))
+    world.pass_on(edit tx, seat, "y".repeat(1022))
+  }
+
+  expect world.is_backed_up(seat) and not world.take_outbox(seat).contains(missed)
+  expect not world.is_backed_up(seat)
+}
+
 // Such a village would have no guest to leave it, so it would never be forgotten.
 test "a join that's refused founds no village" with Shared = new(0) {
   seat = Seat { village: "mossy", name: "mott" }

@@ -1,5 +1,5 @@
-// Runs the built server at its limits: full villages whose guests all act at once, and more
-// villages than it keeps.
+// Runs the built server at its limits: full villages whose guests all act at once, a guest who
+// doesn't read, and more villages than it keeps.
 import exec
 import net
 import settings
@@ -92,6 +92,33 @@ fn sing(port: net.Port, village: Str) {
   for server in servers { quit(server) }
 }
 
+// Floods a guest with more than the system's buffers hold. She backs out of an offer without
+// reading, and then asks for 20 MB of answers.
+fn flood(port: net.Port) {
+  (ann, bob) = (net.connect("127.0.0.1", port), net.connect("127.0.0.1", port))
+  _ = send(bob, "join flooded bob\nwear 2", "You pull on")
+  _ = send(ann, "join flooded ann\nwear 1\noffer bob crown", "You make offer 1")
+  for _ in 0..400 {
+    _ = send(bob, "{"chat {"x".repeat(500)}\n".repeat(100)}chat more", "> more")
+  }
+
+  tasks.limit_waits(20s, () => {
+    ann.add("look\nme\nwithdraw\n{"rules\n".repeat(10_000)}quit\n")
+    _ = send(bob, "", "Offer 1 is withdrawn.")
+    _ = send(bob, "accept 1", "You have no such offer.")
+  })
+
+  var told = List<u8>()
+  while ann.next() is some(bytes) { told.extend(bytes) }
+  text = told.utf8_lossy()
+  answers = text.cut_text("missed some news").1 else panic("the flood was too small")
+  if answers.count("HOW TO PLAY") != 10_000 or not answers.ends_with("Goodbye.\n\n") {
+    panic("some of her lines weren't answered")
+  }
+
+  quit(bob)
+}
+
 // Counts each kind of limb, on the beach and then in the square, as a new tide begins.
 fn census(port: net.Port, village: Str) -> List<Int> {
   server = net.connect("127.0.0.1", port)
@@ -126,6 +153,7 @@ fn main() {
   after = List.filled_by(busy_villages, village => census(port, "busy{village}"))
   if after != before or before[0].sum() != 66 { panic("limbs were {before}, and are {after}") }
 
+  flood(port)
   for village in 0..10_100 {
     _ = send(net.connect("127.0.0.1", port), "join v{village} ann\nwear 1\nwatch", "speaks to")
   }
