@@ -199,3 +199,21 @@ test "an accept that has lapsed doesn't come back with the limbs" {
 
   expect enter(edit village, "ann", "renew")["bob"].last() == "To agree: accept 3"
 }
+
+test "a chorus can be declined by a number that it had before, but not accepted" {
+  var village = half_accepted("chorus oolo ann crown, bob left, cat tail")
+  _ = enter(edit village, "ann", "renew")
+  _ = enter(edit village, "cat", "offer ann tail")
+  _ = enter(edit village, "ann", "renew")
+  before = copy village
+  expect enter(edit village, "bob", "decline 3") fails :no_such_offer
+  expect enter(edit village, "cat", "accept 2") fails :no_such_offer
+  expect village.offers_of("ann") == before.offers_of("ann")
+
+  told = enter(edit village, "bob", each("decline 1", "decline 2"))
+  for name in ["ann", "bob", "cat"] { expect told[name] == ["bob declines offer 4."] }
+  expect told.size == 3
+  expect enter(edit village, "cat", "accept 4") fails :no_such_offer
+  expect village.offers_of("ann").map(offer => offer.number) == [3]
+  expect village.can("bob", :swim) and village.water == 0
+}
