@@ -115,6 +115,7 @@ type Model {
   pearls: [Int; 11] = [0; 11],
   proposals: Map<Int, Proposal> = Map(),
   proposals_made: Int = 0,
+  renewed_as: Map<Int, Int> = Map(),  // from each number that was renewed to the one that it got
   water: Int = 0,
   most_worn: Int = 0,  // in this tide
   great_chores: Int = 1,
@@ -129,6 +130,7 @@ type Model {
   renewals: Int = 0,
   accepts_kept: Int = 0,
   accepts_lapsed: Int = 0,
+  late_declines: Int = 0,
 }
 
 fn Model.can(self, name: Str, skill: Skill) -> Bool {
@@ -281,6 +283,10 @@ fn Model.settle(edit self, said: [Word?; 6], local: Local, parts: [Part]) {
   }
 }
 
+fn Model.number_of(self, from: Str) -> Int? {
+  @proposals.keys().first_where(number => @proposals[number].from == from)
+}
+
 fn Model.put(edit self, from: Str, local: Local?, parts: [Part]) {
   @proposals.retain((_, proposal) => proposal.from != from)
   @proposals_made += 1
@@ -323,10 +329,12 @@ fn Model.stakes(self, chorus: Proposal, name: Str) -> Stakes {
 
 // Returns false if it's refused.
 fn Model.renew(edit self, from: Str) -> Bool {
-  earlier = @proposals.values().first_where(proposal => proposal.from == from) else return false
+  old_number = @number_of(from) else return false
+  earlier = copy @proposals[old_number]
   if earlier.local is not none and 16 - @water < 2 { return false }
   @put(from, earlier.local, earlier.parts)
   number = @proposals_made
+  @renewed_as[old_number] = number
   for name in earlier.accepted {
     (was, now) = (@stakes(earlier, name), @stakes(@proposals[number], name))
     if now.limbs == was.limbs and now.losses.all(skill => was.losses.has(skill)) {
@@ -486,14 +494,16 @@ fn Model.allows(edit self, name: Str, command: Command) -> Bool {
     :chorus(local, parts) => return @propose(name, local, parts)
     :renew => return @renew(name)
     :accept(number) => return @accept(name, number)
-    :decline(number) => {
+    :decline(typed) => {
+      var number = typed
+      while @renewed_as.get(number) is some(next) { number = next }
       proposal = @proposals.get(number) else return false
       if proposal.from == name or not proposal.has(name) { return false }
+      if number != typed { @late_declines += 1 }
       @end_proposal(number, "{name} declines offer {number}.")
     }
     :withdraw => {
-      number =
-        @proposals.keys().first_where(number => @proposals[number].from == name) else return false
+      number = @number_of(name) else return false
       @end_proposal(number, "Offer {number} is withdrawn.")
     }
     :home => {
@@ -721,6 +731,28 @@ fn Model.muddle(self, edit rng: random.Rng) -> List<(Text, Command)> {
   ]
 }
 
+// Offers that are made, replaced and renewed in any order, while guests back out by recent numbers.
+fn Model.haggle(self, edit rng: random.Rng) -> List<(Text, Command)> {
+  var steps = List<(Text, Command)>(), latest = @proposals_made
+  for _ in 0..10 {
+    (names, sockets) = (rng.sample(guests, 3), rng.sample(Socket.all, 3))
+    var parts = Parts { givers: [none, none, none, none, none, none] }
+    for at in 0..rng.between(2, 3) { parts.givers[Int(sockets[at])] = names[at] }
+    command: Command = match rng.below(10) {
+      0 => :offer(names[1], sockets)
+      1 | 2 => :chorus(:oolo, parts)
+      3 | 4 | 5 => :renew
+      6 => :withdraw
+      else => :decline(latest - rng.below(4))
+    }
+
+    if command is :offer(_, _) | :chorus(_, _) | :renew { latest += 1 }
+    steps.push((names[0], command))
+  }
+
+  steps
+}
+
 fn compare(seed: Int, steps: Int) -> Model {
   var village = Village(seed, "mossy"), rng = random.new(seed)
   for name in guests { _ = play.arrive(edit village, name) }
@@ -746,6 +778,7 @@ fn compare(seed: Int, steps: Int) -> Model {
     var command = model.suggest(edit rng, name)
     if plan.is_empty() and model.worn.size > 1 and rng.chance(0.1) { plan = model.plan(edit rng) }
     if plan.is_empty() and model.worn.size > 2 and rng.chance(0.1) { plan = model.muddle(edit rng) }
+    if plan.is_empty() and model.worn.size > 2 and rng.chance(0.1) { plan = model.haggle(edit rng) }
     if not plan.is_empty() and rng.chance(0.85) { (name, command) = plan.remove(0) }
 
     messages = play.run(edit village, name, command) catch _ { [] }
@@ -768,6 +801,11 @@ fn compare(seed: Int, steps: Int) -> Model {
       model.chores = open_chores(village)
     }
 
+    for guest in guests {
+      expect village.offers_of(guest).map(offer => offer.number)
+        == model.proposals.keys().sorted().filter(number => model.proposals[number].has(guest))
+    }
+
     expect bodies_of(village) == model.bodies
     expect model.bodies.join([]).sorted_by(kind => Int(kind)) == limbs
     expect open_chores(village) == model.chores and village.water == model.water
@@ -785,4 +823,5 @@ test "a long visit agrees too, and reaches every kind of event" {
   expect model.chores_done > 50 and model.trades > 20 and model.strandings > 20
   expect model.shared_chores > 20 and model.great_chores_done > 5 and model.shortfalls > 2
   expect model.renewals > 50 and model.accepts_kept > 5 and model.accepts_lapsed > 5
+  expect model.late_declines > 10
 }
