@@ -23,6 +23,9 @@ These are readings of the ticket on `renew` that the owner may want changed.
 10. A great chore pays once, only with enough voices, and the shares add up to its price.
 11. Renewing moves no limb, uses no exchange, and leaves every other guest's offer as it was.
 12. An offer that has just been renewed is never refused because limbs have moved.
+13. Once I've withdrawn or declined an offer, it never moves my limbs, however it was renewed and
+    however much the others send me.
+14. A `decline` ends only the offer that has or had that number.
 
 ## Other rules
 - Every message from the server ends with an empty line, and has none inside it.
@@ -46,8 +49,10 @@ These are readings of the ticket on `renew` that the owner may want changed.
 - An offer can't be accepted while a party's body, or that of a chorus's local, differs from when it
   was made or last renewed. It can be once the limbs are put back, and earlier accepts stand. The
   refusal says so, and that its maker can `renew` it.
-- A renewed offer always has a new number, and the old one can't be accepted or declined. So an
-  `accept` that crosses with a `renew` never agrees to terms that its guest hadn't been sent.
+- A renewed offer always has a new number, and only that can be accepted. So an `accept` that
+  crosses with a `renew` never agrees to terms that its guest hadn't been sent.
+- An open offer can be declined by any number that it has had, and its parties are told under its
+  present one. An offer that replaces another inherits none of its numbers, or its renewals.
 - Renewing is how an offer's maker agrees to the new terms. Another voice's accept stands exactly
   when every voice would give the same limbs as before, that voice would get the same limbs, and
   they'd lose no ability that they wouldn't have lost before. It makes no difference whether they

@@ -272,6 +272,18 @@ test "accepts that cross with a renewal either stand or are refused" with scenar
   })
 }
 
+test "a decline that crosses with a renewal always ends the chorus" with scenarios {
+  with_server(() => {
+    for index, name in ["ann", "bob", "cat"] { go_ashore(name, index + 1) }
+    _ = send("ann", "chorus oolo ann crown, bob left, cat tail")
+    _ = send("bob", "accept 1")
+    lines = [("ann", "renew\nrenew"), ("bob", "decline 1")]
+    replies = simulate(only: [], () => tasks.map(lines, ((name, line)) => send(name, line)))
+    expect replies[1].contains("bob declines offer")
+    expect send("cat", "offers").ends_with("You have no open offers.\n\n")
+  })
+}
+
 test "a chorus whose voices all accept at once is spoken once" with scenarios {
   with_server(() => {
     for i in 0..6 { go_ashore("v{i}", i + 1) }

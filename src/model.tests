@@ -94,6 +94,7 @@ data Proposal {
   parts: List<Part>,
   bodies: List<List<Kind>>,
   accepted: List<Text> = [],
+  renewals: Int = 0,
 }
 
 fn Proposal.has(self, name: Str) -> Bool { @parts.any(part => part.name == name) }
@@ -331,10 +332,11 @@ fn Model.stakes(self, chorus: Proposal, name: Str) -> Stakes {
 fn Model.renew(edit self, from: Str) -> Bool {
   old_number = @number_of(from) else return false
   earlier = copy @proposals[old_number]
-  if earlier.local is not none and 16 - @water < 2 { return false }
+  if earlier.renewals == 100 or (earlier.local is not none and 16 - @water < 2) { return false }
   @put(from, earlier.local, earlier.parts)
   number = @proposals_made
   @renewed_as[old_number] = number
+  @proposals[number].renewals = earlier.renewals + 1
   for name in earlier.accepted {
     (was, now) = (@stakes(earlier, name), @stakes(@proposals[number], name))
     if now.limbs == was.limbs and now.losses.all(skill => was.losses.has(skill)) {
@@ -733,12 +735,12 @@ fn Model.muddle(self, edit rng: random.Rng) -> List<(Text, Command)> {
 
 // Offers that are made, replaced and renewed in any order, while guests back out by recent numbers.
 fn Model.haggle(self, edit rng: random.Rng) -> List<(Text, Command)> {
-  var steps = List<(Text, Command)>(), latest = @proposals_made
+  var steps = List<(Text, Command)>(), latest = @proposals_made, makers = List<Text>()
   for _ in 0..10 {
     (names, sockets) = (rng.sample(guests, 3), rng.sample(Socket.all, 3))
     var parts = Parts { givers: [none, none, none, none, none, none] }
     for at in 0..rng.between(2, 3) { parts.givers[Int(sockets[at])] = names[at] }
-    command: Command = match rng.below(10) {
+    command: Command = match rng.below(if makers.is_empty() { 3 } else { 10 }) {
       0 => :offer(names[1], sockets)
       1 | 2 => :chorus(:oolo, parts)
       3 | 4 | 5 => :renew
@@ -747,13 +749,14 @@ fn Model.haggle(self, edit rng: random.Rng) -> List<(Text, Command)> {
     }
 
     if command is :offer(_, _) | :chorus(_, _) | :renew { latest += 1 }
-    steps.push((names[0], command))
+    if command is :offer(_, _) | :chorus(_, _) { makers.push(names[0]) }
+    steps.push((if command is :renew { makers[rng.below(makers.size)] } else { names[0] }, command))
   }
 
   steps
 }
 
-fn compare(seed: Int, steps: Int) -> Model {
+fn compare(seed: Int, steps: Int, is_haggling: Bool = false) -> Model {
   var village = Village(seed, "mossy"), rng = random.new(seed)
   for name in guests { _ = play.arrive(edit village, name) }
   var model = Model {
@@ -776,9 +779,9 @@ fn compare(seed: Int, steps: Int) -> Model {
     }
 
     var command = model.suggest(edit rng, name)
+    if plan.is_empty() and model.worn.size > 2 and is_haggling { plan = model.haggle(edit rng) }
     if plan.is_empty() and model.worn.size > 1 and rng.chance(0.1) { plan = model.plan(edit rng) }
     if plan.is_empty() and model.worn.size > 2 and rng.chance(0.1) { plan = model.muddle(edit rng) }
-    if plan.is_empty() and model.worn.size > 2 and rng.chance(0.1) { plan = model.haggle(edit rng) }
     if not plan.is_empty() and rng.chance(0.85) { (name, command) = plan.remove(0) }
 
     messages = play.run(edit village, name, command) catch _ { [] }
@@ -816,12 +819,17 @@ fn compare(seed: Int, steps: Int) -> Model {
   model
 }
 
-test "a village agrees with the model" (seed: Int) { _ = compare(seed, 150) }
+test "a village agrees with the model" (seed: Int) {
+  _ = compare(seed, 150, is_haggling: each(false, true))
+}
 
 test "a long visit agrees too, and reaches every kind of event" {
   model = compare(1, 8000)
   expect model.chores_done > 50 and model.trades > 20 and model.strandings > 20
   expect model.shared_chores > 20 and model.great_chores_done > 5 and model.shortfalls > 2
   expect model.renewals > 50 and model.accepts_kept > 5 and model.accepts_lapsed > 5
-  expect model.late_declines > 10
+}
+
+test "a long haggle agrees too, and often declines by an old number" {
+  expect compare(1, 8000, is_haggling: true).late_declines > 10
 }

@@ -3,8 +3,15 @@ import ./crowd { Local }
 import ./limbs { Ability, Body, Bundle, Kind, Socket }
 import ./names { Name }
 
-pub data Offer { number: Int, from: Name, terms: Terms }
-  where if terms is :trade(trade) { trade.to != from }
+// An offer remembers every number that it has had, so it can't be renewed forever.
+pub const max_renewals = 100
+
+pub data Offer {
+  number: Int,
+  from: Name,
+  terms: Terms,
+  earlier_numbers: List<Int>,  // one for each time that it has been renewed
+} where if terms is :trade(trade) { trade.to != from }
 
 pub type Terms = trade(Trade) | chorus(Chorus)
 
@@ -22,6 +29,10 @@ pub data Chorus {
   listener_body: Body,
   givers: [Voice?; 6],  // by socket, so no socket can have two
   agreed: List<Name>,
+}
+
+pub fn Offer.has_had(self, number: Int) -> Bool {
+  number == @number or @earlier_numbers.has(number)
 }
 
 pub fn Offer.is_put_to(self, name: Name) -> Bool {

@@ -94,8 +94,10 @@ fn carry_out(edit village: Village, name: Name, command: Command) -> List<Messag
         tell_parties(offer, "{name} accepts offer {number}. {views.awaited(offer)}")
       :spoken(chorus, talk) => chorus_news(village, chorus, talk)
     }
-    :decline(number) =>
-      tell_parties(village.decline(name, number), "{name} declines offer {number}.")
+    :decline(number) => {
+      declined = village.decline(name, number)
+      tell_parties(declined, "{name} declines offer {declined.number}.")
+    }
     :withdraw => {
       withdrawn = village.withdraw(name)
       tell_parties(withdrawn, "Offer {withdrawn.number} is withdrawn.")

@@ -1,6 +1,7 @@
 // Why a command wasn't carried out. A command that's refused changes nothing.
 import ./limbs { Ability }
 import ./names { Name }
+import ./offers { max_renewals }
 
 pub type Refusal =
   | not_a_command
@@ -24,6 +25,7 @@ pub type Refusal =
   | too_late_for_chorus
   | no_such_offer
   | nothing_to_renew
+  | too_many_renewals
   | already_accepted
   | stale_offer
   | no_body
@@ -55,6 +57,8 @@ pub fn Refusal.explain(self) -> Text {
     :too_late_for_chorus => "A chorus uses two exchanges, and only one is left."
     :no_such_offer => "You have no such offer."
     :nothing_to_renew => "You have no open offer of your own to renew."
+    :too_many_renewals =>
+      "An offer can be renewed only {max_renewals} times. Make it again, with offer or chorus."
     :already_accepted => "You've accepted that already."
     :stale_offer => "Limbs have moved since that offer was made. Put them back to accept it, or its maker can type: renew"
     :no_body => "You have no body. Try: look"

@@ -20,6 +20,7 @@ const refusals: List<Refusal> = [
   :too_late_for_chorus,
   :no_such_offer,
   :nothing_to_renew,
+  :too_many_renewals,
   :already_accepted,
   :stale_offer,
   :no_body,

@@ -217,3 +217,28 @@ test "a chorus can be declined by a number that it had before, but not accepted"
   expect village.offers_of("ann").map(offer => offer.number) == [3]
   expect village.can("bob", :swim) and village.water == 0
 }
+
+test "an offer's 101st renewal is refused, and it can still be declined by any number" {
+  var village = ashore(["ann", "bob", "cat"])
+  _ = enter(edit village, "ann", each("offer bob left", "chorus oolo ann crown, bob left"))
+  for _ in 0..100 { _ = enter(edit village, "ann", "renew") }
+  listed = village.offers_of("bob")
+  expect (enter(edit village, "ann", "renew")["ann"][0] catch refusal { refusal.explain() })
+    == "An offer can be renewed only 100 times. Make it again, with offer or chorus."
+  expect village.offers_of("bob") == listed
+  expect enter(edit village, "bob", "decline {each(1, 50, 101)}")["ann"]
+    == ["bob declines offer 101."]
+}
+
+test "an offer that replaces another has none of its numbers, and 100 renewals of its own" {
+  var village = ashore(["ann", "bob", "cat"])
+  _ = enter(edit village, "ann", "offer bob left")
+  for _ in 0..100 { _ = enter(edit village, "ann", "renew") }
+  _ = enter(edit village, "ann", each("offer bob left", "chorus oolo ann crown, bob left"))
+  for _ in 0..100 { _ = enter(edit village, "ann", "renew") }
+  for number in 1..=101 {
+    expect enter(edit village, "bob", "decline {number}") fails :no_such_offer
+  }
+
+  expect enter(edit village, "bob", "decline 102")["ann"] == ["bob declines offer 202."]
+}

@@ -7,7 +7,7 @@ import ./gossip { Gossip }
 import ./language { Language, Sentence }
 import ./limbs { Ability, Body, Bundle, Kind, Socket }
 import ./names { Name }
-import ./offers { Chorus, Offer, Parts, Terms, Trade, Voice }
+import ./offers { Chorus, Offer, Parts, Terms, Trade, Voice, max_renewals }
 import ./refusal { Refusal }
 import ./tide { Fate, GreatCount, Report, chorus_exchanges, high_water }
 
@@ -159,6 +159,28 @@ pub type Village {
   claim every i in 0..@offers.size {
     every j in 0..i {
       @offers[i].number != @offers[j].number and @offers[i].from != @offers[j].from
+    }
+  }
+
+  // **No two offers have had the same number,** so a decline can only mean one of them.
+  claim every offer in @offers {
+    every number in offer.earlier_numbers { number < offer.number }
+  }
+
+  claim every one in @offers {
+    every other in @offers {
+      one.from == other.from or every number in one.earlier_numbers { not other.has_had(number) }
+    }
+  }
+
+  // **An offer that has ended never comes back,** under any number that it had.
+  claim every pub method {
+    every offer in @offers {
+      every number: Int {
+        if offer.has_had(number) and number <= old @offers_made {
+          any before in old @offers { before.from == offer.from and before.has_had(number) }
+        }
+      }
     }
   }
 
@@ -493,6 +515,7 @@ pub fn Village.offer(edit self, from: Name, to: Name, sockets: [Socket]) -> Offe
     result.from == from
       and result.terms == :trade(Trade { to, sockets, from_body: @body(from), to_body: @body(to) })
       and result.number == @offers_made == old @offers_made + 1
+      and result.earlier_numbers.is_empty()
   }
 
   from_body = @body(from)
@@ -518,6 +541,7 @@ pub fn Village.propose(edit self, from: Name, listener: Local, parts: Parts) -> 
   claim if succeeds {
     result.from == from
       and result.number == @offers_made == old @offers_made + 1
+      and result.earlier_numbers.is_empty()
       and result.terms is :chorus(chorus)
       and chorus.agreed == [from]
       and chorus.listener == listener
@@ -547,10 +571,18 @@ fn Village.check_time_for_chorus(self) {
 
 // This replaces the guest's earlier offer. Each has a new number, so no other guest can be tricked
 // into accepting one in place of another.
-fn Village.put_forward(edit self, from: Name, take terms: Terms) -> Offer {
+fn Village.put_forward(
+  edit self,
+  from: Name,
+  take terms: Terms,
+  take earlier_numbers: List<Int> = [],
+) -> Offer {
   proved require are_parties_worn(@places, from, terms)
+  proved require every number in earlier_numbers {
+    any earlier in @offers { earlier.from == from and earlier.has_had(number) }
+  }
 
-  offer = Offer { number: @offers_made + 1, from, terms }
+  offer = Offer { number: @offers_made + 1, from, terms, earlier_numbers }
   @offers_made += 1
   @offers.retain(earlier => earlier.from != from)
   @offers.push(offer)
@@ -561,7 +593,9 @@ fn Village.put_forward(edit self, from: Name, take terms: Terms) -> Offer {
 // that was typed for the old terms can't agree to these.
 pub fn Village.renew(edit self, name: Name) -> Offer {
   claim succeeds == any offer in old @offers {
-    offer.from == name and (offer.terms is :trade(_) or old @water <= 14)
+    offer.from == name
+      and (offer.terms is :trade(_) or old @water <= 14)
+      and offer.earlier_numbers.size < 100
   }
 
   claim if fails { identical(self, old self) } else { @offers.has(result) }
@@ -578,6 +612,13 @@ pub fn Village.renew(edit self, name: Name) -> Offer {
       and every offer in old @offers { offer.number != result.number }
   }
 
+  // **A decline that was meant for it still is,** however often it's renewed.
+  claim every offer in old @offers {
+    if succeeds and offer.from == name {
+      result.earlier_numbers == offer.earlier_numbers + [offer.number]
+    }
+  }
+
   // **It isn't stale,** since it has the very bodies that `accept` will compare it with.
   claim every offer in old @offers {
     if succeeds and offer.from == name {
@@ -592,13 +633,16 @@ pub fn Village.renew(edit self, name: Name) -> Offer {
   }
 
   earlier = @offers.first_where(offer => offer.from == name) else fail Refusal.nothing_to_renew
-  match earlier.terms {
-    :trade(trade) => @offer(name, trade.to, trade.sockets)
+  terms: Terms = match earlier.terms {
+    :trade(trade) => :trade(Trade { ..trade, from_body: @body(name), to_body: @body(trade.to) })
     :chorus(chorus) => {
       @check_time_for_chorus()
-      @put_forward(name, :chorus(@renewed(chorus, name)))
+      :chorus(@renewed(chorus, name))
     }
   }
+
+  if earlier.earlier_numbers.size >= max_renewals { fail Refusal.too_many_renewals }
+  @put_forward(name, terms, earlier.earlier_numbers + [earlier.number])
 }
 
 // Renewing a chorus is how its proposer agrees to the new terms.
@@ -637,30 +681,26 @@ pub fn Village.withdraw(edit self, name: Name) -> Offer {
   @offers.remove(@offers.find_where(offer => offer.from == name) else fail Refusal.no_such_offer)
 }
 
+// Any number that the offer has had will do, since a renewal may cross with the decline.
 pub fn Village.decline(edit self, name: Name, number: Int) -> Offer {
   // **A guest can always end an offer that was put to them,** and no other goes with it.
-  claim succeeds == any offer in old @offers { offer.number == number and offer.is_put_to(name) }
+  claim succeeds == any offer in old @offers { offer.has_had(number) and offer.is_put_to(name) }
   claim if fails { identical(self, old self) }
   claim if succeeds {
-    (old @offers).has(result)
-      and result.number == number
-      and every offer in @offers { offer.number != number }
+    (old @offers).has(result) and result.has_had(number) and every offer in @offers {
+      every had: Int { not (result.has_had(had) and offer.has_had(had)) }
+    }
   }
 
-  claim every offer in old @offers { offer.number == number or @offers.has(offer) }
+  claim every offer in old @offers { offer.has_had(number) or @offers.has(offer) }
 
-  @offers.remove(@find_offer(name, number))
+  index = @offers.find_where(offer => offer.has_had(number) and offer.is_put_to(name))
+  @offers.remove(index else fail Refusal.no_such_offer)
 }
 
 // The open offers that this guest made, or that were put to them.
 pub fn Village.offers_of(self, name: Name) -> List<Offer> {
   @offers.filter(offer => offer.involves(name))
-}
-
-// The position of the offer with this number, which must have been put to this guest.
-fn Village.find_offer(self, name: Name, number: Int) -> Int {
-  @offers.find_where(offer => offer.number == number and offer.is_put_to(name))
-    else fail Refusal.no_such_offer
 }
 
 // Whether this is the chorus that's on offer under this number, with just one more guest's consent.
@@ -724,7 +764,9 @@ pub fn Village.accept(edit self, name: Name, number: Int) -> Outcome {
 
   // **Both agreed to this very trade,** with the limbs that they still had.
   claim if succeeds and result is :traded(from, trade) {
-    (old @offers).has(Offer { number, from, terms: :trade(trade) })
+    (any offer in old @offers {
+      offer.number == number and offer.from == from and offer.terms == :trade(trade)
+    })
       and trade.to == name
       and (old self).body(from) == trade.from_body
       and (old self).body(name) == trade.to_body
@@ -753,7 +795,7 @@ pub fn Village.accept(edit self, name: Name, number: Int) -> Outcome {
       and offer.number == number
       and @offers.has(offer)
       and (every other in @offers { other == offer or (old @offers).has(other) })
-      and (any before in old @offers { before.number == number and before.from == offer.from })
+      and (any before in old @offers { offer == Offer { ..before, terms: offer.terms } })
       and identical(self, Village { ..old self, offers: @offers })
   }
 
@@ -766,7 +808,8 @@ pub fn Village.accept(edit self, name: Name, number: Int) -> Outcome {
       and @was_paid_for(old self, (old self).cast(chorus), talk)
   }
 
-  index = @find_offer(name, number)
+  index = @offers.find_where(offer => offer.number == number and offer.is_put_to(name))
+    else fail Refusal.no_such_offer
   offer = copy @offers[index]
   match offer.terms {
     :chorus(chorus) => @join_in(index, name, chorus)
