@@ -242,3 +242,24 @@ test "an offer that replaces another has none of its numbers, and 100 renewals o
 
   expect enter(edit village, "bob", "decline 102")["ann"] == ["bob declines offer 202."]
 }
+
+test "a voice who types withdraw is pointed to decline, and a maker's decline withdraws" {
+  var village = half_accepted("chorus oolo ann left, bob crown, cat tail")
+  _ = enter(edit village, "cat", "offer bob tail")
+  listed = enter(edit village, "bob", "offers")
+  expect (enter(edit village, "bob", "withdraw")["bob"][0] catch refusal { refusal.explain() })
+    == "You have no offer of your own. To back out of another's, type: decline 1 or decline 2"
+  expect enter(edit village, "bob", "offers") == listed
+
+  _ = enter(edit village, "ann", "renew")
+  expect (enter(edit village, "bob", "withdraw")["bob"][0] catch refusal {
+    refusal.explain()
+  }).ends_with("type: decline 2 or decline 3")
+
+  told = enter(edit village, "ann", each("decline 1", "decline 3"))
+  for name in ["ann", "bob", "cat"] { expect told[name] == ["Offer 3 is withdrawn."] }
+  expect told.size == 3
+  expect enter(edit village, "cat", "accept 3") fails :no_such_offer
+  expect village.can("ann", :swim) and village.offers_of("bob").map(offer => offer.number) == [2]
+  expect enter(edit village, "ann", "withdraw") fails :no_such_offer
+}
