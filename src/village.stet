@@ -678,6 +678,11 @@ pub fn Village.withdraw(edit self, name: Name) -> Offer {
   claim every offer in @offers { offer.from != name }
   claim every offer in old @offers { offer.from == name or @offers.has(offer) }
 
+  // **Nobody is told that they have no offer while one binds them.**
+  claim if fails Refusal.no_such_offer {
+    every offer in @offers { not offer.involves(name) }
+  }
+
   @offers.remove(@offers.find_where(offer => offer.from == name) else fail Refusal.no_such_offer)
 }
 
@@ -693,6 +698,9 @@ pub fn Village.decline(edit self, name: Name, number: Int) -> Offer {
   }
 
   claim every offer in old @offers { offer.has_had(number) or @offers.has(offer) }
+
+  // **No party is still bound by an offer that they've declined,** whatever they were told.
+  claim every offer in @offers { not (offer.has_had(number) and offer.involves(name)) }
 
   index = @offers.find_where(offer => offer.has_had(number) and offer.is_put_to(name))
   @offers.remove(index else fail Refusal.no_such_offer)
