@@ -53,6 +53,8 @@ These are readings of the ticket on `renew` that the owner may want changed.
   crosses with a `renew` never agrees to terms that its guest hadn't been sent.
 - An open offer can be declined by any number that it has had, and its parties are told under its
   present one. An offer that replaces another inherits none of its numbers, or its renewals.
+- A maker's `decline` of their own offer does just what `withdraw` does. A `withdraw` with no offer
+  of one's own is refused, and names `decline NUMBER` for each open offer put to that guest.
 - Renewing is how an offer's maker agrees to the new terms. Another voice's accept stands exactly
   when every voice would give the same limbs as before, that voice would get the same limbs, and
   they'd lose no ability that they wouldn't have lost before. It makes no difference whether they

@@ -72,7 +72,7 @@ test "a chorus that's refused leaves the proposer's offer standing" {
   expect enter(edit village, "ann", "chorus mott ann back, zeb left") fails :absent_voice("zeb")
   expect enter(edit village, "ann", "chorus mott bob back, cat left") fails :not_a_voice
   expect enter(edit village, "dan", "chorus mott dan back, cat left") fails :no_body
-  expect enter(edit village, "ann", "decline 1") fails :no_such_offer
+  expect enter(edit village, "cat", "decline 1") fails :no_such_offer
   expect enter(edit village, "bob", "offers")["bob"][0] == "Offer 1, from ann to bob:"
 
   told = enter(edit village, "ann", "chorus mott ann back, bob left, cat crown")
@@ -83,10 +83,12 @@ test "a chorus that's refused leaves the proposer's offer standing" {
 test "every voice hears that a chorus is withdrawn or declined, and nobody else does" {
   var village = ashore(["ann", "bob", "cat", "eve"])
   _ = enter(edit village, "ann", "chorus oolo ann crown, bob left, cat tail")
-  expect enter(edit village, each("ann", "dan", "eve"), "decline 1") fails :no_such_offer
-  expect enter(edit village, "bob", "withdraw") fails :no_such_offer
+  expect enter(edit village, each("dan", "eve"), "decline 1") fails :no_such_offer
+  expect enter(edit village, "eve", "withdraw") fails :no_such_offer
+  expect enter(edit village, "bob", "withdraw") fails :not_the_maker([1])
   (name, line, news) = each(
     ("ann", "withdraw", "Offer 1 is withdrawn."),
+    ("ann", "decline 1", "Offer 1 is withdrawn."),
     ("cat", "decline 1", "cat declines offer 1."),
   )
   told = enter(edit village, name, line)

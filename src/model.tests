@@ -427,6 +427,16 @@ fn Model.end_proposal(edit self, number: Int, news: Str) {
   for part in proposal.parts { @due[part.name] = news }
 }
 
+fn Model.numbers_for(self, name: Str) -> List<Int> {
+  @proposals.keys().sorted().filter(number => @proposals[number].has(name))
+}
+
+fn Model.nothing_to_withdraw(self, name: Str) -> Text {
+  choices = @numbers_for(name).map(number => "decline {number}").join(" or ")
+  if choices.is_empty() { return "You have no such offer." }
+  "You have no offer of your own. To back out of another's, type: {choices}"
+}
+
 // The entry that `offers` shows this guest, if they're party to the proposal.
 fn Model.entry(self, name: Str, number: Int) -> Text? {
   proposal = @proposals[number]
@@ -500,8 +510,9 @@ fn Model.allows(edit self, name: Str, command: Command) -> Bool {
       var number = typed
       while @renewed_as.get(number) is some(next) { number = next }
       proposal = @proposals.get(number) else return false
-      if proposal.from == name or not proposal.has(name) { return false }
+      if not proposal.has(name) { return false }
       if number != typed { @late_declines += 1 }
+      if proposal.from == name { return @allows(name, :withdraw) }
       @end_proposal(number, "{name} declines offer {number}.")
     }
     :withdraw => {
@@ -784,7 +795,11 @@ fn compare(seed: Int, steps: Int, is_haggling: Bool = false) -> Model {
     if plan.is_empty() and model.worn.size > 2 and rng.chance(0.1) { plan = model.muddle(edit rng) }
     if not plan.is_empty() and rng.chance(0.85) { (name, command) = plan.remove(0) }
 
-    messages = play.run(edit village, name, command) catch _ { [] }
+    messages = play.run(edit village, name, command) catch refusal {
+      if command is :withdraw { expect refusal.explain() == model.nothing_to_withdraw(name) }
+      []
+    }
+
     model.due.clear()
     water = model.water
     is_allowed = model.allows(name, command)
@@ -805,8 +820,7 @@ fn compare(seed: Int, steps: Int, is_haggling: Bool = false) -> Model {
     }
 
     for guest in guests {
-      expect village.offers_of(guest).map(offer => offer.number)
-        == model.proposals.keys().sorted().filter(number => model.proposals[number].has(guest))
+      expect village.offers_of(guest).map(offer => offer.number) == model.numbers_for(guest)
     }
 
     expect bodies_of(village) == model.bodies

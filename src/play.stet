@@ -96,12 +96,10 @@ fn carry_out(edit village: Village, name: Name, command: Command) -> List<Messag
     }
     :decline(number) => {
       declined = village.decline(name, number)
+      if declined.from == name { return withdrawal_news(declined) }
       tell_parties(declined, "{name} declines offer {declined.number}.")
     }
-    :withdraw => {
-      withdrawn = village.withdraw(name)
-      tell_parties(withdrawn, "Offer {withdrawn.number} is withdrawn.")
-    }
+    :withdraw => withdrawal_news(village.withdraw(name))
     :renew => {
       renewed = village.renew(name)
       proposal_news(village, renewed, "{name} renews an offer, under a new number.\n")
@@ -267,6 +265,10 @@ fn proposal_news(village: Village, made: Offer, preface: Str = "") -> List<Messa
     prompt = if made.awaited().has(name) { "\nTo agree: accept {made.number}" } else { "" }
     Message { to: name, text: "{preface}{views.open_offer(village, made, name)}{prompt}" }
   })
+}
+
+fn withdrawal_news(withdrawn: Offer) -> List<Message> {
+  tell_parties(withdrawn, "Offer {withdrawn.number} is withdrawn.")
 }
 
 fn trade_news(village: Village, from: Name, deal: Trade) -> List<Message> {

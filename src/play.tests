@@ -313,16 +313,17 @@ test "a guest who can't see can't tell one exchange from another" (errand: Erran
 test "both sides hear that an offer is withdrawn, and nobody else does" {
   var village = visited()
   _ = enter(edit village, "ann", "offer bob back")
-  expect enter(edit village, "bob", "withdraw") fails :no_such_offer
-  expect enter(edit village, "ann", "withdraw")
+  expect enter(edit village, "bob", "withdraw") fails :not_the_maker([1])
+  expect enter(edit village, "cat", "withdraw") fails :no_such_offer
+  expect enter(edit village, "ann", each("withdraw", "decline 1"))
     == Map.of_pairs([("ann", "Offer 1 is withdrawn.\n"), ("bob", "Offer 1 is withdrawn.\n")])
 }
 
-test "only the guest that an offer was put to can decline it, and both sides are told" {
+test "only a party to an offer can decline it, and both sides are told" {
   var village = visited()
   _ = enter(edit village, "ann", "offer bob back")
   _ = enter(edit village, "bob", "offer ann left")
-  expect enter(edit village, each("ann", "cat"), "decline 1") fails :no_such_offer
+  expect enter(edit village, "cat", "decline 1") fails :no_such_offer
   text = "bob declines offer 1.\n"
   expect enter(edit village, "bob", "decline 1") == Map.of_pairs([("ann", text), ("bob", text)])
   expect enter(edit village, "bob", each("accept 1", "decline 1")) fails :no_such_offer

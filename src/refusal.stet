@@ -24,6 +24,7 @@ pub type Refusal =
   | absent_voice(Name)
   | too_late_for_chorus
   | no_such_offer
+  | not_the_maker(List<Int>)  // with the numbers of the offers that were put to the guest
   | nothing_to_renew
   | too_many_renewals
   | already_accepted
@@ -56,6 +57,10 @@ pub fn Refusal.explain(self) -> Text {
     :absent_voice(name) => "Every voice must be wearing a body, and {name} isn't."
     :too_late_for_chorus => "A chorus uses two exchanges, and only one is left."
     :no_such_offer => "You have no such offer."
+    :not_the_maker(numbers) => {
+      choices = numbers.map(number => "decline {number}").join(" or ")
+      "You have no offer of your own. To back out of another's, type: {choices}"
+    }
     :nothing_to_renew => "You have no open offer of your own to renew."
     :too_many_renewals =>
       "An offer can be renewed only {max_renewals} times. Make it again, with offer or chorus."

@@ -19,6 +19,7 @@ const refusals: List<Refusal> = [
   :absent_voice("bob"),
   :too_late_for_chorus,
   :no_such_offer,
+  :not_the_maker([1, 2]),
   :nothing_to_renew,
   :too_many_renewals,
   :already_accepted,

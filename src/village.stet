@@ -675,6 +675,12 @@ fn Village.renewed(self, earlier: Chorus, proposer: Name) -> Chorus {
 pub fn Village.withdraw(edit self, name: Name) -> Offer {
   // **A guest can always take an offer back,** and nobody else's goes with it.
   claim succeeds == any offer in old @offers { offer.from == name }
+  claim if fails {
+    identical(self, old self)
+  } else {
+    (old @offers).has(result) and result.from == name
+  }
+
   claim every offer in @offers { offer.from != name }
   claim every offer in old @offers { offer.from == name or @offers.has(offer) }
 
@@ -683,13 +689,16 @@ pub fn Village.withdraw(edit self, name: Name) -> Offer {
     every offer in @offers { not offer.involves(name) }
   }
 
-  @offers.remove(@offers.find_where(offer => offer.from == name) else fail Refusal.no_such_offer)
+  if @offers.find_where(offer => offer.from == name) is some(index) { return @offers.remove(index) }
+  numbers = @offers_of(name).map(offer => offer.number)
+  fail if numbers.is_empty() { Refusal.no_such_offer } else { Refusal.not_the_maker(numbers) }
 }
 
-// Any number that the offer has had will do, since a renewal may cross with the decline.
+// Any number that the offer has had will do, since a renewal may cross with the decline. If it's
+// the guest's own, this withdraws it.
 pub fn Village.decline(edit self, name: Name, number: Int) -> Offer {
-  // **A guest can always end an offer that was put to them,** and no other goes with it.
-  claim succeeds == any offer in old @offers { offer.has_had(number) and offer.is_put_to(name) }
+  // **A guest can always end an offer that they're party to,** and no other goes with it.
+  claim succeeds == any offer in old @offers { offer.has_had(number) and offer.involves(name) }
   claim if fails { identical(self, old self) }
   claim if succeeds {
     (old @offers).has(result) and result.has_had(number) and every offer in @offers {
@@ -702,7 +711,7 @@ pub fn Village.decline(edit self, name: Name, number: Int) -> Offer {
   // **No party is still bound by an offer that they've declined,** whatever they were told.
   claim every offer in @offers { not (offer.has_had(number) and offer.involves(name)) }
 
-  index = @offers.find_where(offer => offer.has_had(number) and offer.is_put_to(name))
+  index = @offers.find_where(offer => offer.has_had(number) and offer.involves(name))
   @offers.remove(index else fail Refusal.no_such_offer)
 }
 
