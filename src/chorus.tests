@@ -282,3 +282,31 @@ test "with one exchange left, a chorus can't be proposed or accepted" {
   expect enter(edit village, "ann", "ask mott tail")["ann"].has("=== Tide 1 is over ===")
   expect village.offers_of("ann").is_empty()
 }
+
+test "both sides of a trade are first told that it's been replaced, and nobody else is" {
+  var village = ashore(["ann", "bob", "cat"])
+  _ = enter(edit village, "ann", "offer bob left")
+  listed = village.offers_of("bob")
+  expect enter(edit village, "ann", "offer zed left") fails :no_such_visitor
+  expect village.offers_of("bob") == listed
+
+  told = enter(edit village, "ann", "offer cat left")
+  expect told.size == 3 and told["bob"] == ["Offer 1 is withdrawn."]
+  expect told["ann"][..2] == ["Offer 1 is withdrawn.", "You make offer 2 to cat:"]
+  expect told["cat"][0] == "ann makes you an offer:" and told["cat"].size == 4
+}
+
+test "every voice is first told that a chorus has been replaced, and no accept carries over" {
+  var village = ashore(["ann", "bob", "cat"])
+  _ = enter(edit village, "ann", "chorus oolo ann left, bob crown, cat tail")
+  _ = enter(edit village, "bob", "accept 1")
+  told = enter(edit village, "ann", "chorus mott ann left, bob crown")
+  expect told.size == 3 and told["cat"] == ["Offer 1 is withdrawn."]
+  for name in ["ann", "bob"] {
+    expect told[name][..2] == ["Offer 1 is withdrawn.", "Offer 2, from ann, is a chorus to mott:"]
+    expect told[name].has("Yet to accept: bob.")
+  }
+
+  expect enter(edit village, "bob", "decline 1") fails :no_such_offer
+  expect village.offers_of("bob").map(offer => offer.number) == [2]
+}
