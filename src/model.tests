@@ -6,7 +6,7 @@ import ./crowd { Local }
 import ./english
 import ./language { Role, Sentence, Word }
 import ./limbs { Kind, Socket }
-import ./offers { Parts }
+import ./offers { Offer, Parts }
 import ./play { Message }
 import ./village { Village }
 
@@ -122,6 +122,7 @@ type Model {
   great_chores: Int = 1,
   notes: Map<Text, List<Text>> = Map(),
   due: Map<Text, Text> = Map(),  // what each guest should be told of the latest exchange or offer
+  due_first: Map<Text, Text> = Map(),  // and before that, of the offer that it replaced
   chores_done: Int = 0,
   trades: Int = 0,
   shared_chores: Int = 0,
@@ -289,7 +290,11 @@ fn Model.number_of(self, from: Str) -> Int? {
 }
 
 fn Model.put(edit self, from: Str, local: Local?, parts: [Part]) {
-  @proposals.retain((_, proposal) => proposal.from != from)
+  if @number_of(from) is some(number) {
+    replaced = @proposals.swap_remove(number) else panic("it's open")
+    for part in replaced.parts { @due_first[part.name] = "Offer {number} is withdrawn." }
+  }
+
   @proposals_made += 1
   @proposals[@proposals_made] = Proposal { from, local, parts, bodies: @bodies }
 }
@@ -333,6 +338,7 @@ fn Model.renew(edit self, from: Str) -> Bool {
   old_number = @number_of(from) else return false
   earlier = copy @proposals[old_number]
   if earlier.renewals == 100 or (earlier.local is not none and 16 - @water < 2) { return false }
+  _ = @proposals.swap_remove(old_number)
   @put(from, earlier.local, earlier.parts)
   number = @proposals_made
   @renewed_as[old_number] = number
@@ -548,8 +554,14 @@ fn Model.check_told(self, name: Str, command: Command, messages: [Message], has_
         | :decline(_)
         | :withdraw
         | :renew => {
-      expect messages.size == @due.size
-      expect Map.of(messages, message => (Text(message.to), copy message.text)) == @due
+      expect messages.size == @due_first.size + @due.size
+      for guest in guests {
+        var texts = List<Text>()
+        if @due_first.get(guest) is some(text) { texts.push(text) }
+        if @due.get(guest) is some(text) { texts.push(text) }
+        expect messages.filter(message => message.to == guest).map(message => copy message.text)
+          == texts
+      }
     }
     :notes => {
       notes = (@notes.get(name) else []).join("\n")
@@ -767,6 +779,29 @@ fn Model.haggle(self, edit rng: random.Rng) -> List<(Text, Command)> {
   steps
 }
 
+// Whatever the model says, nobody may be left counting on an offer that a command has ended.
+fn check_endings(before: [Offer], village: Village, messages: [Message]) {
+  for offer in before {
+    if village.offers_of(offer.from).any(open => open.has_had(offer.number)) { continue }
+    var signs: List<Text> = [
+      "Offer {offer.number} is withdrawn.",
+      " declines offer {offer.number}.",
+      "You swim home",
+      "is over ===",
+      match offer.terms {
+        :trade(trade) => "{offer.from} speaks to {trade.to}:"
+        :chorus(chorus) => "{english.series(offer.parties())} speak to {chorus.listener.name}:"
+      },
+    ]
+    for party in offer.parties() { signs.push("{party} swims home") }
+    for party in offer.parties() {
+      expect messages.any(
+        message => message.to == party and signs.any(sign => message.text.contains(sign))
+      )
+    }
+  }
+}
+
 fn compare(seed: Int, steps: Int, is_haggling: Bool = false) -> Model {
   var village = Village(seed, "mossy"), rng = random.new(seed)
   for name in guests { _ = play.arrive(edit village, name) }
@@ -795,12 +830,15 @@ fn compare(seed: Int, steps: Int, is_haggling: Bool = false) -> Model {
     if plan.is_empty() and model.worn.size > 2 and rng.chance(0.1) { plan = model.muddle(edit rng) }
     if not plan.is_empty() and rng.chance(0.85) { (name, command) = plan.remove(0) }
 
+    open_before = guests.flat_map(guest => village.offers_of(guest))
     messages = play.run(edit village, name, command) catch refusal {
       if command is :withdraw { expect refusal.explain() == model.nothing_to_withdraw(name) }
       []
     }
 
+    check_endings(open_before, village, messages)
     model.due.clear()
+    model.due_first.clear()
     water = model.water
     is_allowed = model.allows(name, command)
     expect messages.any(message => message.to == name) == is_allowed
