@@ -46,6 +46,8 @@ These are readings of the ticket on `renew` that the owner may want changed.
   claw may move a limb before it speaks.
 - A guest has one offer at a time, which may be a chorus. It ends when any party to it goes home or
   disconnects, or the tide turns. Its parties are told when it's withdrawn or declined.
+- When an `offer` or a `chorus` replaces an open one, every party to the old one, its maker too, is
+  first told that it's withdrawn. Nobody else is, and a refused command replaces nothing.
 - An offer can't be accepted while a party's body, or that of a chorus's local, differs from when it
   was made or last renewed. It can be once the limbs are put back, and earlier accepts stand. The
   refusal says so, and that its maker can `renew` it.

@@ -83,10 +83,14 @@ fn carry_out(edit village: Village, name: Name, command: Command) -> List<Messag
       talk = village.ask(name, listener, sockets)
       request_news(village, name, before, talk)
     }
-    :offer(to, sockets) => offer(edit village, name, to, sockets)
+    :offer(to, sockets) => {
+      replaced = replacement_news(village, name)
+      replaced + offer(edit village, name, to, sockets)
+    }
     :chorus(listener, parts) => {
+      replaced = replacement_news(village, name)
       made = village.propose(name, listener, parts)
-      proposal_news(village, made)
+      replaced + proposal_news(village, made)
     }
     :accept(number) => match village.accept(name, number) {
       :traded(from, trade) => trade_news(village, from, trade)
@@ -269,6 +273,11 @@ fn proposal_news(village: Village, made: Offer, preface: Str = "") -> List<Messa
 
 fn withdrawal_news(withdrawn: Offer) -> List<Message> {
   tell_parties(withdrawn, "Offer {withdrawn.number} is withdrawn.")
+}
+
+// What's said first if this guest goes on to make a new offer.
+fn replacement_news(village: Village, name: Name) -> List<Message> {
+  withdrawal_news(village.offers_of(name).first_where(open => open.from == name) else return [])
 }
 
 fn trade_news(village: Village, from: Name, deal: Trade) -> List<Message> {
