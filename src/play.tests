@@ -400,3 +400,18 @@ test "an offer doesn't outlast its tide, and its number isn't used again" {
   expect enter(edit village, "bob", "accept 1") fails :no_such_offer
   expect enter(edit village, "ann", "offer bob left")["bob"].ends_with("accept 2\n")
 }
+
+test "a request that's seen again is the newest note, and outlasts older ones" {
+  var village = Village(0, "mossy")
+  village.arrive("ann")
+  for watch in 0..36 {
+    if watch % 16 == 0 { _ = enter(edit village, "ann", "wear 1") }
+    _ = enter(edit village, "ann", "watch")
+  }
+
+  listed = enter(edit village, "ann", "notes")["ann"]
+  notes = listed.lines().filter(line => not line.starts_with("  = "))
+  expect notes.size == 30 and notes[0] == "left comb-claw, right sail-fin, back whip-fin"
+  expect notes[26] == "crown eye-stalk, left hook-claw, back whip-fin"
+  expect not notes.has("left eye-stalk, chest sail-fin, back hook-claw")
+}
