@@ -120,7 +120,7 @@ type Model {
   water: Int = 0,
   most_worn: Int = 0,  // in this tide
   great_chores: Int = 1,
-  notes: Map<Text, List<Text>> = Map(),
+  seen: Map<Text, List<Text>> = Map(),  // every request that each guest has seen, with repeats
   due: Map<Text, Text> = Map(),  // what each guest should be told of the latest exchange or offer
   due_first: Map<Text, Text> = Map(),  // and before that, of the offer that it replaced
   chores_done: Int = 0,
@@ -179,10 +179,18 @@ fn Model.speak(
 fn Model.take_notes(edit self, said: [Word?; 6], note: Str) {
   for name in guests {
     if not @can(name, :see) or said[0] is none or said[1] is none { continue }
-    edit notes = @notes.get_or_insert(name, [])
-    notes.push_unique(note)
-    if notes.size > 30 { _ = notes.remove(0) }
+    @seen.get_or_insert(name, []).push(note)
   }
+}
+
+// Looks back through all that a guest has seen, for the last 30 different requests.
+fn Model.notes(self, name: Str) -> List<Text> {
+  var newest_first = List<Text>()
+  for note in (@seen.get(name) else []).reversed() {
+    if newest_first.size < 30 { newest_first.push_unique(note) }
+  }
+
+  newest_first.reversed()
 }
 
 fn Model.take_off(edit self, name: Str) {
@@ -564,7 +572,7 @@ fn Model.check_told(self, name: Str, command: Command, messages: [Message], has_
       }
     }
     :notes => {
-      notes = (@notes.get(name) else []).join("\n")
+      notes = @notes(name).join("\n")
       expect told(messages, name)
         == if notes.is_empty() { "You haven't seen anyone make a request yet." } else { notes }
     }
@@ -821,7 +829,7 @@ fn compare(seed: Int, steps: Int, is_haggling: Bool = false) -> Model {
       _ = play.arrive(edit village, name)
       if model.worn.get(name) is some(body) { model.abandoned.add(body) }
       model.take_off(name)
-      _ = model.notes.swap_remove(name)
+      _ = model.seen.swap_remove(name)
     }
 
     var command = model.suggest(edit rng, name)

@@ -110,18 +110,19 @@ test "only a request gives any of the language away" (seed: Int) {
   expect transcript(other, lines) == transcript(visited(), lines)
 }
 
-test "a guest keeps notes of the last thirty different requests" {
+test "a guest keeps notes of the last thirty different requests, by when each was last seen" {
   var village = visited(), seen = List<Note>()
-  var rng = random.new(1)
+  var rng = random.new(each(1..=30))
   for _ in 0..120 {
     roles: [Role; 3] = [:deed, :thing, Role.all[rng.between(2, 5)]]
     talk = village.ask("ann", Local.all[rng.below(5)], village.sockets_for(roles))
-    seen.push_unique(Note { given: talk.given, meaning: talk.meaning })
-    if seen.size > 30 { _ = seen.remove(0) }
+    seen.push(Note { given: talk.given, meaning: talk.meaning })
   }
 
-  expect seen.size == 30
-  expect village.notes("bob") == seen
+  last_sightings =
+    List.filled_by(seen.size, at => at).filter(at => not seen[at + 1..].has(seen[at]))
+  expect 30 < last_sightings.size < seen.size
+  expect village.notes("bob") == last_sightings.last_items(30).map(at => seen[at])
 }
 
 // Moves the guest's own limbs into place for a request, if it has them all.
