@@ -26,6 +26,7 @@ These are readings of the ticket on `renew` that the owner may want changed.
 13. Once I've withdrawn or declined an offer, it never moves my limbs, however it was renewed and
     however much the others send me.
 14. A `decline` ends only the offer that has or had that number.
+15. My notes have the last 30 different requests that I saw.
 
 ## Other rules
 - Every message from the server ends with an empty line, and has none inside it.
@@ -41,7 +42,8 @@ These are readings of the ticket on `renew` that the owner may want changed.
 - A guest who can't see still feels their own limbs and an offer's terms, and hears of each chore
   that's done. Sight is judged after an exchange, so a speaker who gives away their last stalk
   doesn't see the result.
-- A guest's notes keep the last 30 different requests that they saw, until they disconnect.
+- Notes are listed by when each request was last seen, oldest first, and last until their guest
+  disconnects.
 - Locals talk to each other only when someone watches, and never ask for an open chore. One with a
   claw may move a limb before it speaks.
 - A guest has one offer at a time, which may be a chorus. It ends when any party to it goes home or

@@ -489,12 +489,13 @@ fn respond(listener: Body, meaning: Sentence) -> Response {
   if listener.can(deed.takes) { :obeys } else { :unable(deed.takes) }
 }
 
-// Adds a note for each guest who can see.
+// Makes this the newest note of each guest who can see.
 fn Village.take_notes(edit self, note: Note) {
   for index in 0..@guests.size {
     if not @can(@guests[index].name, :see) { continue }
     edit notes = @guests[index].notes
-    notes.push_unique(note)
+    notes.retain(earlier => earlier != note)
+    notes.push(note)
     if notes.size > max_notes { _ = notes.remove(0) }
   }
 }
