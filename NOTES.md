@@ -1,14 +1,7 @@
 # Notes
 
 ## Open questions
-These are readings of the ticket on `renew` that the owner may want changed.
-
-- **When is accepting again needless?** When the voice's own terms are no worse and otherwise the
-  same, as set out under "Other rules". Rules 5 and 9 come first, so if the one limb that was out of
-  place is among those given, the sentence is a different one and everybody accepts again.
-- **Should an accept lapse when only the local's other limbs have changed?** It doesn't, though the
-  local may no longer be able to do the deed. The terms never promised that, and asking again only
-  when it matters would give some of the language away.
+None.
 
 ## Rules that must always hold
 1. An exchange happens whole or not at all.
@@ -18,7 +11,8 @@ These are readings of the ticket on `renew` that the owner may want changed.
 5. No other visitor gets my limbs unless I agreed to that very exchange.
 6. A chore is paid for once, and only when it was really asked for and done.
 7. Nobody gets home, or gets a pearl home, without the fins to swim.
-8. Nothing that another guest does can disconnect me.
+8. Nothing that another guest does can disconnect me. The one exception is that an hour of not
+   reading ends my connection, even if it was another guest's news that filled it.
 9. A chorus moves no limb until every voice has agreed to that very chorus, and then moves them all.
 10. A great chore pays once, only with enough voices, and the shares add up to its price.
 11. Renewing moves no limb, uses no exchange, and leaves every other guest's offer as it was.
@@ -59,10 +53,10 @@ These are readings of the ticket on `renew` that the owner may want changed.
   present one. An offer that replaces another inherits none of its numbers, or its renewals.
 - A maker's `decline` of their own offer does just what `withdraw` does. A `withdraw` with no offer
   of one's own is refused, and names `decline NUMBER` for each open offer put to that guest.
-- Renewing is how an offer's maker agrees to the new terms. Another voice's accept stands exactly
-  when every voice would give the same limbs as before, that voice would get the same limbs, and
-  they'd lose no ability that they wouldn't have lost before. It makes no difference whether they
-  can see. An accept that has lapsed doesn't come back.
+- Making or renewing an offer binds its maker at once. Another voice's accept stands exactly when
+  every voice would give the same limbs as before, that voice would get the same limbs, and they'd
+  lose no ability that they wouldn't have lost before. It makes no difference whether they can see,
+  or whether the local can still do the deed. An accept that has lapsed doesn't come back.
 - Only its parties are told that an offer is renewed, and only those who have yet to accept are
   asked to.
 - A chorus has two to six voices. Its proposer is one, each wears a body and has a socket, and no

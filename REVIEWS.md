@@ -1,4 +1,6 @@
 # Reviews
+Both bugs below have since been fixed, and the owner has settled every question. NOTES.md has the
+rules as they are today.
 
 ## 2027-01-07, at 4fc6b77
 One small bug. Nothing was found against the twelve rules that must always hold.

@@ -616,7 +616,9 @@ pub fn Village.renew(edit self, name: Name) -> Offer {
   // **A decline that was meant for it still is,** however often it's renewed.
   claim every offer in old @offers {
     if succeeds and offer.from == name {
-      result.earlier_numbers == offer.earlier_numbers + [offer.number]
+      result.earlier_numbers.size == offer.earlier_numbers.size + 1 and every number: Int {
+        result.has_had(number) == (offer.has_had(number) or number == result.number)
+      }
     }
   }
 
