@@ -3,6 +3,7 @@
 import net
 import tasks
 import server/scenarios { checkpoint, close, send_sigterm, wait, write_bytes }
+import ./help
 import ./views
 import ./village { Village }
 
@@ -73,6 +74,52 @@ test "help, rules, a blank line and quit work alike before and after joining" wi
     expect send("ann", " ") == ""
     reply = write_bytes("ann", "quit\nhelp\n", 1s)
     expect reply.bytes() == "Goodbye.\n\n" and reply.is_closed()
+  })
+}
+
+test "lines that arrive together are answered in order, before and after joining" with scenarios {
+  with_server(() => {
+    lines = "help me\nme\nquit now\njoin mossy ann\nrules please\nme\nquit now\nquit\nhelp\n"
+    reply = write_bytes("ann", lines, 1s)
+    messages: List<Text> = [
+      help.welcome,
+      help.commands(),
+      "Join a village first: join VILLAGE NAME",
+      "Write it like this: quit",
+      "Your boat drops anchor off mossy.\n{views.beach(Village(0, "mossy"))}",
+      help.rules(),
+      "You have no body. Try: look",
+      "Write it like this: quit",
+      "Goodbye.",
+    ]
+    expect reply.bytes().utf8_lossy() == "{messages.join("\n\n")}\n\n" and reply.is_closed()
+  })
+}
+
+// README.md shows this visit, so change the two together.
+test "the first visit goes as README.md shows it" with scenarios {
+  with_server(() => {
+    for line in ["join mossy ann", "wear 1", "chores"] { _ = send("ann", line) }
+    expect send("ann", "watch").trim_end().lines() == [
+      "oolo speaks to mott:",
+      "  given     left eye-stalk, back hook-claw, tail whip-fin",
+      "  returned  left eye-stalk, back hook-claw, tail comb-claw",
+      "mott hurries off to toast the statues for the divers.",
+      "  (deed: fire, thing: stone, friend: water)",
+      "Tide [~...............] 15 exchanges left",
+    ]
+
+    for line in ["move left back", "move left crown", "move left chest"] { _ = send("ann", line) }
+    expect send("ann", "ask mott back left crown").trim_end().lines() == [
+      "You speak to mott:",
+      "  given     crown hook-claw, left eye-stalk, back sail-fin",
+      "  returned  crown hook-claw, left eye-stalk, back hook-claw",
+      "mott hurries off to tune the statues with embers.",
+      "  (deed: song, thing: stone, tool: fire)",
+      "You can no longer swim: that takes two fins.",
+      "GONG! ann earns 3 pearls for: tune the statues with embers.",
+      "Tide [~~..............] 14 exchanges left",
+    ]
   })
 }
 
@@ -482,6 +529,18 @@ test "a flood doesn't keep a guest who has quit in the village" with scenarios {
   })
 }
 
+test "a flood doesn't keep a guest who has closed her socket in the village" with scenarios {
+  with_server(() => {
+    ann = go_ashore_unread("ann", 1)
+    go_ashore("bob", 2)
+    ann.add("offer bob crown\n")
+    flood_from("bob")
+    Net.close(ann)
+    expect receive("bob") == "ann has gone.\n\n"
+    expect send("bob", "accept 1") == "You have no such offer.\n\n"
+  })
+}
+
 test "a flood doesn't hold back a voice's decline" with scenarios {
   with_server(() => {
     ann = go_ashore_unread("ann", 1)
@@ -614,5 +673,21 @@ test "an hour of not reading ends a connection, even one that goes on sending" w
 
     wait(3m)
     expect receive("bob") == "ann has gone.\n\n"
+  })
+}
+
+test "a player who hasn't joined may stop reading for a minute, and no longer" with scenarios {
+  with_server(() => {
+    (early, late) = (net.connect("127.0.0.1", 8090), net.connect("127.0.0.1", 8090))
+    lines = "{"rules\n".repeat(500)}quit\n"
+    early.add(lines)
+    late.add(lines)
+
+    wait(50s)
+    expect catch_up(early) == "{help.welcome}\n\n{"{help.rules()}\n\n".repeat(500)}Goodbye.\n\n"
+    wait(19s)  // Catching up took a second.
+    expect not catch_up(late).contains("Goodbye.")
+    var rest = List<u8>()
+    expect tasks.limit_waits(1s, () => Net.read(late, edit rest, 1)) is :malformed  // It was reset.
   })
 }
