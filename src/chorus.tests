@@ -1,35 +1,10 @@
 // Choruses as their players meet them, in the village mossy with the default seed.
-import ./command
-import ./names { Name }
+import ./helpers { Told, ashore, enter, idle }
 import ./play
 import ./village { Village }
 
-// These guests wear bodies 1, 2 and so on, and dan is in the boat.
-pub fn ashore(names: [Name]) -> Village {
-  var village = Village(0, "mossy")
-  village.arrive("dan")
-  for index, name in names {
-    village.arrive(name)
-    village.wear(name, index + 1)
-  }
-
-  village
-}
-
-// Runs a line that `name` typed, and returns the lines that each guest was told.
-pub fn enter(edit village: Village, name: Name, line: Str) -> Map<Text, List<Text>> {
-  :play(order) = command.parse(line) else panic("that isn't a village's command")
-  var told = Map<Text, List<Text>>()
-  for message in play.run(edit village, name, order) {
-    expect not message.text.contains("\n\n")
-    for text in message.text.lines() { told.get_or_insert(message.to, []).push(text) }
-  }
-
-  told
-}
-
 // Has ann propose that she and bob ask mott to tune the statues with embers.
-fn propose_a_chore(edit village: Village) -> Map<Text, List<Text>> {
+fn propose_a_chore(edit village: Village) -> Told {
   _ = enter(edit village, "ann", "move left back")
   for line in ["move left chest", "move crown right"] { _ = enter(edit village, "bob", line) }
   enter(edit village, "ann", "chorus mott ann back, bob left crown")
@@ -43,22 +18,22 @@ test "each voice is shown who would give what, and what they'd get and lose" {
     "  bob would give  crown hook-claw, left eye-stalk",
     "  ann would give  back sail-fin",
   ]
-  expect told["ann"]
+  expect told.lines("ann")
     == parts + [
       "  you'd get  back hook-claw",
       "You could no longer swim: that takes two fins.",
       "Yet to accept: bob.",
     ]
-  expect told["bob"]
+  expect told.lines("bob")
     == parts + [
       "  you'd get  crown hook-claw, left eye-stalk",
       "Yet to accept: bob.",
       "To agree: accept 1",
     ]
-  expect told.size == 2 and village.water == 0
+  expect told.guests().size == 2 and village.water == 0
   expect village.body("ann").at(:back) == :sail
-  expect enter(edit village, "ann", "offers")["ann"] == told["ann"]
-  expect enter(edit village, "cat", "offers")["cat"] == ["You have no open offers."]
+  expect enter(edit village, "ann", "offers").lines("ann") == told.lines("ann")
+  expect enter(edit village, "cat", "offers").lines("cat") == ["You have no open offers."]
 }
 
 test "a chorus that's refused leaves the proposer's offer standing" {
@@ -73,10 +48,10 @@ test "a chorus that's refused leaves the proposer's offer standing" {
   expect enter(edit village, "ann", "chorus mott bob back, cat left") fails :not_a_voice
   expect enter(edit village, "dan", "chorus mott dan back, cat left") fails :no_body
   expect enter(edit village, "cat", "decline 1") fails :no_such_offer
-  expect enter(edit village, "bob", "offers")["bob"][0] == "Offer 1, from ann to bob:"
+  expect enter(edit village, "bob", "offers").lines("bob")[0] == "Offer 1, from ann to bob:"
 
   told = enter(edit village, "ann", "chorus mott ann back, bob left, cat crown")
-  expect told["cat"][0] == "Offer 2, from ann, is a chorus to mott:"
+  expect told.lines("cat")[0] == "Offer 2, from ann, is a chorus to mott:"
   expect enter(edit village, "bob", "accept 1") fails :no_such_offer
 }
 
@@ -92,7 +67,8 @@ test "every voice hears that a chorus is withdrawn or declined, and nobody else 
     ("cat", "decline 1", "cat declines offer 1."),
   )
   told = enter(edit village, name, line)
-  expect told.keys().sorted() == ["ann", "bob", "cat"] and told.all((_, lines) => lines == [news])
+  expect told.guests() == ["ann", "bob", "cat"]
+  for voice in told.guests() { expect told.lines(voice) == [news] }
   expect village.offers_of("bob").is_empty()
 }
 
@@ -127,10 +103,10 @@ test "a voice who can't see is shown none of the local's limbs" {
     "  bob would give  left sail-fin",
     "  ann would give  back hook-claw",
   ]
-  expect told["ann"] == parts + ["  you'd get  back comb-claw", "Yet to accept: bob."]
+  expect told.lines("ann") == parts + ["  you'd get  back comb-claw", "Yet to accept: bob."]
   blind = parts + ["You can't see what you'd get.", "Yet to accept: bob."]
-  expect told["bob"] == blind + ["To agree: accept 1"]
-  expect enter(edit village, "bob", "offers")["bob"] == blind
+  expect told.lines("bob") == blind + ["To agree: accept 1"]
+  expect enter(edit village, "bob", "offers").lines("bob") == blind
 }
 
 test "the last accept swaps every part, and each voice earns a pearl a word" {
@@ -149,9 +125,9 @@ test "the last accept swaps every part, and each voice earns a pearl a word" {
     "GONG! bob earns 2 pearls and ann earns 1 pearl for: tune the statues with embers.",
     "Tide [~~..............] 14 exchanges left",
   ]
-  expect told["ann"] == seen + ["You can no longer swim: that takes two fins."] + heard
-  expect told["bob"] == seen + heard and told["cat"] == seen + heard
-  expect told["dan"]
+  expect told.lines("ann") == seen + ["You can no longer swim: that takes two fins."] + heard
+  expect told.lines("bob") == seen + heard and told.lines("cat") == seen + heard
+  expect told.lines("dan")
     == [Text("You hear limbs pop out of their sockets, but can't see whose.")] + heard
 
   expect village.crowd.body(:local(:mott)).bundle([:crown, :left, :back]).limbs
@@ -161,7 +137,7 @@ test "the last accept swaps every part, and each voice earns a pearl a word" {
   expect enter(edit village, "bob", "accept 1") fails :no_such_offer
 
   name = each("ann", "bob")
-  expect enter(edit village, name, "notes")[name] == [
+  expect enter(edit village, name, "notes").lines(name) == [
     "crown hook-claw, left eye-stalk, back sail-fin",
     "  = deed: song, thing: stone, tool: fire",
   ]
@@ -172,10 +148,10 @@ test "no limb moves until every voice has accepted, with the limbs as they were"
   before = copy village.crowd
   _ = enter(edit village, "ann", "chorus oolo ann crown, bob left, cat tail")
   told = enter(edit village, "bob", "accept 1")
-  expect told.size == 3 and village.crowd == before and village.water == 0
+  expect told.guests().size == 3 and village.crowd == before and village.water == 0
   for name in ["ann", "bob", "cat"] {
-    expect told[name] == ["bob accepts offer 1. Yet to accept: cat."]
-    expect enter(edit village, name, "offers")[name].last() == "Yet to accept: cat."
+    expect told.lines(name) == ["bob accepts offer 1. Yet to accept: cat."]
+    expect enter(edit village, name, "offers").lines(name).last() == "Yet to accept: cat."
   }
 
   expect enter(edit village, "bob", "accept 1") fails :already_accepted
@@ -187,7 +163,8 @@ test "no limb moves until every voice has accepted, with the limbs as they were"
   for line in ["accept 2", "move left tail"] { _ = enter(edit village, "bob", line) }
   expect enter(edit village, "cat", "accept 2") fails :stale_offer
   _ = enter(edit village, "bob", "move left tail")
-  expect enter(edit village, "cat", "accept 2")["cat"]
+  expect enter(edit village, "cat", "accept 2")
+    .lines("cat")
     .has("oolo wobbles politely. That was only small talk.")
   expect village.body("ann").at(:crown) == :glow
   expect village.body("bob").at(:left) == :eye
@@ -203,7 +180,7 @@ test "a chorus waits while the local's limbs differ, even in a socket that it do
   _ = enter(edit village, "eve", "ask oolo right chest back")
   expect enter(edit village, "bob", "accept 1") fails :stale_offer
   _ = enter(edit village, "eve", "ask oolo right chest back")
-  expect enter(edit village, "bob", "accept 1")["bob"]
+  expect enter(edit village, "bob", "accept 1").lines("bob")
     == ["bob accepts offer 1. Yet to accept: cat."]
 }
 
@@ -222,7 +199,7 @@ test "an accept doesn't carry over to another chorus, or to the next guest of th
   }
 
   _ = enter(edit village, "ann", "chorus mott ann back, bob left, cat crown")
-  expect enter(edit village, "bob", "accept 3")["bob"]
+  expect enter(edit village, "bob", "accept 3").lines("bob")
     == ["bob accepts offer 3. Yet to accept: cat."]
   expect village.crowd == before
 }
@@ -232,8 +209,8 @@ test "a voice sees the local's response if the chorus leaves them with a stalk" 
   _ = enter(edit village, "bob", "ask mott crown chest")
   _ = enter(edit village, "ann", "chorus zeb ann back, bob left")
   told = enter(edit village, "bob", "accept 1")
-  expect told["bob"].has("zeb hurries off to toast the bells.")
-    and told["bob"].has("You can see now.")
+  expect told.lines("bob").has("zeb hurries off to toast the bells.")
+    and told.lines("bob").has("You can see now.")
   expect village.body("bob").at(:left) == :glow and village.notes("bob").size == 1
   expect village.pearls(1) == 0 and village.pearls(2) == 0 and village.water == 3
 }
@@ -241,7 +218,7 @@ test "a voice sees the local's response if the chorus leaves them with a stalk" 
 test "a voice who gives away every stalk feels only their own new limbs" {
   var village = ashore(["ann", "bob"])
   _ = enter(edit village, "ann", "chorus mott ann back left, bob crown chest")
-  expect enter(edit village, "bob", "accept 1")["bob"][..6] == [
+  expect enter(edit village, "bob", "accept 1").lines("bob")[..6] == [
     "bob and ann speak to mott:",
     "  bob gave  crown glow-stalk, chest eye-stalk",
     "  ann gave  left sail-fin, back hook-claw",
@@ -252,16 +229,11 @@ test "a voice who gives away every stalk feels only their own new limbs" {
   expect village.notes("bob").is_empty() and village.notes("ann").size == 1
 }
 
-// Has ann use up an even number of exchanges, in pairs that undo each other.
-pub fn idle(edit village: Village, exchanges: Int) {
-  for _ in 0..exchanges { _ = enter(edit village, "ann", "ask ixie tail") }
-}
-
 test "a chorus may use a tide's last two exchanges, and strand a voice with their share" {
   var village = ashore(["ann", "bob"])
   idle(edit village, 14)
   _ = propose_a_chore(edit village)
-  expect enter(edit village, "bob", "accept 1")["ann"][7..13] == [
+  expect enter(edit village, "bob", "accept 1").lines("ann")[7..13] == [
     "GONG! bob earns 2 pearls and ann earns 1 pearl for: tune the statues with embers.",
     "Tide [~~~~~~~~~~~~~~~~] 0 exchanges left",
     "=== Tide 1 is over ===",
@@ -279,7 +251,7 @@ test "with one exchange left, a chorus can't be proposed or accepted" {
   _ = enter(edit village, "cat", "watch")
   expect enter(edit village, "bob", "accept 1") fails :too_late_for_chorus
   expect enter(edit village, "ann", line) fails :too_late_for_chorus
-  expect enter(edit village, "ann", "ask mott tail")["ann"].has("=== Tide 1 is over ===")
+  expect enter(edit village, "ann", "ask mott tail").lines("ann").has("=== Tide 1 is over ===")
   expect village.offers_of("ann").is_empty()
 }
 
@@ -291,9 +263,9 @@ test "both sides of a trade are first told that it's been replaced, and nobody e
   expect village.offers_of("bob") == listed
 
   told = enter(edit village, "ann", "offer cat left")
-  expect told.size == 3 and told["bob"] == ["Offer 1 is withdrawn."]
-  expect told["ann"][..2] == ["Offer 1 is withdrawn.", "You make offer 2 to cat:"]
-  expect told["cat"][0] == "ann makes you an offer:" and told["cat"].size == 4
+  expect told.guests().size == 3 and told.lines("bob") == ["Offer 1 is withdrawn."]
+  expect told.lines("ann")[..2] == ["Offer 1 is withdrawn.", "You make offer 2 to cat:"]
+  expect told.lines("cat")[0] == "ann makes you an offer:" and told.lines("cat").size == 4
 }
 
 test "every voice is first told that a chorus has been replaced, and no accept carries over" {
@@ -301,10 +273,11 @@ test "every voice is first told that a chorus has been replaced, and no accept c
   _ = enter(edit village, "ann", "chorus oolo ann left, bob crown, cat tail")
   _ = enter(edit village, "bob", "accept 1")
   told = enter(edit village, "ann", "chorus mott ann left, bob crown")
-  expect told.size == 3 and told["cat"] == ["Offer 1 is withdrawn."]
+  expect told.guests().size == 3 and told.lines("cat") == ["Offer 1 is withdrawn."]
   for name in ["ann", "bob"] {
-    expect told[name][..2] == ["Offer 1 is withdrawn.", "Offer 2, from ann, is a chorus to mott:"]
-    expect told[name].has("Yet to accept: bob.")
+    expect told.lines(name)[..2]
+      == ["Offer 1 is withdrawn.", "Offer 2, from ann, is a chorus to mott:"]
+    expect told.lines(name).has("Yet to accept: bob.")
   }
 
   expect enter(edit village, "bob", "decline 1") fails :no_such_offer

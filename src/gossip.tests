@@ -1,6 +1,7 @@
 import ./crowd { Creature }
+import ./helpers { ashore }
 import ./limbs { Kind }
-import ./village { Note, Village }
+import ./village { Note }
 
 // Every way to put 0 to size - 1 in order.
 fn orderings(size: Int) -> List<List<Int>> {
@@ -48,9 +49,7 @@ test "a few conversations give a new village's language away" {
   ways = orderings(6)
   var needed = List<Int>()
   for seed in 0..300 {
-    var village = Village(seed, "mossy"), watches = 0
-    village.arrive("ann")
-    village.wear("ann", 1)
+    var village = ashore(["ann"], seed), watches = 0
     while not settles_the_language(village.notes("ann"), ways) {
       (_, talk) = village.watch("ann")
       expect talk.meaning.size() == 3 and talk.response is not :small_talk

@@ -1,5 +1,5 @@
 // Great chores as their players meet them, in the village mossy with the default seed.
-import ./chorus { ashore, enter }
+import ./helpers { Told, ashore, enter }
 import ./language { Role }
 import ./limbs { Socket }
 import ./names { Name }
@@ -27,20 +27,20 @@ fn arrange(edit village: Village, chore: Int, givers: [Name]) -> Text {
 }
 
 // Has the parts said, by `ask` if there's only one, and returns what each guest is told of it.
-fn say(edit village: Village, local: Str, parts: Str) -> Map<Text, List<Text>> {
+fn say(edit village: Village, local: Str, parts: Str) -> Told {
   names = parts.split(',').map(part => Name(part.trim().cut(' ').0))
   if names.size == 1 {
     return enter(edit village, names[0], "ask {local}{parts[names[0].size..]}")
   }
 
   var told = enter(edit village, names[0], "chorus {local} {parts}")
-  prompt = told[names[1]].last() else panic("a voice is told how to agree")
+  prompt = told.lines(names[1]).last() else panic("a voice is told how to agree")
   line = Text(prompt.trim_prefix("To agree: "))
   for name in names[1..] { told = enter(edit village, name, line) }
   told
 }
 
-fn chores(edit village: Village) -> List<Text> { enter(edit village, "dan", "chores")["dan"] }
+fn chores(edit village: Village) -> List<Text> { enter(edit village, "dan", "chores").lines("dan") }
 
 test "a great chore is posted for the second wearer, and takes the most voices that there have been" {
   var village = ashore(["ann"])
@@ -49,9 +49,9 @@ test "a great chore is posted for the second wearer, and takes the most voices t
   expect ordinary.size == 6 * 3
 
   told = enter(edit village, "bob", "wear 2")
-  expect told.size == 4
-  expect told.all(
-    (_, lines) => lines.last() == "The village posts 1 great chore, for 2 voices. Try: chores"
+  expect told.guests().size == 4
+  expect told.guests().all(
+    name => told.lines(name).last() == "The village posts 1 great chore, for 2 voices. Try: chores"
   )
   posted = ordinary + [
     "[ ] wrap the lamps with a mirror in the choir for the divers at dusk",
@@ -60,21 +60,25 @@ test "a great chore is posted for the second wearer, and takes the most voices t
   expect chores(edit village)
     == posted + ["      a great chore, for 2 voices: 12 pearls; the helper needs two fins"]
 
-  expect enter(edit village, "cat", "wear 3")
-      .count((_, lines) => lines.last() == "Each great chore now takes 3 voices.")
+  raised = enter(edit village, "cat", "wear 3")
+  expect raised.guests()
+      .count(name => raised.lines(name).last() == "Each great chore now takes 3 voices.")
     == 4
   for_three = posted + ["      a great chore, for 3 voices: 12 pearls; the helper needs two fins"]
   expect chores(edit village) == for_three
   _ = enter(edit village, "cat", "home")
   expect chores(edit village) == for_three
-  expect enter(edit village, "cat", "wear 4")["dan"] == ["cat walks up to the village in body 4."]
+  expect enter(edit village, "cat", "wear 4").lines("dan")
+    == ["cat walks up to the village in body 4."]
   expect chores(edit village) == for_three
 }
 
 test "a body that's abandoned doesn't count toward great chores" {
   var village = ashore(["ann"])
   _ = play.depart(edit village, "ann")
-  expect enter(edit village, "dan", "wear 2")["dan"].all(line => not line.contains("great chore"))
+  expect enter(edit village, "dan", "wear 2")
+    .lines("dan")
+    .all(line => not line.contains("great chore"))
   _ = enter(edit village, "dan", "home")
   _ = enter(edit village, "dan", "wear 3")
   expect village.board.chores.size == 6
@@ -89,20 +93,22 @@ test "a great chore pays nothing to one voice, two pearls a word to enough of th
   _ = enter(edit village, "ann", "ask mott tail")  // Now she has one limb of each kind.
   alone = arrange(edit village, 6, List.filled(6, "ann"))
   var told = say(edit village, "oolo", alone)
-  expect told["ann"].has(obeyed) and told["bob"].has(obeyed)
-  expect told["ann"].has("Nobody is paid: that great chore takes 2 voices.")
-  expect told.count((_, lines) => lines.any(line => line.contains("Nobody is paid"))) == 1
+  expect told.lines("ann").has(obeyed) and told.lines("bob").has(obeyed)
+  expect told.lines("ann").has("Nobody is paid: that great chore takes 2 voices.")
+  expect told.guests().count(name => told.text(name).contains("Nobody is paid")) == 1
   expect village.pearls(1) == 0 and village.board.wants(great)
 
   _ = say(edit village, "oolo", alone)  // She takes her limbs back.
   together = arrange(edit village, 6, ["ann", "bob", "ann", "ann", "ann", "bob"])
   told = say(edit village, "oolo", together)
-  expect told["dan"][1].starts_with("GONG! ann earns 8 pearls and bob earns 4 pearls for: wrap")
+  expect told.lines("dan")[1]
+    .starts_with("GONG! ann earns 8 pearls and bob earns 4 pearls for: wrap")
   expect village.pearls(1) == 8 and village.pearls(2) == 4 and not village.board.wants(great)
 
   for _ in 0..2 { told = say(edit village, "oolo", together) }
-  expect told["ann"].has(obeyed)
-  expect told["ann"].all(line => not line.contains("GONG") and not line.contains("Nobody is paid"))
+  expect told.lines("ann").has(obeyed)
+  expect told.lines("ann")
+    .all(line => not line.contains("GONG") and not line.contains("Nobody is paid"))
   expect village.pearls(1) == 8 and village.pearls(2) == 4
 }
 
@@ -114,8 +120,9 @@ test "a chorus falls short if another guest takes a body before it's spoken" {
   _ = enter(edit village, "dan", "wear 3")
   told = enter(edit village, "bob", "accept 1")
   for name in ["ann", "bob", "dan"] {
-    expect told[name].has(obeyed)
-    expect told[name].has("Nobody is paid: that great chore takes 3 voices.") == (name != "dan")
+    expect told.lines(name).has(obeyed)
+    expect told.lines(name).has("Nobody is paid: that great chore takes 3 voices.")
+      == (name != "dan")
   }
 
   expect village.board.unpaid() == 31 and village.water == 3
@@ -129,23 +136,23 @@ test "a speaker who can't see isn't told why a great chore went unpaid" {
   for line in ["move crown right", "ask ixie crown"] { _ = enter(edit village, "bob", line) }
   alone = arrange(edit village, 6, List.filled(6, "ann"))
   told = say(edit village, "ixie", alone)
-  expect told["ann"].has("You can't see what ixie makes of it.")
-  expect told["bob"].any(line => line.starts_with("ixie hurries off to wrap the lamps"))
-  expect told.all((_, lines) => lines.all(line => not line.contains("great chore")))
+  expect told.lines("ann").has("You can't see what ixie makes of it.")
+  expect told.lines("bob").any(line => line.starts_with("ixie hurries off to wrap the lamps"))
+  expect told.guests().all(name => not told.text(name).contains("great chore"))
 }
 
 // Each step is a chore's place on the board, the local who is asked, and who gives each word.
 fn do_chores(edit village: Village, steps: [(Int, Str, Str)]) {
   for (chore, local, givers) in steps {
     parts = arrange(edit village, chore, givers.words().map(name => Name(name)))
-    expect say(edit village, local, parts)["dan"][1].starts_with("GONG!")
+    expect say(edit village, local, parts).lines("dan")[1].starts_with("GONG!")
   }
 }
 
 // Returns the report, from its count of chores to the line before the last.
 fn swim_home(edit village: Village, names: [Name]) -> List<Text> {
   var lines = List<Text>()
-  for name in names { lines = copy enter(edit village, name, "home")["dan"] }
+  for name in names { lines = enter(edit village, name, "home").lines("dan") }
   start = lines.find_where(line => line.starts_with("Chores left")) else panic("the tide goes on")
   end = lines.find_where(line => line.starts_with("The water drops")) else panic("it's cut short")
   lines[start..end]
@@ -154,7 +161,7 @@ fn swim_home(edit village: Village, names: [Name]) -> List<Text> {
 // Has ann and bob take their bodies again, and returns what the village posts.
 fn come_back(edit village: Village) -> Text {
   _ = enter(edit village, "ann", "wear 1")
-  enter(edit village, "bob", "wear 2")["dan"][1]
+  enter(edit village, "bob", "wear 2").lines("dan")[1]
 }
 
 test "a perfect tide earns another great chore, a flawed one loses one, and a lone guest changes nothing" {
@@ -204,7 +211,8 @@ test "a perfect tide earns another great chore, a flawed one loses one, and a lo
 test "posting great chores changes neither what the locals say nor the next tide's chores" {
   var alone = ashore(["ann"]), together = ashore(["ann", "bob"])
   for _ in 0..15 {
-    expect enter(edit alone, "ann", "watch")["ann"] == enter(edit together, "ann", "watch")["ann"]
+    expect enter(edit alone, "ann", "watch").lines("ann")
+      == enter(edit together, "ann", "watch").lines("ann")
   }
 
   _ = enter(edit alone, "ann", "watch")

@@ -1,5 +1,5 @@
 // Renewing an offer, in the village mossy with the default seed.
-import ./chorus { ashore, enter, idle }
+import ./helpers { ashore, attempt, enter, idle }
 import ./names { Name }
 import ./village { Village }
 
@@ -12,9 +12,9 @@ test "a chorus that was proposed before its limbs were in place is renewed, and 
   }
 
   for line in ["move left chest", "move crown right"] { _ = enter(edit village, "bob", line) }
-  expect (enter(edit village, "bob", "accept 1")["bob"][0] catch refusal {
-    refusal.explain()
-  }).ends_with("its maker can type: renew")
+  expect attempt(edit village, "bob", "accept 1")
+    .lines("bob")[0]
+    .ends_with("its maker can type: renew")
 
   before = copy village.crowd
   told = enter(edit village, "ann", "renew")
@@ -24,21 +24,22 @@ test "a chorus that was proposed before its limbs were in place is renewed, and 
     "  bob would give  crown hook-claw, left eye-stalk",
     "  ann would give  back sail-fin",
   ]
-  expect told["ann"]
+  expect told.lines("ann")
     == parts + [
       "  you'd get  back hook-claw",
       "You could no longer swim: that takes two fins.",
       "Yet to accept: bob.",
     ]
-  expect told["bob"]
+  expect told.lines("bob")
     == parts + [
       "  you'd get  crown hook-claw, left eye-stalk",
       "Yet to accept: bob.",
       "To agree: accept 2",
     ]
-  expect told.size == 2 and village.crowd == before and village.water == 0
+  expect told.guests().size == 2 and village.crowd == before and village.water == 0
 
-  expect enter(edit village, "bob", "accept 2")["bob"]
+  expect enter(edit village, "bob", "accept 2")
+    .lines("bob")
     .has("mott hurries off to tune the statues with embers.")
   expect village.pearls(1) == 1 and village.pearls(2) == 2 and village.water == 2
 }
@@ -48,7 +49,7 @@ test "a renewed trade shows its two sides the limbs as they are now, under a new
   _ = enter(edit village, "ann", "offer bob right")
   _ = enter(edit village, "bob", "move right back")
   told = enter(edit village, "ann", "renew")
-  expect told["ann"] == [
+  expect told.lines("ann") == [
     renews,
     "Offer 2, from ann to bob:",
     "  you'd give  right glow-stalk",
@@ -61,25 +62,26 @@ test "a renewed trade shows its two sides the limbs as they are now, under a new
     "  you'd get   right glow-stalk",
     "Yet to accept: bob.",
   ]
-  expect told["bob"] == [renews] + listed + ["To agree: accept 2"] and told.size == 2
-  expect enter(edit village, "bob", "offers")["bob"] == listed
+  expect told.lines("bob") == [renews] + listed + ["To agree: accept 2"] and told.guests().size == 2
+  expect enter(edit village, "bob", "offers").lines("bob") == listed
 
   // He hadn't agreed to give a fin when he was shown that number.
   expect enter(edit village, "bob", "accept 1") fails :no_such_offer
-  expect enter(edit village, "bob", "accept 2")["bob"]
+  expect enter(edit village, "bob", "accept 2")
+    .lines("bob")
     .has("You can no longer swim: that takes two fins.")
   expect village.water == 1
 }
 
 test "a renewed chorus has the local's limbs as they are now" {
   var village = ashore(["ann", "bob", "cat"])
-  expect enter(edit village, "ann", "chorus mott ann back, bob left")["bob"][3..6] == [
+  expect enter(edit village, "ann", "chorus mott ann back, bob left").lines("bob")[3..6] == [
     "  you'd get  left eye-stalk",
     "You could no longer swim: that takes two fins.",
     "Yet to accept: bob.",
   ]
   _ = enter(edit village, "cat", "ask mott left")
-  expect enter(edit village, "ann", "renew")["bob"][4..]
+  expect enter(edit village, "ann", "renew").lines("bob")[4..]
     == ["  you'd get  left whip-fin", "Yet to accept: bob.", "To agree: accept 2"]
   expect village.water == 1
 }
@@ -93,7 +95,7 @@ test "a guest can only renew an open offer of their own, and no other changes" {
 
   _ = enter(edit village, "cat", "offer bob tail")
   cats = village.offers_of("cat")
-  expect enter(edit village, "ann", "renew")["ann"][1] == "Offer 3, from ann to bob:"
+  expect enter(edit village, "ann", "renew").lines("ann")[1] == "Offer 3, from ann to bob:"
   expect village.offers_of("cat") == cats and cats.map(offer => offer.number) == [2]
   _ = enter(edit village, "ann", "withdraw")
   expect enter(edit village, "ann", "renew") fails :nothing_to_renew
@@ -109,7 +111,7 @@ test "with one exchange left, a trade can be renewed, but not a chorus" {
   listed = enter(edit village, "ann", "offers")
   expect enter(edit village, "ann", "renew") fails :too_late_for_chorus
   expect enter(edit village, "ann", "offers") == listed
-  expect enter(edit village, "bob", "renew")["cat"].last() == "To agree: accept 4"
+  expect enter(edit village, "bob", "renew").lines("cat").last() == "To agree: accept 4"
   expect village.water == 15
 }
 
@@ -117,7 +119,7 @@ test "a voice who can't see is shown none of the local's limbs by a renewal" {
   var village = ashore(["ann", "bob"])
   _ = enter(edit village, "bob", "chorus zeb ann back, bob left")
   _ = enter(edit village, "bob", "ask mott crown chest")
-  expect enter(edit village, "bob", "renew")["bob"][2..] == [
+  expect enter(edit village, "bob", "renew").lines("bob")[2..] == [
     "  bob would give  left sail-fin",
     "  ann would give  back hook-claw",
     "You can't see what you'd get.",
@@ -138,12 +140,13 @@ test "a voice doesn't accept again when only a limb outside the chorus has moved
   _ = enter(edit village, "cat", "move crown chest")
   expect enter(edit village, "cat", "accept 1") fails :stale_offer
   told = enter(edit village, "ann", "renew")
-  expect told.size == 3 and told["ann"].last() == "Yet to accept: cat."
-  expect told["bob"].last() == "Yet to accept: cat."
-  expect told["cat"].last_items(2) == ["Yet to accept: cat.", "To agree: accept 2"]
+  expect told.guests().size == 3 and told.lines("ann").last() == "Yet to accept: cat."
+  expect told.lines("bob").last() == "Yet to accept: cat."
+  expect told.lines("cat").last_items(2) == ["Yet to accept: cat.", "To agree: accept 2"]
 
   expect enter(edit village, "bob", "accept 2") fails :already_accepted
-  expect enter(edit village, "cat", "accept 2")["cat"]
+  expect enter(edit village, "cat", "accept 2")
+    .lines("cat")
     .has("oolo wobbles politely. That was only small talk.")
   expect village.body("ann").at(:crown) == :glow and village.body("bob").at(:left) == :eye
   expect village.body("cat").at(:tail) == :hook and village.water == 2
@@ -164,7 +167,7 @@ test "an accept stands only while the sentence, and what its voice would get, ar
   before = copy village.crowd
   _ = enter(edit village, name, line)
   expect (village.crowd == before) == (line == "me")
-  expect enter(edit village, "ann", "renew")["ann"].last()
+  expect enter(edit village, "ann", "renew").lines("ann").last()
     == if does_stand { "Yet to accept: cat." } else { "Yet to accept: bob, cat." }
 
   moved = copy village.crowd
@@ -175,7 +178,7 @@ test "an accept stands only while the sentence, and what its voice would get, ar
 test "an accept lapses if the same swap would now cost its voice an ability" {
   var village = half_accepted("chorus mott ann back, bob crown, cat tail")
   _ = enter(edit village, "bob", "ask oolo chest")  // That leaves him just the stalk in his crown.
-  expect enter(edit village, "ann", "renew")["bob"].last_items(3) == [
+  expect enter(edit village, "ann", "renew").lines("bob").last_items(3) == [
     "You could no longer see: that takes a stalk.",
     "Yet to accept: bob, cat.",
     "To agree: accept 2",
@@ -184,10 +187,11 @@ test "an accept lapses if the same swap would now cost its voice an ability" {
 
 test "an accept stands if the same swap would now cost its voice less" {
   var village = half_accepted("chorus oolo ann crown, bob left, cat tail")
-  expect enter(edit village, "bob", "offers")["bob"]
+  expect enter(edit village, "bob", "offers")
+    .lines("bob")
     .has("You could no longer swim: that takes two fins.")
   _ = enter(edit village, "bob", "ask brill crown")  // That's a third fin.
-  expect enter(edit village, "ann", "renew")["bob"].last_items(2)
+  expect enter(edit village, "ann", "renew").lines("bob").last_items(2)
     == ["  you'd get  left eye-stalk", "Yet to accept: cat."]
 }
 
@@ -197,7 +201,7 @@ test "an accept that has lapsed doesn't come back with the limbs" {
     _ = enter(edit village, "ann", line)
   }
 
-  expect enter(edit village, "ann", "renew")["bob"].last() == "To agree: accept 3"
+  expect enter(edit village, "ann", "renew").lines("bob").last() == "To agree: accept 3"
 }
 
 test "a chorus can be declined by a number that it had before, but not accepted" {
@@ -211,8 +215,8 @@ test "a chorus can be declined by a number that it had before, but not accepted"
   expect village.offers_of("ann") == before.offers_of("ann")
 
   told = enter(edit village, "bob", each("decline 1", "decline 2"))
-  for name in ["ann", "bob", "cat"] { expect told[name] == ["bob declines offer 4."] }
-  expect told.size == 3
+  for name in ["ann", "bob", "cat"] { expect told.lines(name) == ["bob declines offer 4."] }
+  expect told.guests().size == 3
   expect enter(edit village, "cat", "accept 4") fails :no_such_offer
   expect village.offers_of("ann").map(offer => offer.number) == [3]
   expect village.can("bob", :swim) and village.water == 0
@@ -223,10 +227,10 @@ test "an offer's 101st renewal is refused, and it can still be declined by any n
   _ = enter(edit village, "ann", each("offer bob left", "chorus oolo ann crown, bob left"))
   for _ in 0..100 { _ = enter(edit village, "ann", "renew") }
   listed = village.offers_of("bob")
-  expect (enter(edit village, "ann", "renew")["ann"][0] catch refusal { refusal.explain() })
+  expect attempt(edit village, "ann", "renew").lines("ann")[0]
     == "An offer can be renewed only 100 times. Make it again, with offer or chorus."
   expect village.offers_of("bob") == listed
-  expect enter(edit village, "bob", "decline {each(1, 50, 101)}")["ann"]
+  expect enter(edit village, "bob", "decline {each(1, 50, 101)}").lines("ann")
     == ["bob declines offer 101."]
 }
 
@@ -240,25 +244,25 @@ test "an offer that replaces another has none of its numbers, and 100 renewals o
     expect enter(edit village, "bob", "decline {number}") fails :no_such_offer
   }
 
-  expect enter(edit village, "bob", "decline 102")["ann"] == ["bob declines offer 202."]
+  expect enter(edit village, "bob", "decline 102").lines("ann") == ["bob declines offer 202."]
 }
 
 test "a voice who types withdraw is pointed to decline, and a maker's decline withdraws" {
   var village = half_accepted("chorus oolo ann left, bob crown, cat tail")
   _ = enter(edit village, "cat", "offer bob tail")
   listed = enter(edit village, "bob", "offers")
-  expect (enter(edit village, "bob", "withdraw")["bob"][0] catch refusal { refusal.explain() })
+  expect attempt(edit village, "bob", "withdraw").lines("bob")[0]
     == "You have no offer of your own. To back out of another's, type: decline 1 or decline 2"
   expect enter(edit village, "bob", "offers") == listed
 
   _ = enter(edit village, "ann", "renew")
-  expect (enter(edit village, "bob", "withdraw")["bob"][0] catch refusal {
-    refusal.explain()
-  }).ends_with("type: decline 2 or decline 3")
+  expect attempt(edit village, "bob", "withdraw")
+    .lines("bob")[0]
+    .ends_with("type: decline 2 or decline 3")
 
   told = enter(edit village, "ann", each("decline 1", "decline 3"))
-  for name in ["ann", "bob", "cat"] { expect told[name] == ["Offer 3 is withdrawn."] }
-  expect told.size == 3
+  for name in ["ann", "bob", "cat"] { expect told.lines(name) == ["Offer 3 is withdrawn."] }
+  expect told.guests().size == 3
   expect enter(edit village, "cat", "accept 3") fails :no_such_offer
   expect village.can("ann", :swim) and village.offers_of("bob").map(offer => offer.number) == [2]
   expect enter(edit village, "ann", "withdraw") fails :no_such_offer

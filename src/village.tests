@@ -1,16 +1,5 @@
-import ./command
+import ./helpers { ashore, attempt, enter }
 import ./language { Role, Word }
-import ./play
-
-// A village where ann wears body 1 and bob wears body 2.
-fn visited(seed: Int = 0) -> Village {
-  var village = Village(seed, "mossy")
-  village.arrive("ann")
-  village.arrive("bob")
-  village.wear("ann", 1)
-  village.wear("bob", 2)
-  village
-}
 
 test "a village depends on its seed and its name" {
   expect Village(1, "mossy").crowd == Village(1, "mossy").crowd
@@ -26,7 +15,7 @@ test "the boat holds twelve, and none of them can pass for a local" {
 }
 
 test "a body has one wearer, and is left as it was for the next" {
-  var village = visited()
+  var village = ashore(["ann", "bob"])
   village.arrive("cat")
   expect village.wear("ann", 3) fails :has_body
   expect village.wear("cat", 1) fails :body_taken
@@ -46,7 +35,7 @@ fn Village.sockets_for(self, roles: [Role]) -> List<Socket> {
 test "a local obeys if it can with the limbs that it has just been lent" {
   var obeyed = 0, lent = 0, unable = 0
   for seed in 0..200 {
-    var village = visited(seed)
+    var village = ashore(["ann", "bob"], seed)
     before = village.crowd.body(:local(:mott))
     talk = village.ask("ann", :mott, village.sockets_for([:deed, :thing]))
     deed = talk.meaning.word(:deed) else panic("there's a deed")
@@ -64,27 +53,12 @@ test "a local obeys if it can with the limbs that it has just been lent" {
 }
 
 test "small talk swaps limbs, but teaches nothing" {
-  var village = visited()
+  var village = ashore(["ann", "bob"])
   sockets = village.sockets_for([:deed, :tool, :time])
   motts = village.crowd.body(:local(:mott)).bundle(sockets)
   expect village.ask("ann", :mott, sockets).response == :small_talk
   expect village.body("ann").bundle(sockets) == motts
   expect village.notes("ann") == []
-}
-
-// What everyone is told, refusals included, when ann types these lines.
-fn transcript(take village: Village, lines: [Str]) -> List<Text> {
-  var texts = List<Text>()
-  for line in lines {
-    :play(order) = command.parse(line) else panic("that isn't a village's command")
-    texts.append(
-      play.run(edit village, "ann", order).map(message => copy message.text) catch refusal {
-        [refusal.explain()]
-      }
-    )
-  }
-
-  texts
 }
 
 test "only a request gives any of the language away" (seed: Int) {
@@ -106,12 +80,15 @@ test "only a request gives any of the language away" (seed: Int) {
     "home",
     "look",
   ]
-  other = Village { ..visited(), language: Village(seed, "sandy").language }
-  expect transcript(other, lines) == transcript(visited(), lines)
+  var village = ashore(["ann", "bob"])
+  var other = Village { ..village, language: Village(seed, "sandy").language }
+  for line in lines {
+    expect attempt(edit other, "ann", line) == attempt(edit village, "ann", line)
+  }
 }
 
 test "a guest keeps notes of the last thirty different requests, by when each was last seen" {
-  var village = visited(), seen = List<Note>()
+  var village = ashore(["ann", "bob"]), seen = List<Note>()
   var rng = random.new(each(1..=30))
   for _ in 0..120 {
     roles: [Role; 3] = [:deed, :thing, Role.all[rng.between(2, 5)]]
@@ -142,14 +119,14 @@ fn Village.prepare(edit self, name: Name, request: Sentence) -> List<Socket>? {
 }
 
 test "only the chore that clears the board is called the last" {
-  var village = visited()
+  var village = ashore(["ann", "bob"])
   left_over = each<Int?>(none, 0, 6)  // The seventh is the great chore.
   for index, chore in copy village.board.chores {
     if index != left_over and index != 2 { _ = village.board.complete(chore.request, 2) }
   }
 
   _ = village.prepare("ann", village.board.chores[2].request)
-  [told, ..] = transcript(village, ["ask mott back left crown"]) else panic("ann is told")
+  told = enter(edit village, "ann", "ask mott back left crown").text("ann")
   expect told.contains("GONG!")
   expect told.contains("That was the last chore!") == (left_over is none)
 }
@@ -157,7 +134,7 @@ test "only the chore that clears the board is called the last" {
 test "a chore pays its speaker once, and only if the helper is able" {
   var paid = 0, unpaid = 0
   for seed in 0..100 {
-    var village = visited(seed)
+    var village = ashore(["ann", "bob"], seed)
     request = village.board.chores[2].request
     sockets = village.prepare("ann", request) else continue
     talk = village.ask("ann", :zeb, sockets)
