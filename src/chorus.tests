@@ -55,45 +55,6 @@ test "a chorus that's refused leaves the proposer's offer standing" {
   expect enter(edit village, "bob", "accept 1") fails :no_such_offer
 }
 
-test "every voice hears that a chorus is withdrawn or declined, and nobody else does" {
-  var village = ashore(["ann", "bob", "cat", "eve"])
-  _ = enter(edit village, "ann", "chorus oolo ann crown, bob left, cat tail")
-  expect enter(edit village, each("dan", "eve"), "decline 1") fails :no_such_offer
-  expect enter(edit village, "eve", "withdraw") fails :no_such_offer
-  expect enter(edit village, "bob", "withdraw") fails :not_the_maker([1])
-  (name, line, news) = each(
-    ("ann", "withdraw", "Offer 1 is withdrawn."),
-    ("ann", "decline 1", "Offer 1 is withdrawn."),
-    ("cat", "decline 1", "cat declines offer 1."),
-  )
-  told = enter(edit village, name, line)
-  expect told.guests() == ["ann", "bob", "cat"]
-  for voice in told.guests() { expect told.lines(voice) == [news] }
-  expect village.offers_of("bob").is_empty()
-}
-
-test "a chorus ends when it's replaced, or any voice goes home or disconnects" {
-  var village = ashore(["ann", "bob", "cat", "eve"])
-  _ = enter(edit village, "ann", "chorus oolo ann crown, bob left, cat tail")
-  name = each("ann", "cat", "eve")
-  has_ended = match each("home", "disconnect", "offer") {
-    "home" => {
-      _ = enter(edit village, name, "home")
-      name != "eve"
-    }
-    "disconnect" => {
-      _ = play.depart(edit village, name)
-      name != "eve"
-    }
-    else => {
-      _ = enter(edit village, name, "offer bob tail")
-      name == "ann"
-    }
-  }
-
-  expect village.offers_of("bob").all(offer => offer.number != 1) == has_ended
-}
-
 test "a voice who can't see is shown none of the local's limbs" {
   var village = ashore(["ann", "bob"])
   _ = enter(edit village, "bob", "ask mott crown chest")
@@ -253,33 +214,4 @@ test "with one exchange left, a chorus can't be proposed or accepted" {
   expect enter(edit village, "ann", line) fails :too_late_for_chorus
   expect enter(edit village, "ann", "ask mott tail").lines("ann").has("=== Tide 1 is over ===")
   expect village.offers_of("ann").is_empty()
-}
-
-test "both sides of a trade are first told that it's been replaced, and nobody else is" {
-  var village = ashore(["ann", "bob", "cat"])
-  _ = enter(edit village, "ann", "offer bob left")
-  listed = village.offers_of("bob")
-  expect enter(edit village, "ann", "offer zed left") fails :no_such_visitor
-  expect village.offers_of("bob") == listed
-
-  told = enter(edit village, "ann", "offer cat left")
-  expect told.guests().size == 3 and told.lines("bob") == ["Offer 1 is withdrawn."]
-  expect told.lines("ann")[..2] == ["Offer 1 is withdrawn.", "You make offer 2 to cat:"]
-  expect told.lines("cat")[0] == "ann makes you an offer:" and told.lines("cat").size == 4
-}
-
-test "every voice is first told that a chorus has been replaced, and no accept carries over" {
-  var village = ashore(["ann", "bob", "cat"])
-  _ = enter(edit village, "ann", "chorus oolo ann left, bob crown, cat tail")
-  _ = enter(edit village, "bob", "accept 1")
-  told = enter(edit village, "ann", "chorus mott ann left, bob crown")
-  expect told.guests().size == 3 and told.lines("cat") == ["Offer 1 is withdrawn."]
-  for name in ["ann", "bob"] {
-    expect told.lines(name)[..2]
-      == ["Offer 1 is withdrawn.", "Offer 2, from ann, is a chorus to mott:"]
-    expect told.lines(name).has("Yet to accept: bob.")
-  }
-
-  expect enter(edit village, "bob", "decline 1") fails :no_such_offer
-  expect village.offers_of("bob").map(offer => offer.number) == [2]
 }

@@ -53,3 +53,11 @@ pub fn attempt(edit village: Village, name: Name, line: Str) -> Told {
 pub fn idle(edit village: Village, exchanges: Int) {
   for _ in 0..exchanges { _ = enter(edit village, "ann", "ask ixie tail") }
 }
+
+// Has bob accept a chorus that's still waiting for cat. eve has no part in it.
+pub fn half_accepted(line: Str) -> Village {
+  var village = ashore(["ann", "bob", "cat", "eve"])
+  _ = enter(edit village, "ann", line)
+  _ = enter(edit village, "bob", "accept 1")
+  village
+}

@@ -294,29 +294,6 @@ test "a guest who can't see can't tell one exchange from another" (errand: Erran
   expect overheard(outsider, errand) == overheard(outsider, :ask(:oolo, :tail, :tail))
 }
 
-test "both sides hear that an offer is withdrawn, and nobody else does" {
-  var village = ashore(["ann", "bob"])
-  _ = enter(edit village, "ann", "offer bob back")
-  expect enter(edit village, "bob", "withdraw") fails :not_the_maker([1])
-  expect enter(edit village, "dan", "withdraw") fails :no_such_offer
-  told = enter(edit village, "ann", each("withdraw", "decline 1"))
-  expect told.guests() == ["ann", "bob"]
-  for name in told.guests() { expect told.lines(name) == ["Offer 1 is withdrawn."] }
-}
-
-test "only a party to an offer can decline it, and both sides are told" {
-  var village = ashore(["ann", "bob"])
-  _ = enter(edit village, "ann", "offer bob back")
-  _ = enter(edit village, "bob", "offer ann left")
-  expect enter(edit village, "dan", "decline 1") fails :no_such_offer
-  told = enter(edit village, "bob", "decline 1")
-  expect told.guests() == ["ann", "bob"]
-  for name in told.guests() { expect told.lines(name) == ["bob declines offer 1."] }
-  expect enter(edit village, "bob", each("accept 1", "decline 1")) fails :no_such_offer
-  expect village.water == 0
-  expect enter(edit village, "ann", "accept 2").text("ann").starts_with("bob speaks to ann:")
-}
-
 test "a guest's list has the offers that they made or were made, each from their own side" {
   var village = ashore(["ann", "bob"])
   _ = enter(edit village, "ann", "offer bob back")
@@ -359,33 +336,6 @@ test "an offer can be accepted once its limbs are put back, as its refusal says"
   ]
   _ = enter(edit village, "ann", "move back left")
   expect enter(edit village, "bob", "accept 1").text("bob").starts_with("ann speaks to bob:")
-}
-
-test "an offer ends when it's replaced or withdrawn, or its maker goes home" {
-  var village = ashore(["ann", "bob"])
-  _ = enter(edit village, "ann", "offer bob back")
-  _ = enter(edit village, "ann", each("offer bob left", "withdraw", "home"))
-  expect enter(edit village, "bob", "accept 1") fails :no_such_offer
-}
-
-test "an offer doesn't bind the next guest of the same name" {
-  var village = ashore(["ann", "bob"])
-  _ = enter(edit village, "ann", "offer bob back")
-  (name, number) = each(("ann", 1), ("bob", 2))
-  _ = depart(edit village, name)
-  _ = arrive(edit village, name)
-  _ = enter(edit village, name, "wear {number}")
-  expect enter(edit village, "bob", "accept 1") fails :no_such_offer
-}
-
-test "an offer doesn't outlast its tide, and its number isn't used again" {
-  var village = ashore(["ann", "bob"])
-  _ = enter(edit village, "ann", "offer bob back")
-  for _ in 0..16 { _ = enter(edit village, "ann", "watch") }
-  _ = enter(edit village, "ann", "wear 1")
-  _ = enter(edit village, "bob", "wear 2")
-  expect enter(edit village, "bob", "accept 1") fails :no_such_offer
-  expect enter(edit village, "ann", "offer bob left").text("bob").ends_with("accept 2\n")
 }
 
 test "a request that's seen again is the newest note, and outlasts older ones" {

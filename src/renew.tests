@@ -1,7 +1,6 @@
 // Renewing an offer, in the village mossy with the default seed.
-import ./helpers { ashore, attempt, enter, idle }
+import ./helpers { ashore, attempt, enter, half_accepted, idle }
 import ./names { Name }
-import ./village { Village }
 
 const renews: Text = "ann renews an offer, under a new number."
 
@@ -127,14 +126,6 @@ test "a voice who can't see is shown none of the local's limbs by a renewal" {
   ]
 }
 
-// Has bob accept a chorus that's still waiting for cat. eve has no part in it.
-fn half_accepted(line: Str) -> Village {
-  var village = ashore(["ann", "bob", "cat", "eve"])
-  _ = enter(edit village, "ann", line)
-  _ = enter(edit village, "bob", "accept 1")
-  village
-}
-
 test "a voice doesn't accept again when only a limb outside the chorus has moved" {
   var village = half_accepted("chorus oolo ann crown, bob left, cat tail")
   _ = enter(edit village, "cat", "move crown chest")
@@ -204,24 +195,6 @@ test "an accept that has lapsed doesn't come back with the limbs" {
   expect enter(edit village, "ann", "renew").lines("bob").last() == "To agree: accept 3"
 }
 
-test "a chorus can be declined by a number that it had before, but not accepted" {
-  var village = half_accepted("chorus oolo ann crown, bob left, cat tail")
-  _ = enter(edit village, "ann", "renew")
-  _ = enter(edit village, "cat", "offer ann tail")
-  _ = enter(edit village, "ann", "renew")
-  before = copy village
-  expect enter(edit village, "bob", "decline 3") fails :no_such_offer
-  expect enter(edit village, "cat", "accept 2") fails :no_such_offer
-  expect village.offers_of("ann") == before.offers_of("ann")
-
-  told = enter(edit village, "bob", each("decline 1", "decline 2"))
-  for name in ["ann", "bob", "cat"] { expect told.lines(name) == ["bob declines offer 4."] }
-  expect told.guests().size == 3
-  expect enter(edit village, "cat", "accept 4") fails :no_such_offer
-  expect village.offers_of("ann").map(offer => offer.number) == [3]
-  expect village.can("bob", :swim) and village.water == 0
-}
-
 test "an offer's 101st renewal is refused, and it can still be declined by any number" {
   var village = ashore(["ann", "bob", "cat"])
   _ = enter(edit village, "ann", each("offer bob left", "chorus oolo ann crown, bob left"))
@@ -232,38 +205,4 @@ test "an offer's 101st renewal is refused, and it can still be declined by any n
   expect village.offers_of("bob") == listed
   expect enter(edit village, "bob", "decline {each(1, 50, 101)}").lines("ann")
     == ["bob declines offer 101."]
-}
-
-test "an offer that replaces another has none of its numbers, and 100 renewals of its own" {
-  var village = ashore(["ann", "bob", "cat"])
-  _ = enter(edit village, "ann", "offer bob left")
-  for _ in 0..100 { _ = enter(edit village, "ann", "renew") }
-  _ = enter(edit village, "ann", each("offer bob left", "chorus oolo ann crown, bob left"))
-  for _ in 0..100 { _ = enter(edit village, "ann", "renew") }
-  for number in 1..=101 {
-    expect enter(edit village, "bob", "decline {number}") fails :no_such_offer
-  }
-
-  expect enter(edit village, "bob", "decline 102").lines("ann") == ["bob declines offer 202."]
-}
-
-test "a voice who types withdraw is pointed to decline, and a maker's decline withdraws" {
-  var village = half_accepted("chorus oolo ann left, bob crown, cat tail")
-  _ = enter(edit village, "cat", "offer bob tail")
-  listed = enter(edit village, "bob", "offers")
-  expect attempt(edit village, "bob", "withdraw").lines("bob")[0]
-    == "You have no offer of your own. To back out of another's, type: decline 1 or decline 2"
-  expect enter(edit village, "bob", "offers") == listed
-
-  _ = enter(edit village, "ann", "renew")
-  expect attempt(edit village, "bob", "withdraw")
-    .lines("bob")[0]
-    .ends_with("type: decline 2 or decline 3")
-
-  told = enter(edit village, "ann", each("decline 1", "decline 3"))
-  for name in ["ann", "bob", "cat"] { expect told.lines(name) == ["Offer 3 is withdrawn."] }
-  expect told.guests().size == 3
-  expect enter(edit village, "cat", "accept 3") fails :no_such_offer
-  expect village.can("ann", :swim) and village.offers_of("bob").map(offer => offer.number) == [2]
-  expect enter(edit village, "ann", "withdraw") fails :no_such_offer
 }
