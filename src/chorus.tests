@@ -1,5 +1,5 @@
 // Choruses as their players meet them, in the village mossy with the default seed.
-import ./helpers { Told, ashore, enter, idle }
+import ./helpers { Told, ashore, enter, idle, unseen }
 import ./play
 import ./village { Village }
 
@@ -88,8 +88,7 @@ test "the last accept swaps every part, and each voice earns a pearl a word" {
   ]
   expect told.lines("ann") == seen + ["You can no longer swim: that takes two fins."] + heard
   expect told.lines("bob") == seen + heard and told.lines("cat") == seen + heard
-  expect told.lines("dan")
-    == [Text("You hear limbs pop out of their sockets, but can't see whose.")] + heard
+  expect told.lines("dan") == [Text(unseen)] + heard
 
   expect village.crowd.body(:local(:mott)).bundle([:crown, :left, :back]).limbs
     == [:hook, :eye, none, none, :sail, none]

@@ -4,6 +4,8 @@ import ./names { Name }
 import ./play { Message }
 import ./village { Village }
 
+pub const unseen = "You hear limbs pop out of their sockets, but can't see whose."
+
 // These guests wear bodies 1, 2 and so on, and dan is in the boat.
 pub fn ashore(names: [Name], seed: Int = 0) -> Village {
   var village = Village(seed, "mossy")
@@ -60,4 +62,20 @@ pub fn half_accepted(line: Str) -> Village {
   _ = enter(edit village, "ann", line)
   _ = enter(edit village, "bob", "accept 1")
   village
+}
+
+// Has ann ask mott to tune the statues with embers, which costs her a fin.
+pub fn do_a_chore(edit village: Village) -> Told {
+  for line in ["move left back", "move left crown", "move left chest"] {
+    _ = enter(edit village, "ann", line)
+  }
+
+  enter(edit village, "ann", "ask mott back left crown")
+}
+
+// Has cat take body 3, and give away both its stalks.
+pub fn add_blind_guest(edit village: Village) {
+  village.arrive("cat")
+  village.wear("cat", 3)
+  expect enter(edit village, "cat", "ask ixie right back").text("cat").contains("can no longer see")
 }
