@@ -25,6 +25,28 @@ fn join(village: Str, name: Str) {
   expect send(name, "join {village} {name}").contains("Your boat drops anchor off {village}.")
 }
 
+// With a name of three letters, a chat of this is sent as 512 bytes.
+fn numbered(number: Int) -> Text { "{number}".pad_end(504, 'x') }
+
+// The whole messages in which this guest chats.
+fn messages_from(name: Str, text: Str) -> List<Text> {
+  messages = text.split_text("\n\n").map(message => Text(message))
+  messages[..messages.size - 1].filter(message => message.starts_with("<{name}> "))
+}
+
+// Sends long chats, 100 every tenth of a second, and expects each hundred to be answered at once.
+// Returns all that the sender was told meanwhile.
+fn flood_from(name: Str, chats: Int) -> Text {
+  var told = ""
+  for _ in 0..chats / 100 {
+    reply = exchange(name, "chat {numbered(0)}\n".repeat(100))
+    expect messages_from(name, reply).size == 100
+    told.add(reply)
+  }
+
+  told
+}
+
 test "chat reaches the guests of one village" with scenarios {
   with_server(() => {
     join("mossy", "ann")
@@ -192,10 +214,7 @@ test "a guest who stops reading holds nobody up, and is dropped after an hour" w
   with_server(() => {
     join("mossy", "deaf")
     join("mossy", "ann")
-    text = "x".repeat(500)
-    for _ in 0..8 {
-      expect exchange("ann", "chat {text}\n".repeat(50)) == "<ann> {text}\n\n".repeat(50)
-    }
+    expect flood_from("ann", 400) == "<ann> {numbered(0)}\n\n".repeat(400)
 
     wait(59m, jumps: 5)
     expect send("ann", "chat still here") == "<ann> still here\n\n"
@@ -421,7 +440,7 @@ test "a flood of chat doesn't take a guest's body and pearls from her" with scen
     // She reads all that she's sent, but not as fast as mal can write.
     join("mossy", "mal")
     for _ in 0..3 {
-      for _ in 0..8 { _ = exchange("mal", "chat {"x".repeat(500)}\n".repeat(50)) }
+      _ = flood_from("mal", 400)
       for name in ["ann", "mal"] { _ = receive(name) }
       expect send("mal", "wear 1") == "That body isn't free.\n\n"
     }
@@ -438,7 +457,10 @@ const pest = "the-longest-of-names"
 // Has the pest cause more news than the network and an outbox can hold between them.
 fn pester(nuisance: Nuisance) {
   (lines, times) = match nuisance {
-    :chat => ("chat {"x".repeat(500)}", 300)
+    :chat => {
+      _ = flood_from(pest, 300)
+      return
+    }
     :offers => ("wear 2\noffer ann crown left right chest back tail\nwithdraw", 500)
     :choruses => ("wear 2\nchorus mott {pest} crown left right, ann chest back tail", 500)
     :renewals => ("wear 2\noffer ann crown left right chest back tail\nrenew\nrenew", 200)
@@ -489,11 +511,6 @@ fn catch_up(socket: net.Conn) -> Text {
   bytes.utf8_lossy()
 }
 
-// Sends 2,000 long chats, 100 every tenth of a second.
-fn flood_from(name: Str) {
-  for _ in 0..20 { _ = exchange(name, "chat {"x".repeat(500)}\n".repeat(100)) }
-}
-
 const missed = "You fell too far behind, and missed some news. Try: me, look, chores, notes\n\n"
 
 test "a flood doesn't hold back a guest's withdrawal" with scenarios {
@@ -506,7 +523,7 @@ test "a flood doesn't hold back a guest's withdrawal" with scenarios {
     expect unchanged.contains("16 exchanges left") and unchanged.contains("You can swim")
 
     ann.add("offer bob crown\n")
-    flood_from("bob")
+    _ = flood_from("bob", 2000)
     ann.add("look\nme\nwithdraw\n")
     expect receive("bob") == "Offer 1 is withdrawn.\n\n"
     expect send("bob", "accept 1") == "You have no such offer.\n\n"
@@ -521,7 +538,7 @@ test "a flood doesn't keep a guest who has quit in the village" with scenarios {
     ann = go_ashore_unread("ann", 1)
     go_ashore("bob", 2)
     ann.add("offer bob crown\n")
-    flood_from("bob")
+    _ = flood_from("bob", 2000)
     ann.add("quit\n")
     expect receive("bob") == "ann has gone.\n\n"
     expect send("bob", "accept 1") == "You have no such offer.\n\n"
@@ -534,7 +551,7 @@ test "a flood doesn't keep a guest who has closed her socket in the village" wit
     ann = go_ashore_unread("ann", 1)
     go_ashore("bob", 2)
     ann.add("offer bob crown\n")
-    flood_from("bob")
+    _ = flood_from("bob", 2000)
     Net.close(ann)
     expect receive("bob") == "ann has gone.\n\n"
     expect send("bob", "accept 1") == "You have no such offer.\n\n"
@@ -547,7 +564,7 @@ test "a flood doesn't hold back a voice's decline" with scenarios {
     for index, name in ["bob", "cat"] { go_ashore(name, index + 2) }
     _ = send("cat", "chorus oolo ann left, bob crown, cat tail")
     ann.add("accept 1\n")
-    flood_from("bob")
+    _ = flood_from("bob", 2000)
     _ = receive("cat")
     ann.add("decline 1\nme\n")
     for name in ["bob", "cat"] { expect receive(name) == "ann declines offer 1.\n\n" }
@@ -565,9 +582,6 @@ type Traffic = flood | lines(LineCount) | reading(Kilobytes)
 // The ways in which a guest can end her own visit.
 type Parting = quit | hang_up | long_line
 
-// With her name, each of these is answered in 512 bytes.
-fn numbered(number: Int) -> Text { "{number}".pad_end(504, 'x') }
-
 test "only 64 KB of her own unread answers hold a guest up, and all of them reach her in order" (
   traffic: [Traffic; 8],
   parting: Parting,
@@ -579,9 +593,7 @@ test "only 64 KB of her own unread answers hold a guest up, and all of them reac
     var seen = List<u8>(), heard = "", sent = 0
     for step in traffic {
       match step {
-        :flood => for _ in 0..4 {
-          heard.add(exchange("bob", "chat {numbered(0)}\n".repeat(100)))
-        }
+        :flood => heard.add(flood_from("bob", 400))
 
         // If she's being held up, the network has no room for more.
         :lines(count) => if heard.count("<ann>") == sent {
@@ -614,12 +626,6 @@ test "only 64 KB of her own unread answers hold a guest up, and all of them reac
   })
 }
 
-// The whole messages in which this guest chats.
-fn messages_from(name: Str, text: Str) -> List<Text> {
-  messages = text.split_text("\n\n").map(message => Text(message))
-  messages[..messages.size - 1].filter(message => message.starts_with("<{name}> "))
-}
-
 test "no kind of news holds up a guest's lines" with scenarios {
   nuisance = each(Nuisance.all)
   with_server(() => {
@@ -649,7 +655,7 @@ test "a guest who has quit gets her last answers, and none of the next of her na
   with_server(() => {
     ann = go_ashore_unread("ann", 1)
     join("mossy", "bob")
-    flood_from("bob")
+    _ = flood_from("bob", 2000)
     ann.add("chat bye\nquit\nchat again\n")
     expect receive("bob") == "<ann> bye\n\nann has gone.\n\n"
 
@@ -664,7 +670,7 @@ test "an hour of not reading ends a connection, even one that goes on sending" w
   with_server(() => {
     ann = go_ashore_unread("ann", 1)
     join("mossy", "bob")
-    flood_from("bob")
+    _ = flood_from("bob", 2000)
     for _ in 0..2 {
       wait(29m, jumps: 5)
       ann.add("chat still here\n")
