@@ -114,6 +114,28 @@ test "every voice is first told that a chorus has been replaced, and no accept c
   expect village.offers_of("bob").map(offer => offer.number) == [2]
 }
 
+test "a withdrawal is a message of its own, before the terms that replace it" {
+  var village = ashore(["ann", "bob", "cat"])
+  first = enter(edit village, "ann", "offer bob left")
+  var told = enter(edit village, "ann", "offer bob left")
+  expect told.messages("bob")
+    == ["Offer 1 is withdrawn.", first.messages("bob")[0].replace("accept 1", "accept 2")]
+  expect told.lines("bob").last() == "To agree: accept 2"
+  expect told.messages("ann")
+    == ["Offer 1 is withdrawn.", first.messages("ann")[0].replace("offer 1", "offer 2")]
+
+  told = enter(edit village, "ann", "chorus mott ann back, cat crown")
+  expect told.messages("bob") == ["Offer 2 is withdrawn."]
+  expect told.messages("cat") is [terms] and terms.starts_with("Offer 3, from ann, is a chorus")
+  expect told.messages("ann") is ["Offer 2 is withdrawn.", terms] and terms.starts_with("Offer 3, ")
+
+  told = enter(edit village, "ann", "offer bob tail")
+  expect told.messages("cat") == ["Offer 3 is withdrawn."]
+  expect told.messages("bob") is [terms] and terms.ends_with("To agree: accept 4")
+  expect told.messages("ann") is ["Offer 3 is withdrawn.", terms]
+    and terms.starts_with("You make offer 4 to bob:")
+}
+
 test "an offer that replaces another has none of its numbers, and 100 renewals of its own" {
   var village = ashore(["ann", "bob", "cat"])
   _ = enter(edit village, "ann", "offer bob left")

@@ -189,6 +189,24 @@ test "a voice who gives away every stalk feels only their own new limbs" {
   expect village.notes("bob").is_empty() and village.notes("ann").size == 1
 }
 
+test "a voice who is blinded by a chorus still hears the gong, and is paid" {
+  var village = ashore(["ann", "bob", "cat"])
+  for line in ["ask mott crown", "move left chest"] { _ = enter(edit village, "bob", line) }
+  for line in ["move left back", "chorus brill ann back, bob left crown"] {
+    _ = enter(edit village, "ann", line)
+  }
+
+  expect enter(edit village, "bob", "accept 1").lines("bob")[3..] == [
+    "  you got  crown sail-fin, left comb-claw",
+    "You can't see what brill makes of it.",
+    "You can no longer see: that takes a stalk.",
+    "GONG! bob earns 2 pearls and ann earns 1 pearl for: tune the statues with embers.",
+    "Tide [~~~.............] 13 exchanges left",
+  ]
+  expect enter(edit village, "bob", "me").lines("bob").last() == "You carry 2 pearls."
+  expect village.notes("bob").is_empty()
+}
+
 test "a chorus may use a tide's last two exchanges, and strand a voice with their share" {
   var village = ashore(["ann", "bob"])
   idle(edit village, 14)

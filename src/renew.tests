@@ -206,3 +206,31 @@ test "an offer's 101st renewal is refused, and it can still be declined by any n
   expect enter(edit village, "bob", "decline {each(1, 50, 101)}").lines("ann")
     == ["bob declines offer 101."]
 }
+
+test "a command with several reasons to be refused is always given the same one" {
+  var village = ashore(["ann", "bob", "cat"])
+  idle(edit village, 14)
+  _ = enter(edit village, "ann", "chorus oolo ann crown, bob left, cat tail")
+  _ = enter(edit village, "bob", "accept 1")
+  for _ in 0..100 { _ = enter(edit village, "ann", "renew") }
+  _ = enter(edit village, "cat", "ask oolo tail")
+
+  too_late = "A chorus uses two exchanges, and only one is left."
+  refusals: [(Name, Str, Str); 4] = [
+    ("ann", "renew", too_late),
+    ("cat", "accept 101", too_late),
+    ("bob", "accept 101", "You've accepted that already."),
+    (
+      "ann",
+      "chorus oolo ann crown, zed left",
+      "Every voice must be wearing a body, and zed isn't.",
+    ),
+  ]
+  for (name, line, reason) in refusals {
+    told = attempt(edit village, name, line)
+    expect told.guests() == [name] and told.lines(name) == [reason]
+  }
+
+  declined = enter(edit village, "bob", "decline 1")
+  for name in ["ann", "bob", "cat"] { expect declined.lines(name) == ["bob declines offer 101."] }
+}

@@ -1,6 +1,6 @@
 // How a tide ends, as its guests meet it.
 import ./chores { Board }
-import ./helpers { ashore, do_a_chore, enter }
+import ./helpers { ashore, do_a_chore, enter, idle }
 import ./play
 import ./views
 
@@ -29,6 +29,27 @@ test "at high water, whoever spent a fin is stranded" {
   // The body is as ann left it, but the pearls are gone.
   _ = enter(edit village, "dan", "wear 1")
   expect not village.can("dan", :swim) and village.pearls(1) == 0
+}
+
+test "a trade on the last exchange decides who is stranded" {
+  var village = ashore(["ann", "bob", "cat"])
+  idle(edit village, 14)
+  _ = enter(edit village, "ann", "offer bob crown")
+  warned = enter(edit village, "bob", "accept 1")
+  expect warned.guests().filter(name => warned.text(name).ends_with("FIND TWO FINS!\n")) == ["ann"]
+
+  _ = enter(edit village, "ann", "offer cat crown")
+  told = enter(edit village, "cat", "accept 2")
+  for name in ["ann", "bob", "cat"] {
+    [trade, report, beach] = told.messages(name) else panic("{name} isn't sent three messages")
+    expect trade.starts_with("ann speaks to cat:") and trade.ends_with("] 0 exchanges left")
+    expect report.lines()[2..5] == [
+      "  ann swam home with 0 pearls.",
+      "  bob swam home with 0 pearls.",
+      "  cat can't swim, is STRANDED, and loses 0 pearls.",
+    ]
+    expect beach == views.beach(village)
+  }
 }
 
 test "the tide turns early once everyone is home, and waits for a body that was abandoned" {
