@@ -1,10 +1,12 @@
-// The exchanges that one guest can put to others. Each is only good for the bodies as they were.
+// The exchanges that one guest can put to others, and a village's list of those that are open. Each
+// is only good for the bodies as they were.
 import ./crowd { Local }
 import ./limbs { Ability, Body, Bundle, Kind, Socket }
 import ./names { Name }
+import ./refusal { Refusal }
 
 // An offer remembers every number that it has had, so it can't be renewed forever.
-pub const max_renewals = 100
+const max_renewals = 100
 
 pub data Offer {
   number: Int,
@@ -30,6 +32,8 @@ pub data Chorus {
   givers: [Voice?; 6],  // by socket, so no socket can have two
   agreed: List<Name>,
 }
+
+// ## One offer
 
 pub fn Offer.has_had(self, number: Int) -> Bool {
   number == @number or @earlier_numbers.has(number)
@@ -67,6 +71,130 @@ pub fn Offer.awaited(self) -> List<Name> {
     :chorus(chorus) => chorus.names().filter(name => not chorus.agreed.has(name))
   }
 }
+
+// ## The open offers
+
+// A village's open offers, oldest first. Only this module gives an offer its number.
+pub type OpenOffers { pub readonly list: List<Offer> = [], pub readonly last_number: Int = 0 }
+  claim every pub method { @follows(old self) }
+  claim every offer in @list { offer.number <= @last_number }
+
+  // Each has its own number, and its own maker.
+  claim every i in 0..@list.size {
+    every j in 0..i {
+      @list[i].number != @list[j].number and @list[i].from != @list[j].from
+    }
+  }
+
+  // **No two offers have had the same number,** so a decline can only mean one of them.
+  claim every offer in @list {
+    every number in offer.earlier_numbers { number < offer.number }
+  }
+
+  claim every one in @list {
+    every other in @list {
+      one.from == other.from or every number in one.earlier_numbers { not other.has_had(number) }
+    }
+  }
+
+// **An offer's number is never used again,** so accepting one can't agree to another, and an offer
+// that has ended never comes back under any number that it had.
+pub spec fn OpenOffers.follows(self, before: OpenOffers) -> Bool {
+  @last_number >= before.last_number and every offer in @list {
+    every number: Int {
+      if offer.has_had(number) and number <= before.last_number {
+        any earlier in before.list { earlier.from == offer.from and earlier.has_had(number) }
+      }
+    }
+  }
+}
+
+// Whether `made` has been added under the next number, and every other guest's offer is as it was.
+pub spec fn OpenOffers.has_gained(self, before: OpenOffers, made: Offer) -> Bool {
+  @list.has(made)
+    and made.number == @last_number == before.last_number + 1
+    and (every offer in before.list { offer.from == made.from or @list.has(offer) })
+    and every offer in @list { before.list.has(offer) or offer == made }
+}
+
+pub fn OpenOffers.new() -> OpenOffers { OpenOffers {} }
+
+// Those that this guest made, or that were put to them.
+pub fn OpenOffers.involving(self, name: Name) -> List<Offer> {
+  @list.filter(offer => offer.involves(name))
+}
+
+pub fn OpenOffers.to_renew(self, from: Name) -> read Offer {
+  @list.first_where(offer => offer.from == from) else fail Refusal.nothing_to_renew
+}
+
+pub fn OpenOffers.to_accept(self, name: Name, number: Int) -> read Offer {
+  @list.first_where(offer => offer.number == number and offer.is_put_to(name))
+    else fail Refusal.no_such_offer
+}
+
+// This replaces the guest's earlier offer, and has none of its numbers.
+pub fn OpenOffers.make(edit self, from: Name, take terms: Terms) -> Offer { @add(from, terms, []) }
+
+// Gives the guest's offer these terms. It remembers the numbers that it has had.
+pub fn OpenOffers.renew(edit self, from: Name, take terms: Terms) -> Offer {
+  earlier = @to_renew(from)
+  if earlier.earlier_numbers.size >= max_renewals { fail Refusal.too_many_renewals(max_renewals) }
+  @add(from, terms, earlier.earlier_numbers + [earlier.number])
+}
+
+// New terms always get a new number, so no other guest can be tricked into accepting them in place
+// of the old ones.
+fn OpenOffers.add(
+  edit self,
+  from: Name,
+  take terms: Terms,
+  take earlier_numbers: List<Int>,
+) -> Offer {
+  proved require every number in earlier_numbers {
+    any earlier in @list { earlier.from == from and earlier.has_had(number) }
+  }
+
+  offer = Offer { number: @last_number + 1, from, terms, earlier_numbers }
+  @last_number += 1
+  @list.retain(earlier => earlier.from != from)
+  @list.push(offer)
+  offer
+}
+
+// Stores a chorus that one more voice has agreed to, under the number that it has.
+pub fn OpenOffers.record_accept(edit self, number: Int, take chorus: Chorus) -> Offer {
+  index = @index_of(number)
+  @list[index].terms = :chorus(chorus)
+  @list[index]
+}
+
+// Ends an offer that has gone through.
+pub fn OpenOffers.close(edit self, number: Int) { _ = @list.remove(@index_of(number)) }
+
+fn OpenOffers.index_of(self, number: Int) -> Int {
+  @list.find_where(offer => offer.number == number) else panic("that offer is open")
+}
+
+pub fn OpenOffers.withdraw(edit self, name: Name) -> Offer {
+  if @list.find_where(offer => offer.from == name) is some(index) { return @list.remove(index) }
+  numbers = @involving(name).map(offer => offer.number)
+  fail if numbers.is_empty() { Refusal.no_such_offer } else { Refusal.not_the_maker(numbers) }
+}
+
+// Any number that the offer has had will do, since a renewal may cross with the decline.
+pub fn OpenOffers.decline(edit self, name: Name, number: Int) -> Offer {
+  index = @list.find_where(offer => offer.has_had(number) and offer.involves(name))
+  @list.remove(index else fail Refusal.no_such_offer)
+}
+
+pub fn OpenOffers.drop_involving(edit self, name: Name) {
+  @list.retain(offer => not offer.involves(name))
+}
+
+pub fn OpenOffers.drop_all(edit self) { @list.clear() }
+
+// ## A chorus
 
 pub fn Parts.giver(self, socket: Socket) -> read Name? { @givers[Int(socket)] }
 

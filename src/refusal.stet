@@ -1,7 +1,6 @@
 // Why a command wasn't carried out. A command that's refused changes nothing.
 import ./limbs { Ability }
 import ./names { Name }
-import ./offers { max_renewals }
 
 pub type Refusal =
   | not_a_command
@@ -26,7 +25,7 @@ pub type Refusal =
   | no_such_offer
   | not_the_maker(List<Int>)  // with the numbers of the offers that were put to the guest
   | nothing_to_renew
-  | too_many_renewals
+  | too_many_renewals(limit: Int)
   | already_accepted
   | stale_offer
   | no_body
@@ -62,8 +61,8 @@ pub fn Refusal.explain(self) -> Text {
       "You have no offer of your own. To back out of another's, type: {choices}"
     }
     :nothing_to_renew => "You have no open offer of your own to renew."
-    :too_many_renewals =>
-      "An offer can be renewed only {max_renewals} times. Make it again, with offer or chorus."
+    :too_many_renewals(limit) =>
+      "An offer can be renewed only {limit} times. Make it again, with offer or chorus."
     :already_accepted => "You've accepted that already."
     :stale_offer => "Limbs have moved since that offer was made. Put them back to accept it, or its maker can type: renew"
     :no_body => "You have no body. Try: look"

@@ -21,7 +21,7 @@ const refusals: List<Refusal> = [
   :no_such_offer,
   :not_the_maker([1, 2]),
   :nothing_to_renew,
-  :too_many_renewals,
+  :too_many_renewals(100),
   :already_accepted,
   :stale_offer,
   :no_body,

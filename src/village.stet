@@ -7,7 +7,7 @@ import ./gossip { Gossip }
 import ./language { Language, Sentence }
 import ./limbs { Ability, Body, Bundle, Kind, Socket }
 import ./names { Name }
-import ./offers { Chorus, Offer, Parts, Terms, Trade, Voice, max_renewals }
+import ./offers { Chorus, Offer, OpenOffers, Parts, Terms, Trade, Voice }
 import ./refusal { Refusal }
 import ./tide { Fate, GreatCount, Report, chorus_exchanges, high_water }
 
@@ -56,8 +56,7 @@ pub type Village {
   gossip: Gossip = Gossip(),
   pub readonly guests: List<Guest> = [],
   pub readonly water: Int = 0,
-  offers: List<Offer> = [],
-  offers_made: Int = 0,
+  offers: OpenOffers = OpenOffers(),
   tides_ended: Int = 0,
   best_haul: Int = 0,
   great_chores: GreatCount = 1,  // how many are posted in a tide that has any
@@ -136,8 +135,8 @@ pub type Village {
   claim every method except [turn_tide_if_due] { @best_haul == old @best_haul }
 
   // Nobody makes or accepts an offer in another guest's name.
-  claim every method except [offer, propose, renew, put_forward, accept, join_in] {
-    every offer in @offers { (old @offers).has(offer) }
+  claim every method except [offer, propose, renew, accept, join_in] {
+    every offer in @offers.list { (old @offers.list).has(offer) }
   }
 
   // **An offer stands until one of these ends it,** and each says which offers it ends.
@@ -153,39 +152,11 @@ pub type Village {
     turn_tide_if_due,
   ] { @offers == old @offers }
 
-  // **An offer's number is never used again,** so accepting one can't agree to another.
-  claim every method { @offers_made >= old @offers_made }
-  claim every offer in @offers { offer.number <= @offers_made }
-  claim every i in 0..@offers.size {
-    every j in 0..i {
-      @offers[i].number != @offers[j].number and @offers[i].from != @offers[j].from
-    }
-  }
-
-  // **No two offers have had the same number,** so a decline can only mean one of them.
-  claim every offer in @offers {
-    every number in offer.earlier_numbers { number < offer.number }
-  }
-
-  claim every one in @offers {
-    every other in @offers {
-      one.from == other.from or every number in one.earlier_numbers { not other.has_had(number) }
-    }
-  }
-
-  // **An offer that has ended never comes back,** under any number that it had.
-  claim every pub method {
-    every offer in @offers {
-      every number: Int {
-        if offer.has_had(number) and number <= old @offers_made {
-          any before in old @offers { before.from == offer.from and before.has_had(number) }
-        }
-      }
-    }
-  }
+  // **No offer's number is used again,** even in a later tide.
+  claim every method { @offers.follows(old @offers) }
 
   // An offer ends when any party leaves their body, so it can't bind the next of that name.
-  claim every offer in @offers { are_parties_worn(@places, offer.from, offer.terms) }
+  claim every offer in @offers.list { are_parties_worn(@places, offer.from, offer.terms) }
 
 spec fn is_worn(places: [Place; 6], name: Name) -> Bool {
   any number: BodyNumber { places[number - 1] == :worn(name) }
@@ -202,7 +173,7 @@ spec fn are_parties_worn(places: [Place; 6], from: Name, terms: Terms) -> Bool {
 
 // The same seed and name always found the same village.
 pub fn Village.new(seed: Int, name: Name) -> Village {
-  claim result.water == 0 and result.best_haul == 0 and result.offers.is_empty()
+  claim result.water == 0 and result.best_haul == 0 and result.offers.list.is_empty()
   claim result.great_chores == 1 and result.board.voices == 0
   claim every number: BodyNumber {
     result.place(number) is :beach and result.pearls(number) == 0
@@ -240,9 +211,9 @@ pub fn Village.depart(edit self, name: Name) {
     if was == :worn(name) { @place(number) is :abandoned } else { @place(number) == was }
   }
 
-  claim every offer in old @offers { offer.involves(name) or @offers.has(offer) }
+  claim every offer in old @offers.list { offer.involves(name) or @offers.list.has(offer) }
 
-  @drop_offers(name)
+  @offers.drop_involving(name)
   if @worn_by(name) is some(number) { @places[number - 1] = :abandoned }
   @guests.retain(guest => guest.name != name)
 }
@@ -509,19 +480,16 @@ pub fn Village.notes(self, name: Name) -> [Note] {
 
 pub fn Village.offer(edit self, from: Name, to: Name, sockets: [Socket]) -> Offer {
   claim succeeds == (from != to and @worn_by(from) is not none and @worn_by(to) is not none)
-  claim if fails { identical(self, old self) } else { @offers.has(result) }
-  claim every offer in old @offers { offer.from == from or @offers.has(offer) }
-  claim every offer in @offers { (old @offers).has(offer) or (succeeds and offer == result) }
+  claim if fails { identical(self, old self) } else { @offers.has_gained(old @offers, result) }
   claim if succeeds {
     result.from == from
       and result.terms == :trade(Trade { to, sockets, from_body: @body(from), to_body: @body(to) })
-      and result.number == @offers_made == old @offers_made + 1
       and result.earlier_numbers.is_empty()
   }
 
   from_body = @body(from)
   if to == from or @worn_by(to) is none { fail Refusal.no_such_visitor }
-  @put_forward(from, :trade(Trade { to, sockets, from_body, to_body: @body(to) }))
+  @offers.make(from, :trade(Trade { to, sockets, from_body, to_body: @body(to) }))
 }
 
 // Makes a chorus the guest's offer. Proposing it is how that guest agrees to it.
@@ -534,14 +502,11 @@ pub fn Village.propose(edit self, from: Name, listener: Local, parts: Parts) -> 
         if parts.giver(socket) is some(name) { @worn_by(name) is not none }
       })
 
-  claim if fails { identical(self, old self) } else { @offers.has(result) }
-  claim every offer in old @offers { offer.from == from or @offers.has(offer) }
-  claim every offer in @offers { (old @offers).has(offer) or (succeeds and offer == result) }
+  claim if fails { identical(self, old self) } else { @offers.has_gained(old @offers, result) }
 
   // **Nobody but its proposer has agreed to a new chorus.**
   claim if succeeds {
     result.from == from
-      and result.number == @offers_made == old @offers_made + 1
       and result.earlier_numbers.is_empty()
       and result.terms is :chorus(chorus)
       and chorus.agreed == [from]
@@ -563,58 +528,34 @@ pub fn Village.propose(edit self, from: Name, listener: Local, parts: Parts) -> 
 
   @check_time_for_chorus()
   listener_body = @crowd.body(:local(listener))
-  @put_forward(from, :chorus(Chorus { listener, listener_body, givers, agreed: [from] }))
+  @offers.make(from, :chorus(Chorus { listener, listener_body, givers, agreed: [from] }))
 }
 
 fn Village.check_time_for_chorus(self) {
   if @water > high_water - chorus_exchanges { fail Refusal.too_late_for_chorus }
 }
 
-// This replaces the guest's earlier offer. Each has a new number, so no other guest can be tricked
-// into accepting one in place of another.
-fn Village.put_forward(
-  edit self,
-  from: Name,
-  take terms: Terms,
-  take earlier_numbers: List<Int> = [],
-) -> Offer {
-  proved require are_parties_worn(@places, from, terms)
-  proved require every number in earlier_numbers {
-    any earlier in @offers { earlier.from == from and earlier.has_had(number) }
-  }
-
-  offer = Offer { number: @offers_made + 1, from, terms, earlier_numbers }
-  @offers_made += 1
-  @offers.retain(earlier => earlier.from != from)
-  @offers.push(offer)
-  offer
-}
-
 // Makes the guest's offer again, with the limbs as they are now. It gets a new number, so an accept
 // that was typed for the old terms can't agree to these.
 pub fn Village.renew(edit self, name: Name) -> Offer {
-  claim succeeds == any offer in old @offers {
+  claim succeeds == any offer in old @offers.list {
     offer.from == name
       and (offer.terms is :trade(_) or old @water <= 14)
       and offer.earlier_numbers.size < 100
   }
 
-  claim if fails { identical(self, old self) } else { @offers.has(result) }
+  claim if fails { identical(self, old self) } else { @offers.has_gained(old @offers, result) }
 
-  // **Renewing moves no limb, uses no exchange, and leaves every other guest's offer as it was.**
-  claim identical(self, Village { ..old self, offers: @offers, offers_made: @offers_made })
-  claim every offer in old @offers { offer.from == name or @offers.has(offer) }
-  claim every offer in @offers { (old @offers).has(offer) or (succeeds and offer == result) }
+  // **Renewing moves no limb, and uses no exchange.**
+  claim identical(self, Village { ..old self, offers: @offers })
 
   // **No accept that was meant for an earlier offer can agree to this one.**
   claim if succeeds {
-    result.from == name
-      and result.number == @offers_made == old @offers_made + 1
-      and every offer in old @offers { offer.number != result.number }
+    result.from == name and every offer in old @offers.list { offer.number != result.number }
   }
 
   // **A decline that was meant for it still is,** however often it's renewed.
-  claim every offer in old @offers {
+  claim every offer in old @offers.list {
     if succeeds and offer.from == name {
       result.earlier_numbers.size == offer.earlier_numbers.size + 1 and every number: Int {
         result.has_had(number) == (offer.has_had(number) or number == result.number)
@@ -623,7 +564,7 @@ pub fn Village.renew(edit self, name: Name) -> Offer {
   }
 
   // **It isn't stale,** since it has the very bodies that `accept` will compare it with.
-  claim every offer in old @offers {
+  claim every offer in old @offers.list {
     if succeeds and offer.from == name {
       match offer.terms {
         :trade(trade) => result.terms
@@ -635,8 +576,7 @@ pub fn Village.renew(edit self, name: Name) -> Offer {
     }
   }
 
-  earlier = @offers.first_where(offer => offer.from == name) else fail Refusal.nothing_to_renew
-  terms: Terms = match earlier.terms {
+  terms: Terms = match @offers.to_renew(name).terms {
     :trade(trade) => :trade(Trade { ..trade, from_body: @body(name), to_body: @body(trade.to) })
     :chorus(chorus) => {
       @check_time_for_chorus()
@@ -644,8 +584,7 @@ pub fn Village.renew(edit self, name: Name) -> Offer {
     }
   }
 
-  if earlier.earlier_numbers.size >= max_renewals { fail Refusal.too_many_renewals }
-  @put_forward(name, terms, earlier.earlier_numbers + [earlier.number])
+  @offers.renew(name, terms)
 }
 
 // Renewing a chorus is how its proposer agrees to the new terms.
@@ -677,55 +616,49 @@ fn Village.renewed(self, earlier: Chorus, proposer: Name) -> Chorus {
 
 pub fn Village.withdraw(edit self, name: Name) -> Offer {
   // **A guest can always take an offer back,** and nobody else's goes with it.
-  claim succeeds == any offer in old @offers { offer.from == name }
+  claim succeeds == any offer in old @offers.list { offer.from == name }
   claim if fails {
     identical(self, old self)
   } else {
-    (old @offers).has(result) and result.from == name
+    (old @offers.list).has(result) and result.from == name
   }
 
-  claim every offer in @offers { offer.from != name }
-  claim every offer in old @offers { offer.from == name or @offers.has(offer) }
+  claim every offer in @offers.list { offer.from != name }
+  claim every offer in old @offers.list { offer.from == name or @offers.list.has(offer) }
 
   // **Nobody is told that they have no offer while one binds them.**
   claim if fails Refusal.no_such_offer {
-    every offer in @offers { not offer.involves(name) }
+    every offer in @offers.list { not offer.involves(name) }
   }
 
-  if @offers.find_where(offer => offer.from == name) is some(index) { return @offers.remove(index) }
-  numbers = @offers_of(name).map(offer => offer.number)
-  fail if numbers.is_empty() { Refusal.no_such_offer } else { Refusal.not_the_maker(numbers) }
+  @offers.withdraw(name)
 }
 
-// Any number that the offer has had will do, since a renewal may cross with the decline. If it's
-// the guest's own, this withdraws it.
+// If the offer is the guest's own, this withdraws it.
 pub fn Village.decline(edit self, name: Name, number: Int) -> Offer {
   // **A guest can always end an offer that they're party to,** and no other goes with it.
-  claim succeeds == any offer in old @offers { offer.has_had(number) and offer.involves(name) }
+  claim succeeds == any offer in old @offers.list { offer.has_had(number) and offer.involves(name) }
   claim if fails { identical(self, old self) }
   claim if succeeds {
-    (old @offers).has(result) and result.has_had(number) and every offer in @offers {
+    (old @offers.list).has(result) and result.has_had(number) and every offer in @offers.list {
       every had: Int { not (result.has_had(had) and offer.has_had(had)) }
     }
   }
 
-  claim every offer in old @offers { offer.has_had(number) or @offers.has(offer) }
+  claim every offer in old @offers.list { offer.has_had(number) or @offers.list.has(offer) }
 
   // **No party is still bound by an offer that they've declined,** whatever they were told.
-  claim every offer in @offers { not (offer.has_had(number) and offer.involves(name)) }
+  claim every offer in @offers.list { not (offer.has_had(number) and offer.involves(name)) }
 
-  index = @offers.find_where(offer => offer.has_had(number) and offer.involves(name))
-  @offers.remove(index else fail Refusal.no_such_offer)
+  @offers.decline(name, number)
 }
 
 // The open offers that this guest made, or that were put to them.
-pub fn Village.offers_of(self, name: Name) -> List<Offer> {
-  @offers.filter(offer => offer.involves(name))
-}
+pub fn Village.offers_of(self, name: Name) -> List<Offer> { @offers.involving(name) }
 
 // Whether this is the chorus that's on offer under this number, with just one more guest's consent.
 spec fn Village.is_joined(self, number: Int, name: Name, chorus: Chorus) -> Bool {
-  any offer in @offers {
+  any offer in @offers.list {
     offer.number == number
       and offer.terms is :chorus(before)
       and chorus.listener == before.listener
@@ -764,10 +697,10 @@ spec fn Village.was_paid_for(self, before: Village, cast: Cast, talk: Conversati
 
 pub fn Village.accept(edit self, name: Name, number: Int) -> Outcome {
   claim if fails { identical(self, old self) }
-  claim every offer in old @offers { offer.number == number or @offers.has(offer) }
+  claim every offer in old @offers.list { offer.number == number or @offers.list.has(offer) }
 
   // A fair trade always goes through.
-  claim if any offer in old @offers {
+  claim if any offer in old @offers.list {
     offer.number == number
       and offer.terms is :trade(trade)
       and trade.to == name
@@ -779,12 +712,12 @@ pub fn Village.accept(edit self, name: Name, number: Int) -> Outcome {
 
   // An exchange goes through only once.
   claim if succeeds and result is not :pending(_) {
-    every offer in @offers { offer.number != number and (old @offers).has(offer) }
+    every offer in @offers.list { offer.number != number and (old @offers.list).has(offer) }
   }
 
   // **Both agreed to this very trade,** with the limbs that they still had.
   claim if succeeds and result is :traded(from, trade) {
-    (any offer in old @offers {
+    (any offer in old @offers.list {
       offer.number == number and offer.from == from and offer.terms == :trade(trade)
     })
       and trade.to == name
@@ -797,7 +730,7 @@ pub fn Village.accept(edit self, name: Name, number: Int) -> Outcome {
   }
 
   // A voice can accept a chorus once, while there's time and its limbs are as they were.
-  claim every offer in old @offers {
+  claim every offer in old @offers.list {
     if offer.number == number and offer.terms is :chorus(chorus) {
       succeeds
         == (offer.is_put_to(name)
@@ -813,9 +746,9 @@ pub fn Village.accept(edit self, name: Name, number: Int) -> Outcome {
       and (old self).is_joined(number, name, chorus)
       and not chorus.is_agreed()
       and offer.number == number
-      and @offers.has(offer)
-      and (every other in @offers { other == offer or (old @offers).has(other) })
-      and (any before in old @offers { offer == Offer { ..before, terms: offer.terms } })
+      and @offers.list.has(offer)
+      and (every other in @offers.list { other == offer or (old @offers.list).has(other) })
+      and (any before in old @offers.list { offer == Offer { ..before, terms: offer.terms } })
       and identical(self, Village { ..old self, offers: @offers })
   }
 
@@ -828,17 +761,15 @@ pub fn Village.accept(edit self, name: Name, number: Int) -> Outcome {
       and @was_paid_for(old self, (old self).cast(chorus), talk)
   }
 
-  index = @offers.find_where(offer => offer.number == number and offer.is_put_to(name))
-    else fail Refusal.no_such_offer
-  offer = copy @offers[index]
+  offer = copy @offers.to_accept(name, number)
   match offer.terms {
-    :chorus(chorus) => @join_in(index, name, chorus)
+    :chorus(chorus) => @join_in(number, name, chorus)
     :trade(trade) => {
       if @body(offer.from) != trade.from_body or @body(name) != trade.to_body {
         fail Refusal.stale_offer
       }
 
-      _ = @offers.remove(index)
+      @offers.close(number)
       @crowd.exchange(@creature(offer.from), @creature(name), trade.sockets)
       @water += 1
       :traded(offer.from, trade)
@@ -846,21 +777,20 @@ pub fn Village.accept(edit self, name: Name, number: Int) -> Outcome {
   }
 }
 
-// Has a voice agree to the chorus at this index of the offers. The last to agree sets it off.
-fn Village.join_in(edit self, index: Int, name: Name, take chorus: Chorus) -> Outcome {
-  proved require 0 <= index < @offers.size and @offers[index].terms == :chorus(chorus)
+// Has a voice agree to the chorus that has this number. The last to agree sets it off.
+fn Village.join_in(edit self, number: Int, name: Name, take chorus: Chorus) -> Outcome {
+  proved require any offer in @offers.list {
+    offer.number == number and offer.terms == :chorus(chorus)
+  }
 
   if chorus.agreed.has(name) { fail Refusal.already_accepted }
   @check_time_for_chorus()
   if not @is_as_proposed(chorus) { fail Refusal.stale_offer }
 
   chorus.agreed.push(name)
-  if not chorus.is_agreed() {
-    @offers[index].terms = :chorus(chorus)
-    return :pending(@offers[index])
-  }
+  if not chorus.is_agreed() { return :pending(@offers.record_accept(number, chorus)) }
 
-  _ = @offers.remove(index)
+  @offers.close(number)
   talk = @speak_together(@cast(chorus), chorus.listener)
   :spoken(chorus, talk)
 }
@@ -928,15 +858,13 @@ fn Village.speak_together(edit self, cast: Cast, listener: Local) -> Conversatio
   talk
 }
 
-fn Village.drop_offers(edit self, name: Name) { @offers.retain(offer => not offer.involves(name)) }
-
 // ## Going home
 
 // Returns the pearls that the guest took along.
 pub fn Village.swim_home(edit self, name: Name) -> Int {
   claim succeeds == (old self).can(name, :swim)
   claim if fails { identical(self, old self) }
-  claim every offer in old @offers { offer.involves(name) or @offers.has(offer) }
+  claim every offer in old @offers.list { offer.involves(name) or @offers.list.has(offer) }
   claim if succeeds {
     every number: BodyNumber {
       was = (old self).place(number)
@@ -950,7 +878,7 @@ pub fn Village.swim_home(edit self, name: Name) -> Int {
 
   @check_can(name, :swim)
   number = @worn_by(name) else fail Refusal.no_body
-  @drop_offers(name)
+  @offers.drop_involving(name)
   @places[number - 1] = :home(name)
   @pearls(number)
 }
@@ -1037,7 +965,7 @@ pub fn Village.turn_tide_if_due(edit self) -> Report? {
   // The next tide has six chores to do, and no pearl, wearer or offer is carried over to it.
   claim if result is not none {
     @water == 0
-      and @offers.is_empty()
+      and @offers.list.is_empty()
       and @board.voices == 0
       and @board.chores.count(chore => not chore.is_done) == 6
       and every number: BodyNumber { @place(number) is :beach and @pearls(number) == 0 }
@@ -1060,7 +988,7 @@ pub fn Village.turn_tide_if_due(edit self) -> Report? {
   @best_haul = max(@best_haul, report.haul())
   if report.next_great_chores() is some(count) { @great_chores = count }
   @water = 0
-  @offers.clear()
+  @offers.drop_all()
   @places = all_on_the_beach
   @pouches = [0; 6]
   @board = Board.post(edit @rng)
