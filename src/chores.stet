@@ -114,7 +114,7 @@ pub spec fn Board.would_pay(self, request: Sentence, voices: Int) -> Bool {
 
 // Ticks off the chore that's exactly this request, if there's one left to do and enough voices have
 // asked for it, and returns it.
-pub fn Board.complete(edit self, request: Sentence, voices: Int = 1) -> Chore? {
+pub fn Board.complete(edit self, request: Sentence, voices: Int) -> Chore? {
   claim (result is not none) == (old self).would_pay(request, voices)
   claim match result {
     some(chore) => chore.request == request and @unpaid() == (old self).unpaid() - chore.pearls()

@@ -22,9 +22,9 @@ test "a chore is done once, and only by its exact request" {
   var longer = copy request
   longer.words[Int(Role.time)] = request.word(:deed)
 
-  expect board.complete(longer) is none
-  expect board.complete(request) == Chore { request, is_done: true }
-  expect board.complete(request) is none
+  expect board.complete(longer, 1) is none
+  expect board.complete(request, 1) == Chore { request, is_done: true }
+  expect board.complete(request, 1) is none
   expect board.unpaid() == 17
 }
 

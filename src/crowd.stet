@@ -86,8 +86,23 @@ pub fn Crowd.exchange(edit self, one: Creature, other: Creature, sockets: [Socke
   @bodies[other.index()] = mixed(second, first, sockets)
 }
 
-// Which of the visitors' bodies, if any, swaps each socket when several speak together.
+// Which of the visitors' bodies, if any, swaps each socket with a local.
 pub data Cast { givers: [BodyNumber?; 6] }
+
+// One body that speaks by itself.
+pub fn Cast.solo(number: BodyNumber, sockets: [Socket]) -> Cast {
+  claim result.voices() <= 1
+  claim every socket: Socket {
+    result.giver(socket) == if sockets.has(socket) { number } else { none }
+  }
+
+  var cast = Cast { givers: [none; 6] }
+  for socket in Socket.all {
+    if sockets.has(socket) { cast.givers[Int(socket)] = number }
+  }
+
+  cast
+}
 
 pub fn Cast.giver(self, socket: Socket) -> BodyNumber? { @givers[Int(socket)] }
 

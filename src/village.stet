@@ -106,14 +106,20 @@ pub type Village {
   claim every method except [wear, depart, swim_home, turn_tide_if_due] { @places == old @places }
 
   // **Only a request earns pearls,** from one speaker or a chorus. The tide clears them.
-  claim every method except [ask, accept, join_in, speak_together, turn_tide_if_due] {
+  claim every method except [ask, accept, join_in, speak_together, pay_for, turn_tide_if_due] {
     @pouches == old @pouches
   }
 
   // **Only a request gets a chore done.** Taking a body may add some, and the tide posts new ones.
-  claim every method except [wear, ask, accept, join_in, speak_together, turn_tide_if_due] {
-    @board == old @board
-  }
+  claim every method except [
+    wear,
+    ask,
+    accept,
+    join_in,
+    speak_together,
+    pay_for,
+    turn_tide_if_due,
+  ] { @board == old @board }
 
   // **A great chore takes everyone who is ashore,** and that number only falls with the tide.
   claim @board.voices >= @places.count(place => place is :worn(_))
@@ -369,8 +375,17 @@ pub fn Village.ask(edit self, name: Name, listener: Local, sockets: [Socket]) ->
 
   number = @worn_by(name) else fail Refusal.no_body
   var talk = @converse(:visitor(number), listener, sockets)
-  if talk.response is :obeys { talk.chore = @board.complete(talk.meaning) }
-  if talk.chore is some(chore) { @pouches[number - 1] += chore.pearls() }
+  talk.chore = @pay_for(talk, Cast.solo(number, sockets))
+
+  // Nobody else gave a word, so the whole price is the speaker's.
+  prove every other: BodyNumber {
+    other == number or @pearls(other) == (old self).pearls(other)
+  }
+
+  prove @pearls(number) == (old self).pearls(number) + (talk.chore?.pearls() else 0) by {
+    cases number
+  }
+
   talk
 }
 
@@ -835,27 +850,39 @@ fn Village.speak_together(edit self, cast: Cast, listener: Local) -> Conversatio
   (given, returned) = @crowd.exchange_jointly(cast, listener)
   @water += chorus_exchanges
   var talk = @hear(listener, given, returned)
-  if talk.response is :obeys { talk.chore = @board.complete(talk.meaning, cast.voices()) }
-  if talk.chore is some(chore) {
-    spec before = @pouches
-    for at, number in body_numbers {
-      invariant every other: BodyNumber {
-        @pouches[other - 1]
-          == before[other - 1] + if other <= at { chore.share(cast.words(other)) } else { 0 }
-      }
+  talk.chore = @pay_for(talk, cast)
+  talk
+}
 
-      @pouches[number - 1] += chore.share(cast.words(number))
-    }
-
-    // Each word is one limb, from one giver, so the shares add up to the price.
-    prove talk.meaning.size() == Socket.all.count(socket => cast.giver(socket) is not none) by {
-      language.each_limb_is_one_word(@language, given)
-    }
-
-    prove @pouches.sum() == before.sum() + chore.share(talk.meaning.size())
+// Returns the chore that the cast's request gets done, if any, and pays each of them their share.
+fn Village.pay_for(edit self, talk: Conversation, cast: Cast) -> Chore? {
+  proved require talk.meaning == @language.meaning(talk.given)
+  proved require every socket: Socket {
+    (talk.given.at(socket) is none) == (cast.giver(socket) is none)
   }
 
-  talk
+  claim @was_paid_for(old self, cast, Conversation { ..talk, chore: result })
+  claim @pouches.sum() + @board.unpaid() == (old @pouches).sum() + (old @board).unpaid()
+
+  if talk.response is not :obeys { return none }
+  chore = try @board.complete(talk.meaning, cast.voices())
+  spec before = @pouches
+  for at, number in body_numbers {
+    invariant every other: BodyNumber {
+      @pouches[other - 1]
+        == before[other - 1] + if other <= at { chore.share(cast.words(other)) } else { 0 }
+    }
+
+    @pouches[number - 1] += chore.share(cast.words(number))
+  }
+
+  // Each word is one limb, from one giver, so the shares add up to the price.
+  prove talk.meaning.size() == Socket.all.count(socket => cast.giver(socket) is not none) by {
+    language.each_limb_is_one_word(@language, talk.given)
+  }
+
+  prove @pouches.sum() == before.sum() + chore.share(talk.meaning.size())
+  chore
 }
 
 // ## Going home
