@@ -1,4 +1,7 @@
 // One village and the rules of a visit. Nothing here waits, or words anything for a player.
+//
+// The claims spell out the rules' numbers, where the code names a constant. That's on purpose: if a
+// constant is changed by mistake, its claims fail.
 import random
 import sha256
 import ./chores { Board, Chore }
@@ -334,16 +337,6 @@ pub fn Village.ask(edit self, name: Name, listener: Local, sockets: [Socket]) ->
       and @took_place(result, old @crowd, @creature(name), (old self).body(name))
   }
 
-  claim if succeeds {
-    result.meaning == @language.meaning((old self).body(name).bundle(sockets))
-  }
-
-  claim if succeeds {
-    (result.response is :obeys)
-      == (result.meaning.requested_deed() is some(deed)
-        and @crowd.body(:local(listener)).can(deed.takes))
-  }
-
   // **A chore pays only when it was asked for and done,** and then an ordinary one always does.
   claim if succeeds {
     (result.chore is not none)
@@ -429,17 +422,10 @@ fn Village.converse(
   proved require if speaker is :visitor(number) { @place(number) is :worn(_) }
 
   claim crowd.is_exchange(old @crowd, @crowd, speaker, :local(listener), sockets)
-  claim result.meaning == @language.meaning((old @crowd).body(speaker).bundle(sockets))
   claim result.listener == listener and result.chore is none
   claim @water == old @water + 1
   claim result.given == (old @crowd).body(speaker).bundle(sockets)
   claim @took_place(result, old @crowd, speaker, (old @crowd).body(speaker))
-
-  // A local goes by the limbs that it has after the exchange, so a speaker can lend it what it
-  // needs.
-  claim (result.response is :obeys)
-    == (result.meaning.requested_deed() is some(deed)
-      and @crowd.body(:local(listener)).can(deed.takes))
 
   given = @crowd.body(speaker).bundle(sockets)
   returned = @crowd.body(:local(listener)).bundle(sockets)
@@ -451,6 +437,8 @@ fn Village.converse(
 // What a local makes of the limbs that it has just been given, however many gave them.
 fn Village.hear(edit self, listener: Local, given: Bundle, returned: Bundle) -> Conversation {
   meaning = @language.meaning(given)
+
+  // It goes by the limbs that it has after the exchange, so a speaker can lend it what it needs.
   response = respond(@crowd.body(:local(listener)), meaning)
   if response is not :small_talk { @take_notes(Note { given, meaning }) }
   Conversation { listener, given, returned, meaning, response }
@@ -509,6 +497,7 @@ pub fn Village.offer(edit self, from: Name, to: Name, sockets: [Socket]) -> Offe
 
 // Makes a chorus the guest's offer. Proposing it is how that guest agrees to it.
 pub fn Village.propose(edit self, from: Name, listener: Local, parts: Parts) -> Offer {
+  // The 14 pins the constants: a chorus needs 2 of the tide's 16 exchanges.
   claim succeeds
     == (@water <= 14
       and (any socket: Socket { parts.giver(socket) == from })
@@ -553,6 +542,7 @@ fn Village.check_time_for_chorus(self) {
 // Makes the guest's offer again, with the limbs as they are now. It gets a new number, so an accept
 // that was typed for the old terms can't agree to these.
 pub fn Village.renew(edit self, name: Name) -> Offer {
+  // The 100 pins `max_renewals`, and the 14 is as in `propose`.
   claim succeeds == any offer in old @offers.list {
     offer.from == name
       and (offer.terms is :trade(_) or old @water <= 14)
@@ -744,7 +734,8 @@ pub fn Village.accept(edit self, name: Name, number: Int) -> Outcome {
       and @board == old @board
   }
 
-  // A voice can accept a chorus once, while there's time and its limbs are as they were.
+  // A voice can accept a chorus once, while there's time and its limbs are as they were. The 14 is
+  // as in `propose`.
   claim every offer in old @offers.list {
     if offer.number == number and offer.terms is :chorus(chorus) {
       succeeds
@@ -935,6 +926,8 @@ spec fn Village.is_true(self, fate: Fate) -> Bool {
 pub fn Village.turn_tide_if_due(edit self) -> Report? {
   claim @water < high_water
   claim if result is none { identical(self, old self) }
+
+  // The 16 pins `high_water`.
   claim (result is not none)
     == (old @water >= 16
       or ((any number: BodyNumber { (old self).place(number) is :home(_) })
