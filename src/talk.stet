@@ -22,44 +22,58 @@ pub const options: listener.Options = listener.Options {
 }
 
 // However a connection ends, its Member is dropped, and that takes the guest out of the village.
-unique type Member { seat: Seat } cleanup leave(seat)
+unique type Member { seat: Seat } cleanup leave_village(seat)
 
-fn leave(seat: Seat) {
+fn join_village(seat: Seat) -> Member fails Refusal {
+  if not config.has_memory_for_growth() { fail Refusal.server_full }
+  shared_state.change(Shared, (state, tx) => state.join(edit tx, seat))
+  Member { seat }
+}
+
+fn leave_village(seat: Seat) {
   shared_state.change(Shared, (state, tx) => state.leave(edit tx, seat))
 }
 
 pub fn handle_connection(edit connection: listener.Connection) {
   connection.send(framed(help.welcome))
-  loop {
+  var member: Member? = none
+  while member is none {
     connection.mark_idle()
-    line = connection.read_line(max_line_size)
-    request = command.parse(line) catch refusal {
-      connection.send(framed(refusal.explain()))
-      continue
-    }
-
-    match request {
-      :blank => {}
-      :rules => connection.send(framed(help.rules()))
-      :help => connection.send(framed(help.commands()))
-      :quit => return connection.send(framed("Goodbye."))
-      :play(_) => connection.send(framed(Refusal.not_joined.explain()))
-      :join(village, name) => {
-        member = join(Seat { village, name }) catch refusal {
-          connection.send(framed(refusal.explain()))
-          continue
-        }
-
-        return visit(edit connection, member)
-      }
-    }
+    answer = obey(edit member, connection.read_line(max_line_size))
+    if answer.text is some(text) { connection.send(framed(text)) }
+    if answer.has_quit { return }
   }
+
+  visit(edit connection, member)
 }
 
-fn join(seat: Seat) -> Member fails Refusal {
-  if not config.has_memory_for_growth() { fail Refusal.server_full }
-  shared_state.change(Shared, (state, tx) => state.join(edit tx, seat))
-  Member { seat }
+// ## One line
+
+// There's no text for a blank line, or for one that the village has answered through the outbox.
+data Answer { text: Text? = none, has_quit: Bool = false }
+
+// Carries out a player's line. They're a member once they have joined a village.
+fn obey(edit member: Member?, line: [u8]) -> Answer {
+  carry_out(edit member, command.parse(line)) catch refusal { Answer { text: refusal.explain() } }
+}
+
+fn carry_out(edit member: Member?, request: command.Request) -> Answer fails Refusal {
+  match request {
+    :blank => Answer {}
+    :rules => Answer { text: help.rules() }
+    :help => Answer { text: help.commands() }
+    :quit => Answer { text: "Goodbye.", has_quit: true }
+    :join(village, name) => {
+      if member is not none { fail Refusal.already_joined }
+      member = join_village(Seat { village, name })
+      Answer {}
+    }
+    :play(order) => {
+      guest = member else fail Refusal.not_joined
+      shared_state.change(Shared, (state, tx) => state.run(edit tx, guest.seat, order))
+      Answer {}
+    }
+  }
 }
 
 // A guest's connection. They leave the village as soon as their lines end, and it stays open until
@@ -72,12 +86,12 @@ type Session {
 }
 
 // From here on, every reply goes through the outbox, to keep it in order with the village's news.
-fn visit(edit connection: listener.Connection, take member: Member) {
+fn visit(edit connection: listener.Connection, take member: Member?) {
   connection.idle_timeout = guest_idle_timeout
   connection.write_timeout = guest_idle_timeout
   connection.flush()
 
-  seat = copy member.seat
+  seat = copy (member else return).seat
   var session = Session { seat, member }
   while session.member is not none {
     session.unsent.add(take_outbox(seat))
@@ -140,33 +154,15 @@ fn Session.obey_next_line(
     return @leave()
   }) else return
 
-  has_quit = obey(@seat, line) catch refusal {
-    reply(@seat, refusal.explain())
-    false
-  }
-
-  if has_quit { @leave() }
+  answer = obey(edit @member, line)
+  if answer.text is some(text) { reply(@seat, text) }
+  if answer.has_quit { @leave() }
 }
 
 // The outbox goes with the seat, which another guest may take at once.
 fn Session.leave(edit self) {
   @unsent.add(take_outbox(@seat))
   @member = none
-}
-
-// Returns true if the guest has quit.
-fn obey(seat: Seat, line: [u8]) -> Bool fails Refusal {
-  request = command.parse(line)
-  match request {
-    :blank => {}
-    :rules => reply(seat, help.rules())
-    :help => reply(seat, help.commands())
-    :quit => reply(seat, "Goodbye.")
-    :join(_, _) => fail Refusal.already_joined
-    :play(order) => shared_state.change(Shared, (state, tx) => state.run(edit tx, seat, order))
-  }
-
-  request is :quit
 }
 
 fn reply(seat: Seat, text: Str) {
