@@ -10,14 +10,21 @@ import ./refusal { Refusal }
 import ./world { Seat, Shared, framed }
 
 const max_line_size = 512
-const batch_size = 16 << 10
+const batch_size = 16 << 10  // Answers are written once this much is ready, or no line is waiting.
 const guest_idle_timeout = 1h  // A guest may do nothing but listen while the others plan.
+
+// What the listener allows by default for any connection, with its task and its buffers.
+const base_memory = 20_480
+
+// A guest who isn't reading can hold two full outboxes: one that's being written, along with the
+// batch that it was added to, and another that fills up meanwhile.
+const backlog_memory = batch_size + 2 * world.max_outbox_size
 
 pub const options: listener.Options = listener.Options {
   idle_timeout: 5m,
   shutdown_timeout: 4s,
   files_per_connection: 0,
-  memory_per_connection: 20_480 + batch_size + 2 * world.max_outbox_size,
+  memory_per_connection: base_memory + backlog_memory,
   limits: tasks.Limits { cpu: :per_slice(10s), memory: 4 << 20 },
 }
 
@@ -37,14 +44,25 @@ fn leave_village(seat: Seat) {
 pub fn handle_connection(edit connection: listener.Connection) {
   connection.send(framed(help.welcome))
   var member: Member? = none
-  while member is none {
+  loop {
     connection.mark_idle()
     answer = obey(edit member, connection.read_line(max_line_size))
     if answer.text is some(text) { connection.send(framed(text)) }
     if answer.has_quit { return }
+    if member.take() is some(joined) { return visit(edit connection, joined) }
+  }
+}
+
+pub fn send_goodbye(socket: net.Conn, reason: listener.EndReason) {
+  text = match reason {
+    :full => Refusal.server_full.explain()
+    :idle => "You've been still for too long. Goodbye."
+    :too_long => "That line is over {max_line_size} bytes. Goodbye."
+    :draining => "The server is stopping. Goodbye."
+    :stopped(_) | :closed | :aborted => return
   }
 
-  visit(edit connection, member)
+  _ = Net.write(socket, framed(text))
 }
 
 // ## One line
@@ -76,38 +94,68 @@ fn carry_out(edit member: Member?, request: command.Request) -> Answer fails Ref
   }
 }
 
+// ## A visit
+
 // A guest's connection. They leave the village as soon as their lines end, and it stays open until
 // they've been sent the rest.
 type Session {
-  seat: Seat,
-  member: Member?,
+  member: Member?,                      // none once they have left
   unsent: Text = "",                    // what has been taken from the outbox
   failure: listener.EndReason? = none,  // why their lines ended, unless they quit
 }
 
-// From here on, every reply goes through the outbox, to keep it in order with the village's news.
-fn visit(edit connection: listener.Connection, take member: Member?) {
+// From here on, every answer goes through the outbox, to keep it in order with the village's news.
+fn visit(edit connection: listener.Connection, take member: Member) {
   connection.idle_timeout = guest_idle_timeout
   connection.write_timeout = guest_idle_timeout
   connection.flush()
 
-  seat = copy (member else return).seat
-  var session = Session { seat, member }
-  while session.member is not none {
-    session.unsent.add(take_outbox(seat))
+  var session = Session { member }
+  while session.member is some(guest) {
+    session.unsent.add(take_outbox(guest.seat))
 
     // Lines that arrived together are answered together.
     if session.unsent.size >= batch_size or not connection.buffered().has('\n') {
-      session.send(edit connection)
+      batch = replace(edit session.unsent, "")
+      rest = write_without_waiting(connection.socket, batch)
+      if not rest.is_empty() { session.obey_while_writing(edit connection, rest) }
       if session.member is none { break }
     }
 
     connection.mark_idle()
-    session.obey_next_line(edit connection, () => has_output(seat))
+    session.obey_next_line(edit connection, has_output)
   }
 
-  session.send(edit connection)
+  write_patiently(connection.socket, write_without_waiting(connection.socket, session.unsent))
   if session.failure is some(reason) { fail reason }
+}
+
+// Waits for a line and carries it out, unless `stop_waiting` is true first.
+fn Session.obey_next_line(
+  edit self,
+  edit connection: listener.Connection,
+  stop_waiting: concurrent nonblocking fn(Seat) -> Bool,
+) {
+  guest = @member else return
+  line = (connection.read_line_or(
+    max_line_size,
+    guest.seat.doorbell(),
+    () => stop_waiting(guest.seat),
+  ) catch reason {
+    @failure = reason
+    return @end_visit()
+  }) else return
+
+  answer = obey(edit @member, line)
+  if answer.text is some(text) and @member is some(asker) { reply(asker.seat, text) }
+  if answer.has_quit { @end_visit() }
+}
+
+// The outbox goes with the seat, which another guest may take at once, so this empties it first.
+fn Session.end_visit(edit self) {
+  member = @member.take() else return
+  @unsent.add(take_outbox(member.seat))
+  _ = take member  // This runs its cleanup, `leave_village`.
 }
 
 // Whether a write that had to wait has finished.
@@ -119,51 +167,42 @@ fn Progress.finish(edit self) { @is_done = true }
 
 fn Progress.is_finished(self) -> Bool { @is_done }
 
-// Unlike `connection.send`, this goes on obeying the guest while it waits for them to read.
-// Otherwise another guest could hold up a `withdraw` by flooding them with news.
-fn Session.send(edit self, edit connection: listener.Connection) {
-  if @unsent.is_empty() { return }
-  (socket, doorbell, text) = (connection.socket, @seat.doorbell(), replace(edit @unsent, ""))
-  :sent(size) = Net.write_some(socket, text) else fail listener.EndReason.aborted
-  if size == text.size { return }
-
+// Goes on obeying the guest until they have read these bytes. If it only wrote, another guest could
+// hold up a `withdraw` by flooding them with news.
+fn Session.obey_while_writing(edit self, edit connection: listener.Connection, bytes: [u8]) {
+  (socket, doorbell) = (connection.socket, @member?.seat.doorbell())
   with SlowWrite = Progress {} {
     _ = tasks.all(
-      () => while @member is not none and not SlowWrite.is_finished() and not is_backed_up(@seat) {
-        @obey_next_line(edit connection, () => SlowWrite.is_finished())
+      () => while @can_take_a_line() and not SlowWrite.is_finished() {
+        @obey_next_line(edit connection, _ => SlowWrite.is_finished())
       },
       () => {
-        // With any less time, a flood of news would cut the guest's visit short.
-        (outcome, _) = net.write_counted(socket, text.bytes[size..], guest_idle_timeout)
-        if outcome is not :sent { fail listener.EndReason.aborted }
+        write_patiently(socket, bytes)
         SlowWrite.finish()
-        doorbell.wake_all()
+        if doorbell is some(bell) { bell.wake_all() }
       },
     )
   }
 }
 
-// Waits for a line and carries it out, unless `stop_waiting` is true first.
-fn Session.obey_next_line(
-  edit self,
-  edit connection: listener.Connection,
-  stop_waiting: concurrent nonblocking fn() -> Bool,
-) {
-  line = (connection.read_line_or(max_line_size, @seat.doorbell(), stop_waiting) catch reason {
-    @failure = reason
-    return @leave()
-  }) else return
+// Only a guest's own unread answers hold up their lines.
+fn Session.can_take_a_line(self) -> Bool { @member is some(guest) and not is_backed_up(guest.seat) }
 
-  answer = obey(edit @member, line)
-  if answer.text is some(text) { reply(@seat, text) }
-  if answer.has_quit { @leave() }
+// Returns the part that the network had no room for.
+fn write_without_waiting(socket: net.ConnId, bytes: [u8]) -> [u8] {
+  if bytes.is_empty() { return bytes }
+  :sent(size) = Net.write_some(socket, bytes) else fail listener.EndReason.aborted
+  bytes[size..]
 }
 
-// The outbox goes with the seat, which another guest may take at once.
-fn Session.leave(edit self) {
-  @unsent.add(take_outbox(@seat))
-  @member = none
+// This waits as long as a guest may be silent, or a flood of news could cut their visit short.
+fn write_patiently(socket: net.ConnId, bytes: [u8]) {
+  if bytes.is_empty() { return }
+  (outcome, _) = net.write_counted(socket, bytes, guest_idle_timeout)
+  if outcome is not :sent { fail listener.EndReason.aborted }
 }
+
+// ## The outbox
 
 fn reply(seat: Seat, text: Str) {
   shared_state.change(Shared, (state, _) => state.reply(seat, text))
@@ -175,16 +214,4 @@ fn is_backed_up(seat: Seat) -> Bool { shared_state.read(Shared, state => state.i
 
 fn take_outbox(seat: Seat) -> Text {
   shared_state.change(Shared, (state, _) => state.take_outbox(seat))
-}
-
-pub fn send_goodbye(socket: net.Conn, reason: listener.EndReason) {
-  text = match reason {
-    :full => Refusal.server_full.explain()
-    :idle => "You've been still for too long. Goodbye."
-    :too_long => "That line is over {max_line_size} bytes. Goodbye."
-    :draining => "The server is stopping. Goodbye."
-    :stopped(_) | :closed | :aborted => return
-  }
-
-  _ = Net.write(socket, framed(text))
 }
