@@ -33,6 +33,9 @@ pub data Chorus {
   agreed: List<Name>,
 }
 
+// An offer that has just been made, and its maker's earlier one, which that has ended.
+pub data NewOffer { made: Offer, replaced: Offer? }
+
 // ## One offer
 
 pub fn Offer.has_had(self, number: Int) -> Bool {
@@ -117,6 +120,14 @@ pub spec fn OpenOffers.has_gained(self, before: OpenOffers, made: Offer) -> Bool
     and every offer in @list { before.list.has(offer) or offer == made }
 }
 
+// Whether the new offer has no earlier number, and names the one that it has replaced, if any.
+pub spec fn OpenOffers.has_made(self, before: OpenOffers, new: NewOffer) -> Bool {
+  @has_gained(before, new.made) and new.made.earlier_numbers.is_empty() and match new.replaced {
+    some(replaced) => before.list.has(replaced) and replaced.from == new.made.from
+    none => every offer in before.list { offer.from != new.made.from }
+  }
+}
+
 pub fn OpenOffers.new() -> OpenOffers { OpenOffers {} }
 
 // Those that this guest made, or that were put to them.
@@ -133,8 +144,10 @@ pub fn OpenOffers.to_accept(self, name: Name, number: Int) -> read Offer {
     else fail Refusal.no_such_offer
 }
 
-// This replaces the guest's earlier offer, and has none of its numbers.
-pub fn OpenOffers.make(edit self, from: Name, take terms: Terms) -> Offer { @add(from, terms, []) }
+pub fn OpenOffers.make(edit self, from: Name, take terms: Terms) -> NewOffer {
+  replaced = @remove_own(from)
+  NewOffer { made: @add(from, terms, []), replaced }
+}
 
 // Gives the guest's offer these terms. It remembers the numbers that it has had.
 pub fn OpenOffers.renew(edit self, from: Name, take terms: Terms) -> Offer {
@@ -176,8 +189,12 @@ fn OpenOffers.index_of(self, number: Int) -> Int {
   @list.find_where(offer => offer.number == number) else panic("that offer is open")
 }
 
+fn OpenOffers.remove_own(edit self, name: Name) -> Offer? {
+  @list.remove(try @list.find_where(offer => offer.from == name))
+}
+
 pub fn OpenOffers.withdraw(edit self, name: Name) -> Offer {
-  if @list.find_where(offer => offer.from == name) is some(index) { return @list.remove(index) }
+  if @remove_own(name) is some(own) { return own }
   numbers = @involving(name).map(offer => offer.number)
   fail if numbers.is_empty() { Refusal.no_such_offer } else { Refusal.not_the_maker(numbers) }
 }

@@ -4,7 +4,7 @@ import ./command { Command }
 import ./english
 import ./limbs { Body, Socket }
 import ./names { Name }
-import ./offers { Chorus, Offer, Trade }
+import ./offers { Chorus, NewOffer, Offer, Trade }
 import ./refusal { Refusal }
 import ./tide { high_water }
 import ./views
@@ -84,13 +84,12 @@ fn carry_out(edit village: Village, name: Name, command: Command) -> List<Messag
       request_news(village, name, before, talk)
     }
     :offer(to, sockets) => {
-      replaced = replacement_news(village, name)
-      replaced + offer(edit village, name, to, sockets)
+      new = village.offer(name, to, sockets)
+      proposal_news(village, new)
     }
     :chorus(listener, parts) => {
-      replaced = replacement_news(village, name)
-      made = village.propose(name, listener, parts)
-      replaced + proposal_news(village, made)
+      new = village.propose(name, listener, parts)
+      proposal_news(village, new)
     }
     :accept(number) => match village.accept(name, number) {
       :traded(from, trade) => trade_news(village, from, trade)
@@ -106,7 +105,7 @@ fn carry_out(edit village: Village, name: Name, command: Command) -> List<Messag
     :withdraw => withdrawal_news(village.withdraw(name))
     :renew => {
       renewed = village.renew(name)
-      proposal_news(village, renewed, "{name} renews an offer, under a new number.\n")
+      terms_news(renewed, party => views.renewal(village, renewed, party))
     }
     :offers => reply(name, views.offer_list(village, name))
     :watch => {
@@ -257,27 +256,24 @@ fn witnessed(village: Village, witness: Name, speaker: Str, talk: Conversation) 
   "{seen}\n{views.reaction(talk)}"
 }
 
-fn offer(edit village: Village, name: Name, to: Name, sockets: [Socket]) -> List<Message> {
-  made = village.offer(name, to, sockets)
-  own = "You make offer {made.number} to {to}:\n{views.terms(village, made, name)}"
-  other = "{name} makes you an offer:\n{views.terms(village, made, to)}"
-  reply(name, own) + reply(to, "{other}\nTo agree: accept {made.number}")
+// The parties to an offer that's replaced hear of that first.
+fn proposal_news(village: Village, new: NewOffer) -> List<Message> {
+  terms = terms_news(new.made, party => views.proposal(village, new.made, party))
+  if new.replaced is some(replaced) { withdrawal_news(replaced) + terms } else { terms }
 }
 
-fn proposal_news(village: Village, made: Offer, preface: Str = "") -> List<Message> {
-  made.parties().map(name => {
-    prompt = if made.awaited().has(name) { "\nTo agree: accept {made.number}" } else { "" }
-    Message { to: name, text: "{preface}{views.open_offer(village, made, name)}{prompt}" }
+// Shows each party the offer from their own side, and asks those who have yet to accept.
+fn terms_news(offer: Offer, shown_to: fn(Name) -> Text) -> List<Message> {
+  awaited = offer.awaited()
+  offer.parties().map(party => {
+    var text = shown_to(party)
+    if awaited.has(party) { text.add("\nTo agree: accept {offer.number}") }
+    Message { to: party, text }
   })
 }
 
 fn withdrawal_news(withdrawn: Offer) -> List<Message> {
   tell_parties(withdrawn, "Offer {withdrawn.number} is withdrawn.")
-}
-
-// What's said first if this guest goes on to make a new offer.
-fn replacement_news(village: Village, name: Name) -> List<Message> {
-  withdrawal_news(village.offers_of(name).first_where(open => open.from == name) else return [])
 }
 
 fn trade_news(village: Village, from: Name, deal: Trade) -> List<Message> {

@@ -101,7 +101,7 @@ pub fn handover(giver: Str, given: Bundle, returned: Bundle) -> Text {
 }
 
 // The parties feel each other's limbs, so only a local's take a stalk.
-pub fn terms(village: Village, offer: Offer, viewer: Name) -> Text {
+fn terms(village: Village, offer: Offer, viewer: Name) -> Text {
   match offer.terms {
     :trade(trade) => {
       (given, returned) =
@@ -140,7 +140,22 @@ fn prospects(chorus: Chorus, name: Name) -> Text {
   text
 }
 
-pub fn open_offer(village: Village, offer: Offer, viewer: Name) -> Text {
+// An offer that has just been made.
+pub fn proposal(village: Village, offer: Offer, viewer: Name) -> Text {
+  :trade(trade) = offer.terms else return open_offer(village, offer, viewer)
+  shown = terms(village, offer, viewer)
+  if viewer == offer.from {
+    return "You make offer {offer.number} to {trade.to}:\n{shown}"
+  }
+
+  "{offer.from} makes you an offer:\n{shown}"
+}
+
+pub fn renewal(village: Village, offer: Offer, viewer: Name) -> Text {
+  "{offer.from} renews an offer, under a new number.\n{open_offer(village, offer, viewer)}"
+}
+
+fn open_offer(village: Village, offer: Offer, viewer: Name) -> Text {
   heading = match offer.terms {
     :trade(trade) => "Offer {offer.number}, from {offer.from} to {trade.to}"
     :chorus(chorus) =>

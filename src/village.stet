@@ -11,7 +11,7 @@ import ./gossip { Gossip }
 import ./language { Language, Sentence }
 import ./limbs { Ability, Body, Bundle, Kind, Socket }
 import ./names { Name }
-import ./offers { Chorus, Offer, OpenOffers, Parts, Terms, Trade, Voice }
+import ./offers { Chorus, NewOffer, Offer, OpenOffers, Parts, Terms, Trade, Voice }
 import ./refusal { Refusal }
 import ./tide { Fate, GreatCount, Report, chorus_exchanges, high_water }
 

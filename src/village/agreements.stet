@@ -21,13 +21,13 @@ spec fn are_parties_worn(places: [Place; 6], from: Name, terms: Terms) -> Bool {
   }
 }
 
-pub fn Village.offer(edit self, from: Name, to: Name, sockets: [Socket]) -> Offer {
+pub fn Village.offer(edit self, from: Name, to: Name, sockets: [Socket]) -> NewOffer {
   claim succeeds == (from != to and @worn_by(from) is not none and @worn_by(to) is not none)
-  claim if fails { identical(self, old self) } else { @offers.has_gained(old @offers, result) }
+  claim if fails { identical(self, old self) } else { @offers.has_made(old @offers, result) }
   claim if succeeds {
-    result.from == from
-      and result.terms == :trade(Trade { to, sockets, from_body: @body(from), to_body: @body(to) })
-      and result.earlier_numbers.is_empty()
+    result.made.from == from
+      and result.made.terms
+        == :trade(Trade { to, sockets, from_body: @body(from), to_body: @body(to) })
   }
 
   from_body = @body(from)
@@ -36,7 +36,7 @@ pub fn Village.offer(edit self, from: Name, to: Name, sockets: [Socket]) -> Offe
 }
 
 // Makes a chorus the guest's offer. Proposing it is how that guest agrees to it.
-pub fn Village.propose(edit self, from: Name, listener: Local, parts: Parts) -> Offer {
+pub fn Village.propose(edit self, from: Name, listener: Local, parts: Parts) -> NewOffer {
   // The 14 pins the constants: a chorus needs 2 of the tide's 16 exchanges.
   claim succeeds
     == (@water <= 14
@@ -46,13 +46,12 @@ pub fn Village.propose(edit self, from: Name, listener: Local, parts: Parts) -> 
         if parts.giver(socket) is some(name) { @worn_by(name) is not none }
       })
 
-  claim if fails { identical(self, old self) } else { @offers.has_gained(old @offers, result) }
+  claim if fails { identical(self, old self) } else { @offers.has_made(old @offers, result) }
 
   // **Nobody but its proposer has agreed to a new chorus.**
   claim if succeeds {
-    result.from == from
-      and result.earlier_numbers.is_empty()
-      and result.terms is :chorus(chorus)
+    result.made.from == from
+      and result.made.terms is :chorus(chorus)
       and chorus.agreed == [from]
       and chorus.listener == listener
       and @is_as_proposed(chorus)
