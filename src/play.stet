@@ -1,16 +1,13 @@
 // Carries out a guest's command in a village, and decides who is told what.
-import ./chores { Board, Chore }
+import ./chores { Board }
 import ./command { Command }
-import ./english
-import ./limbs { Body, Socket }
 import ./names { Name }
-import ./offers { Chorus, NewOffer, Offer, Trade }
+import ./narration { Account, unseen }
+import ./offers { NewOffer, Offer }
 import ./refusal { Refusal }
 import ./tide { high_water }
 import ./views
-import ./village { Conversation, Village }
-
-const unseen = "You hear limbs pop out of their sockets, but can't see whose."
+import ./village { Village }
 
 pub data Message { to: Name, text: Text }
 
@@ -81,7 +78,7 @@ fn carry_out(edit village: Village, name: Name, command: Command) -> List<Messag
     :ask(listener, sockets) => {
       before = village.body(name)
       talk = village.ask(name, listener, sockets)
-      request_news(village, name, before, talk)
+      exchange_news(village, narration.of_request(village, name, before, talk))
     }
     :offer(to, sockets) => {
       new = village.offer(name, to, sockets)
@@ -92,10 +89,10 @@ fn carry_out(edit village: Village, name: Name, command: Command) -> List<Messag
       proposal_news(village, new)
     }
     :accept(number) => match village.accept(name, number) {
-      :traded(from, trade) => trade_news(village, from, trade)
+      :traded(from, trade) => exchange_news(village, narration.of_trade(village, from, trade))
       :pending(offer) =>
         tell_parties(offer, "{name} accepts offer {number}. {views.awaited(offer)}")
-      :spoken(chorus, talk) => chorus_news(village, chorus, talk)
+      :spoken(chorus, talk) => exchange_news(village, narration.of_chorus(village, chorus, talk))
     }
     :decline(number) => {
       declined = village.decline(name, number)
@@ -110,7 +107,7 @@ fn carry_out(edit village: Village, name: Name, command: Command) -> List<Messag
     :offers => reply(name, views.offer_list(village, name))
     :watch => {
       (speaker, talk) = village.watch(name)
-      gossip_news(village, speaker.name, talk)
+      exchange_news(village, narration.of_gossip(speaker, talk))
     }
     :home => {
       pearls = views.pearls(village.swim_home(name))
@@ -138,122 +135,27 @@ spec fn reaches_everyone(village: Village, messages: [Message]) -> Bool {
     and every i in 0..messages.size { messages[i].to == village.guests[i].name }
 }
 
-fn gossip_news(village: Village, speaker: Str, talk: Conversation) -> List<Message> {
+fn exchange_news(village: Village, account: Account) -> List<Message> {
   claim reaches_everyone(village, result)
 
-  // **It takes a stalk to see the locals talk.**
-  claim every message in result { village.can(message.to, :see) or message.text == unseen }
-
-  village.guests.map(guest => Message {
-    to: guest.name,
-    text: witnessed(village, guest.name, speaker, talk),
-  })
-}
-
-// `before` is the body that the speaker had.
-fn request_news(village: Village, name: Name, before: Body, talk: Conversation) -> List<Message> {
-  claim if succeeds { reaches_everyone(village, result) }
-
-  // **It takes a stalk to see another guest's request.** The gong is for everyone.
-  claim if succeeds {
-    every message in result {
-      message.to == name
-        or village.can(message.to, :see)
-        or message.text == "{unseen}{gong_for(village, name, talk)}"
-    }
+  // **It takes a stalk to see an exchange between others.** The gong is for everyone.
+  claim every message in result {
+    (any party in account.parties { party.name == message.to })
+      or village.can(message.to, :see)
+      or message.text == "{unseen}{account.gong}"
   }
 
-  felt = views.handover("You speak to {talk.listener.name}", talk.given, talk.returned)
-  own = "{felt}\n{aftermath(village, name, before, talk)}"
-  gong = gong_for(village, name, talk)
   village.guests.map(guest => {
-    text = if guest.name == name { copy own } else { witnessed(village, guest.name, name, talk) }
-    Message { to: guest.name, text: "{text}{gong}" }
-  })
-}
-
-// What a speaker sees the local do, and what has become of the body that they had `before`.
-fn aftermath(village: Village, name: Name, before: Body, talk: Conversation) -> Text {
-  seen = if village.can(name, :see) {
-    "{views.reaction(talk)}{shortfall(village.board, talk)}"
-  } else {
-    "You can't see what {talk.listener.name} makes of it."
-  }
-
-  "{seen}{views.consequences(before, village.body(name))}"
-}
-
-// Only a great chore can still be wanted after a local has obeyed it.
-fn shortfall(board: Board, talk: Conversation) -> Text {
-  if talk.response is not :obeys or not board.wants(talk.meaning) { return "" }
-  "\nNobody is paid: that great chore takes {board.voices} voices."
-}
-
-fn chorus_news(village: Village, chorus: Chorus, talk: Conversation) -> List<Message> {
-  claim if succeeds { reaches_everyone(village, result) }
-
-  // **It takes a stalk to see other guests' chorus.** The gong is for everyone.
-  claim if succeeds {
-    every message in result {
-      chorus.has(message.to)
-        or village.can(message.to, :see)
-        or message.text == "{unseen}{gong_for_chorus(village, chorus, talk)}"
+    text: Str = if account.parties.first_where(party => party.name == guest.name) is some(party) {
+      party.text
+    } else if village.can(guest.name, :see) {
+      account.seen
+    } else {
+      unseen
     }
-  }
 
-  gong = gong_for_chorus(village, chorus, talk)
-  village.guests.map(guest => Message {
-    to: guest.name,
-    text: "{chorus_account(village, guest.name, chorus, talk)}{gong}",
+    Message { to: guest.name, text: "{text}{account.gong}" }
   })
-}
-
-// A voice who can't see knows from the terms who gave what, but feels only their own new limbs.
-fn chorus_account(village: Village, name: Name, chorus: Chorus, talk: Conversation) -> Text {
-  can_see = village.can(name, :see)
-  if not can_see and not chorus.has(name) { return unseen }
-  returned = if can_see {
-    "returned  {views.listing(talk.returned)}"
-  } else {
-    "you got  {views.listing(chorus.returned_to(name))}"
-  }
-
-  ending = match chorus.voice(name) {
-    some(voice) => aftermath(village, name, voice.body, talk)
-    none => views.reaction(talk)
-  }
-
-  heading = "{english.series(chorus.names())} speak to {talk.listener.name}"
-  "{heading}:\n{views.parts(chorus, "gave")}\n  {returned}\n{ending}"
-}
-
-// Even those who can't see are told of a chore that's done.
-fn gong_for(village: Village, name: Name, talk: Conversation) -> Text {
-  claim if talk.chore is none { result.is_empty() }
-
-  chore = talk.chore else return ""
-  sound_gong(village, chore, "{name} earns {views.pearls(chore.pearls())}")
-}
-
-fn gong_for_chorus(village: Village, chorus: Chorus, talk: Conversation) -> Text {
-  claim if talk.chore is none { result.is_empty() }
-
-  chore = talk.chore else return ""
-  shares = chorus.names()
-    .map(name => "{name} earns {views.pearls(chore.share(chorus.sockets(name).size))}")
-  sound_gong(village, chore, english.series(shares))
-}
-
-fn sound_gong(village: Village, chore: Chore, earnings: Str) -> Text {
-  ending = if village.board.unpaid() == 0 { "\nThat was the last chore!" } else { "" }
-  "\nGONG! {earnings} for: {english.translation(chore.request)}.{ending}"
-}
-
-// What a bystander gets from a conversation.
-fn witnessed(village: Village, witness: Name, speaker: Str, talk: Conversation) -> Text {
-  if not village.can(witness, :see) { return unseen }
-  seen = views.handover("{speaker} speaks to {talk.listener.name}", talk.given, talk.returned)
-  "{seen}\n{views.reaction(talk)}"
 }
 
 // The parties to an offer that's replaced hear of that first.
@@ -274,36 +176,6 @@ fn terms_news(offer: Offer, shown_to: fn(Name) -> Text) -> List<Message> {
 
 fn withdrawal_news(withdrawn: Offer) -> List<Message> {
   tell_parties(withdrawn, "Offer {withdrawn.number} is withdrawn.")
-}
-
-fn trade_news(village: Village, from: Name, deal: Trade) -> List<Message> {
-  claim if succeeds { reaches_everyone(village, result) }
-
-  // **It takes a stalk to see two other guests trade.**
-  claim if succeeds {
-    every message in result {
-      message.to == from
-        or message.to == deal.to
-        or village.can(message.to, :see)
-        or message.text == unseen
-    }
-  }
-
-  (given, returned) = (deal.from_body.bundle(deal.sockets), deal.to_body.bundle(deal.sockets))
-  seen = views.handover("{from} speaks to {deal.to}", given, returned)
-  village.guests.map(guest => {
-    text = if guest.name == from {
-      "{seen}{views.consequences(deal.from_body, village.body(from))}"
-    } else if guest.name == deal.to {
-      "{seen}{views.consequences(deal.to_body, village.body(deal.to))}"
-    } else if village.can(guest.name, :see) {
-      copy seen
-    } else {
-      Text(unseen)
-    }
-
-    Message { to: guest.name, text }
-  })
 }
 
 fn reply(name: Name, text: Str) -> List<Message> { [Message { to: name, text }] }

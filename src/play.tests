@@ -1,6 +1,7 @@
 // Speaking to the locals, and what each guest sees of it and notes.
 import ./crowd { Local }
 import ./helpers { add_blind_guest, ashore, attempt, do_a_chore, enter }
+import ./limbs { Socket }
 
 test "a request is seen by those with a stalk, and only heard from the boat" {
   var village = ashore(["ann", "bob"])

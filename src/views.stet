@@ -7,7 +7,7 @@ import ./limbs { Ability, Body, Bundle, Socket }
 import ./names { Name }
 import ./offers { Chorus, Offer }
 import ./tide { Fate, Report, high_water }
-import ./village { Conversation, Note, Village }
+import ./village { Note, Village }
 
 // A drawing of a body, and what it can do.
 pub fn portrait(body: Body) -> Text {
@@ -28,20 +28,6 @@ pub fn portrait(body: Body) -> Text {
 
 fn abilities(body: Body) -> List<Str> {
   Ability.all.filter(ability => body.can(ability)).map(ability => ability.name)
-}
-
-// Says what a change of limbs has done to a guest, as sentences that each begin a new line.
-pub fn consequences(before: Body, after: Body) -> Text {
-  var text = ""
-  for ability in Ability.all {
-    if before.can(ability) and not after.can(ability) {
-      text.add("\nYou can no longer {ability.name}: that takes {ability.limbs}.")
-    } else if after.can(ability) and not before.can(ability) {
-      text.add("\nYou can {ability.name} now.")
-    }
-  }
-
-  text
 }
 
 // The bodies that a guest in the boat could take.
@@ -94,10 +80,6 @@ fn grid(rows: [List<Text>]) -> Text {
 // away.
 pub fn listing(bundle: Bundle) -> Text {
   Socket.all.filter_map(socket => "{socket.name} {(try bundle.at(socket)).title}").join(", ")
-}
-
-pub fn handover(giver: Str, given: Bundle, returned: Bundle) -> Text {
-  "{giver}:\n  given     {listing(given)}\n  returned  {listing(returned)}"
 }
 
 // The parties feel each other's limbs, so only a local's take a stalk.
@@ -170,20 +152,6 @@ pub fn awaited(offer: Offer) -> Text { "Yet to accept: {offer.awaited().join(", 
 pub fn offer_list(village: Village, viewer: Name) -> Text {
   entries = village.offers_of(viewer).map(offer => open_offer(village, offer, viewer))
   if entries.is_empty() { "You have no open offers." } else { entries.join("\n") }
-}
-
-// Locals never translate. All that can be seen of a meaning is what they do about it.
-pub fn reaction(talk: Conversation) -> Text {
-  local = talk.listener.name
-  request = english.translation(talk.meaning)
-  gloss = "  ({english.gloss(talk.meaning)})"
-  match talk.response {
-    :small_talk => "{local} wobbles politely. That was only small talk."
-    :obeys => "{local} hurries off to {request}.\n{gloss}"
-    :unable(ability) => {
-      "{local} tries to {request},\n{gloss}\nbut can't {ability.name}: that takes {ability.limbs}."
-    }
-  }
 }
 
 pub fn notebook(notes: [Note]) -> Text {
