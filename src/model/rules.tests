@@ -1,16 +1,17 @@
 // Plays random commands in a village and in a plain model that's written from the rules in
 // README.md, and compares the two after each one, along with what each guest was told.
 import random
-import ./command { Command }
-import ./crowd { Local }
-import ./english
-import ./language { Role, Sentence, Word }
-import ./limbs { Kind, Socket }
-import ./offers { Offer, Parts }
-import ./play { Message }
-import ./village { Village }
+import ../command { Command }
+import ../crowd { Local }
+import ../english
+import ../language { Role, Sentence, Word }
+import ../limbs { Kind, Socket }
+import ../offers { Offer, Parts }
+import ../play { Message }
+import ../village { Village }
+import ./drawing { Director }
 
-const guests: [Str; 3] = ["ann", "bob", "cat"]
+pub const guests: [Str; 3] = ["ann", "bob", "cat"]
 
 // The five locals, and then the six bodies for visitors.
 fn bodies_of(village: Village) -> List<List<Kind>> {
@@ -84,11 +85,11 @@ const popping = "You hear limbs pop out of their sockets, but can't see whose."
 
 // ## The model
 
-data Part { name: Text, sockets: List<Socket> }
+pub data Part { name: Text, sockets: List<Socket> }
 
 // With a local, it's a chorus. In a trade, both parts have the same sockets, and the maker's is
 // first.
-data Proposal {
+pub data Proposal {
   from: Text,
   local: Local?,
   parts: List<Part>,
@@ -99,13 +100,13 @@ data Proposal {
 
 fn Proposal.has(self, name: Str) -> Bool { @parts.any(part => part.name == name) }
 
-fn Proposal.awaited(self) -> List<Text> {
+pub fn Proposal.awaited(self) -> List<Text> {
   @parts.map(part => copy part.name).filter(name => name != @from and not @accepted.has(name))
 }
 
 fn Proposal.reminder(self) -> Text { "Yet to accept: {@awaited().join(", ")}." }
 
-type Model {
+pub data Model {
   socket_of: List<Socket>,
   word_of: List<Word>,
   bodies: List<List<Kind>>,
@@ -653,140 +654,6 @@ fn open_chores(village: Village) -> List<[Word?; 6]> {
   village.board.chores.filter(chore => not chore.is_done).map(chore => chore.request.words)
 }
 
-// Mostly a step toward a chore, since random requests would hardly ever be one.
-fn Model.suggest(self, edit rng: random.Rng, name: Str) -> Command {
-  sockets = rng.sample(Socket.all, rng.between(1, 6))
-  local = Local.all[rng.below(5)]
-  for number, proposal in @proposals {
-    if proposal.awaited().has(name) and rng.chance(0.5) { return :accept(number) }
-    if proposal.from == name and rng.chance(0.2) { return :renew }
-  }
-
-  match rng.below(30) {
-    0 | 1 | 2 => return :wear(rng.between(1, 6))
-    3 => return :watch
-    4 => return :look
-    5 => return :home
-    6 => return :withdraw
-    7 | 8 => return :offer(guests[rng.below(3)], sockets)
-    9 | 10 | 11 => return :accept(@proposals_made - rng.below(2))
-    12 => return :ask(local, sockets)
-    24 => return :notes
-    25 => return :me
-    26 => return :offers
-    28 => {
-      var parts = Parts { givers: [none, none, none, none, none, none] }
-      for socket in sockets { parts.givers[Int(socket)] = guests[rng.below(3)] }
-      return :chorus(local, parts)
-    }
-    27 => return :decline(@proposals_made - rng.below(2))
-    29 => return :renew
-    else => {}
-  }
-
-  body = @bodies[@worn.get(name) else return :ask(local, sockets)]
-  chore = @chores.first_where(
-    chore => chore.all(word => word is none or body.any(kind => word == @word_of[Int(kind)]))
-  ) else return :ask(local, sockets)
-
-  var needed = List<Socket>()
-  for role, socket in @socket_of {
-    word = chore[role] else continue
-    if @word_of[Int(body[Int(socket)])] != word {
-      from = Socket.all.first_where(
-        from => @word_of[Int(body[Int(from)])] == word and not needed.has(from)
-      )
-      return :move(from else panic("the body has each word"), socket)
-    }
-
-    needed.push(socket)
-  }
-
-  :ask(local, needed)
-}
-
-// The commands by which some of those ashore could do a chore together, if they have the limbs.
-fn Model.plan(self, edit rng: random.Rng) -> List<(Text, Command)> {
-  chore = (if rng.chance(0.3) { @chores.last() } else { rng.choice(@chores) }) else return []
-  var bodies = copy @bodies, steps = List<(Text, Command)>(), voices = List<Text>()
-  var parts = Parts { givers: [none, none, none, none, none, none] }
-  for role, socket in @socket_of {
-    word = chore[role] else continue
-    var sources = List<(Text, Socket)>()
-    for name, body in @worn {
-      for from in Socket.all {
-        if @word_of[Int(bodies[body][Int(from)])] == word and parts.giver(from) != name {
-          sources.push((name, from))
-        }
-      }
-    }
-
-    (name, from) = rng.choice(sources) else return []
-    if from != socket { steps.push((name, :move(from, socket))) }
-    bodies[@worn[name]].swap(Int(from), Int(socket))
-    parts.givers[Int(socket)] = name
-    voices.push_unique(name)
-  }
-
-  // It may be proposed before the limbs are in place, and renewed once they are.
-  proposing: (Text, Command) = (voices[0], :chorus(Local.all[rng.below(5)], parts))
-  var number = @proposals_made + 1
-  if rng.chance(0.5) {
-    at = rng.between(0, steps.size)
-    steps.insert(at, proposing)
-    if voices.size > 2 { steps.insert(at + 1, (voices[1], :accept(number))) }
-    steps.push((voices[0], :renew))
-    number += 1
-  } else {
-    steps.push(proposing)
-  }
-
-  for name in voices[1..] { steps.push((name, :accept(number))) }
-  steps
-}
-
-// A chorus of all three that one voice accepts, and that's renewed after somebody's limbs move.
-fn Model.muddle(self, edit rng: random.Rng) -> List<(Text, Command)> {
-  (voices, sockets) = (rng.sample(guests, 3), rng.sample(Socket.all, 3))
-  var parts = Parts { givers: [none, none, none, none, none, none] }
-  for at, socket in sockets { parts.givers[Int(socket)] = voices[at] }
-  (local, moved) = (Local.all[rng.below(5)], rng.sample(Socket.all, 2))
-  [
-    (voices[0], :chorus(local, parts)),
-    (voices[1], :accept(@proposals_made + 1)),
-    (
-      voices[rng.below(3)],
-      if rng.chance(0.5) { :move(moved[0], moved[1]) } else { :ask(local, moved) },
-    ),
-    (voices[0], :renew),
-    (voices[2], :accept(@proposals_made + 2)),
-    (voices[1], :accept(@proposals_made + 2)),
-  ]
-}
-
-// Offers that are made, replaced and renewed in any order, while guests back out by recent numbers.
-fn Model.haggle(self, edit rng: random.Rng) -> List<(Text, Command)> {
-  var steps = List<(Text, Command)>(), latest = @proposals_made, makers = List<Text>()
-  for _ in 0..10 {
-    (names, sockets) = (rng.sample(guests, 3), rng.sample(Socket.all, 3))
-    var parts = Parts { givers: [none, none, none, none, none, none] }
-    for at in 0..rng.between(2, 3) { parts.givers[Int(sockets[at])] = names[at] }
-    command: Command = match rng.below(if makers.is_empty() { 3 } else { 10 }) {
-      0 => :offer(names[1], sockets)
-      1 | 2 => :chorus(:oolo, parts)
-      3 | 4 | 5 => :renew
-      6 => :withdraw
-      else => :decline(latest - rng.below(4))
-    }
-
-    if command is :offer(_, _) | :chorus(_, _) | :renew { latest += 1 }
-    if command is :offer(_, _) | :chorus(_, _) { makers.push(names[0]) }
-    steps.push((if command is :renew { makers[rng.below(makers.size)] } else { names[0] }, command))
-  }
-
-  steps
-}
-
 // Whatever the model says, nobody may be left counting on an offer that a command has ended.
 fn check_endings(before: [Offer], village: Village, messages: [Message]) {
   for offer in before {
@@ -821,23 +688,18 @@ fn compare(seed: Int, steps: Int, is_haggling: Bool = false) -> Model {
   }
 
   limbs = model.bodies.join([]).sorted_by(kind => Int(kind))
-  var plan = List<(Text, Command)>()
+  var director = Director { is_haggling }
   for _ in 0..steps {
-    var name = Text(guests[rng.below(3)])
+    chosen = Text(guests[rng.below(3)])
     if rng.below(60) == 0 {
-      _ = play.depart(edit village, name)
-      _ = play.arrive(edit village, name)
-      if model.worn.get(name) is some(body) { model.abandoned.add(body) }
-      model.take_off(name)
-      _ = model.seen.swap_remove(name)
+      _ = play.depart(edit village, chosen)
+      _ = play.arrive(edit village, chosen)
+      if model.worn.get(chosen) is some(body) { model.abandoned.add(body) }
+      model.take_off(chosen)
+      _ = model.seen.swap_remove(chosen)
     }
 
-    var command = model.suggest(edit rng, name)
-    if plan.is_empty() and model.worn.size > 2 and is_haggling { plan = model.haggle(edit rng) }
-    if plan.is_empty() and model.worn.size > 1 and rng.chance(0.1) { plan = model.plan(edit rng) }
-    if plan.is_empty() and model.worn.size > 2 and rng.chance(0.1) { plan = model.muddle(edit rng) }
-    if not plan.is_empty() and rng.chance(0.85) { (name, command) = plan.remove(0) }
-
+    (name, command) = director.next_step(edit rng, model, chosen)
     open_before = guests.flat_map(guest => village.offers_of(guest))
     messages = play.run(edit village, name, command) catch refusal {
       if command is :withdraw { expect refusal.explain() == model.nothing_to_withdraw(name) }
