@@ -65,9 +65,9 @@ pub spec fn Board.is_after_wearers(self, before: Board, wearers: Int, count: Siz
     }
 }
 
-// Call this whenever a body is taken, with the number that are being worn. If it's time for the
-// great chores, it posts `count` of them.
-pub fn Board.note_wearers(edit self, edit rng: random.Rng, wearers: Int, count: Size) {
+// Call this whenever a body is taken, with the number that are being worn. It posts `count`
+// great chores if it's time for them, and raises the number of voices that they take.
+pub fn Board.update_great_chores(edit self, edit rng: random.Rng, wearers: Int, count: Size) {
   claim @is_after_wearers(old self, wearers, count)
 
   if wearers >= 2 and not @has_great_chores() {

@@ -31,10 +31,10 @@ test "a chore is done once, and only by its exact request" {
 test "great chores are posted once, after the six, and each uses every role and word" (seed: Int) {
   var board = posted(seed), rng = random.new(seed)
   count = each(1..=5)
-  board.note_wearers(edit rng, 1, count)
+  board.update_great_chores(edit rng, 1, count)
   expect board.chores == posted(seed).chores
 
-  for wearers in [2, 2, 4, 1, 3] { board.note_wearers(edit rng, wearers, count) }
+  for wearers in [2, 2, 4, 1, 3] { board.update_great_chores(edit rng, wearers, count) }
   expect board.chores.size == 6 + count and board.chores[..6] == posted(seed).chores
   expect board.voices == 4 and board.unpaid() == 19 + 12 * count
   for chore in board.chores[6..] {
@@ -47,7 +47,7 @@ test "great chores are posted once, after the six, and each uses every role and 
 test "no two great chores are the same" {
   for seed in 0..2000 {
     var board = posted(0), rng = random.new(seed)
-    board.note_wearers(edit rng, 2, 5)
+    board.update_great_chores(edit rng, 2, 5)
     expect Set.of(board.chores.map(chore => english.gloss(chore.request))).size == 11
   }
 }

@@ -1,11 +1,11 @@
-// Turns a player's line into a request.
+// Reads what a player has typed.
 import ./crowd { BodyNumber, Local }
 import ./limbs { Socket }
 import ./names { Name }
 import ./offers { Parts }
 import ./refusal { Refusal }
 
-pub type Request = blank | rules | help | quit | join(village: Name, name: Name) | play(Command)
+pub type Line = blank | rules | help | quit | join(village: Name, name: Name) | play(Command)
 
 // What a guest can do in a village.
 pub type Command =
@@ -54,7 +54,7 @@ pub table Verb | form: Str                | purpose: Str {
 // In full, this is too wide for the table above.
 const chorus_form = "chorus LOCAL NAME SOCKET..., NAME SOCKET..."
 
-pub fn parse(line: [u8]) -> Request fails Refusal {
+pub fn parse(line: [u8]) -> Line fails Refusal {
   text = (line.utf8() else fail Refusal.unprintable).replace("\t", " ")
 
   // With a control character, such as CR, one player's chat could pass for the game's own words.

@@ -42,7 +42,7 @@ expect parse("chat one\rtwo") fails :unprintable
 expect parse([0xff]) fails :unprintable
 
 test "a word that stands alone is its own command, and a slip after it isn't obeyed" {
-  (word, request) = each<(Str, Request)>(
+  (word, line) = each<(Str, Line)>(
     ("me", :play(:me)),
     ("look", :play(:look)),
     ("chores", :play(:chores)),
@@ -54,7 +54,7 @@ test "a word that stands alone is its own command, and a slip after it isn't obe
     ("home", :play(:home)),
     ("quit", :quit),
   )
-  expect parse(word) == request
+  expect parse(word) == line
   expect parse("{word} later") fails :usage(_)
 }
 

@@ -5,7 +5,7 @@ import cli
 import net
 import tasks
 import server/listener
-import ./talk
+import ./connections
 import ./world { Shared }
 
 data Options is cli.Cli {
@@ -20,10 +20,10 @@ fn main() {
     has_listened = listener.serve(
       address.host,
       address.port,
-      talk.options,
+      connections.options,
       port => Console.line("listening on {address.line_with_port(port)}"),
-      connection => talk.handle_connection(edit connection),
-      talk.send_goodbye,
+      connection => connections.handle_connection(edit connection),
+      connections.send_goodbye,
     )
     if not has_listened { tasks.quit(1) }
   }

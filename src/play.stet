@@ -63,17 +63,17 @@ fn carry_out(edit village: Village, name: Name, command: Command) -> List<Messag
     :me => {
       number = village.worn_by(name) else fail Refusal.no_body
       pearls = views.pearls(village.pearls(number))
-      reply(name, "{views.portrait(village.body(name))}\nYou carry {pearls}.")
+      tell(name, "{views.portrait(village.body(name))}\nYou carry {pearls}.")
     }
-    :chores => reply(name, views.chore_list(village.board))
+    :chores => tell(name, views.chore_list(village.board))
     :look => {
-      if village.worn_by(name) is none { return reply(name, views.beach(village)) }
+      if village.worn_by(name) is none { return tell(name, views.beach(village)) }
       village.check_can(name, :see)
-      reply(name, views.square(village))
+      tell(name, views.square(village))
     }
     :move(from, to) => {
       village.rearrange(name, from, to)
-      reply(name, views.portrait(village.body(name)))
+      tell(name, views.portrait(village.body(name)))
     }
     :ask(listener, sockets) => {
       before = village.body(name)
@@ -104,7 +104,7 @@ fn carry_out(edit village: Village, name: Name, command: Command) -> List<Messag
       renewed = village.renew(name)
       terms_news(renewed, party => views.renewal(village, renewed, party))
     }
-    :offers => reply(name, views.offer_list(village, name))
+    :offers => tell(name, views.offer_list(village, name))
     :watch => {
       (speaker, talk) = village.watch(name)
       exchange_news(village, narration.of_gossip(speaker, talk))
@@ -113,7 +113,7 @@ fn carry_out(edit village: Village, name: Name, command: Command) -> List<Messag
       pearls = views.pearls(village.swim_home(name))
       announce(village, name, "You swim home with {pearls}.", "{name} swims home with {pearls}.")
     }
-    :notes => reply(name, views.notebook(village.notes(name)))
+    :notes => tell(name, views.notebook(village.notes(name)))
   }
 }
 
@@ -178,7 +178,7 @@ fn withdrawal_news(withdrawn: Offer) -> List<Message> {
   tell_parties(withdrawn, "Offer {withdrawn.number} is withdrawn.")
 }
 
-fn reply(name: Name, text: Str) -> List<Message> { [Message { to: name, text }] }
+fn tell(name: Name, text: Str) -> List<Message> { [Message { to: name, text }] }
 
 fn tell_everyone(village: Village, text: Str) -> List<Message> {
   village.guests.map(guest => Message { to: guest.name, text })

@@ -30,7 +30,11 @@ pub fn Village.wear(edit self, name: Name, number: BodyNumber) {
   if @worn_by(name) is not none { fail Refusal.has_body }
   if @place(number) is not (:beach | :abandoned) { fail Refusal.body_taken }
   @places[number - 1] = :worn(name)
-  @board.note_wearers(edit @great_rng, @places.count(place => place is :worn(_)), @great_chores)
+  @board.update_great_chores(
+    edit @great_rng,
+    @places.count(place => place is :worn(_)),
+    @great_chores,
+  )
 }
 
 pub fn Village.creature(self, name: Name) -> Creature {

@@ -71,12 +71,12 @@ pub fn send_goodbye(socket: net.Conn, reason: listener.EndReason) {
 data Answer { text: Text? = none, has_quit: Bool = false }
 
 // Carries out a player's line. They're a member once they have joined a village.
-fn obey(edit member: Member?, line: [u8]) -> Answer {
-  carry_out(edit member, command.parse(line)) catch refusal { Answer { text: refusal.explain() } }
+fn obey(edit member: Member?, typed: [u8]) -> Answer {
+  carry_out(edit member, command.parse(typed)) catch refusal { Answer { text: refusal.explain() } }
 }
 
-fn carry_out(edit member: Member?, request: command.Request) -> Answer fails Refusal {
-  match request {
+fn carry_out(edit member: Member?, line: command.Line) -> Answer fails Refusal {
+  match line {
     :blank => Answer {}
     :rules => Answer { text: help.rules() }
     :help => Answer { text: help.commands() }
