@@ -79,7 +79,13 @@ fn grid(rows: [List<Text>]) -> Text {
 // As in "crown sail-fin, tail eye-stalk". The order is that of the sockets, so it gives no role
 // away.
 pub fn listing(bundle: Bundle) -> Text {
-  Socket.all.filter_map(socket => "{socket.name} {(try bundle.at(socket)).title}").join(", ")
+  var text = ""
+  for socket in Socket.all {
+    kind = bundle.at(socket) else continue
+    text.add("{if text.is_empty() { "" } else { ", " }}{socket.name} {kind.title}")
+  }
+
+  text
 }
 
 // The parties feel each other's limbs, so only a local's take a stalk.
