@@ -43,13 +43,13 @@ fn leave_village(seat: Seat) {
 
 pub fn handle_connection(edit connection: listener.Connection) {
   connection.send(framed(help.welcome))
-  var member: Member? = none
   loop {
+    var member: Member? = none
     connection.mark_idle()
     answer = obey(edit member, connection.read_line(max_line_size))
     if answer.text is some(text) { connection.send(framed(text)) }
     if answer.has_quit { return }
-    if member.take() is some(joined) { return visit(edit connection, joined) }
+    if take member is some(joined) { return visit(edit connection, joined) }
   }
 }
 
@@ -70,24 +70,26 @@ pub fn send_goodbye(socket: net.Conn, reason: listener.EndReason) {
 // There's no text for a blank line, or for one that the village has answered through the outbox.
 data Answer { text: Text? = none, has_quit: Bool = false }
 
+fn refused(refusal: Refusal) -> Answer { Answer { text: refusal.explain() } }
+
 // Carries out a player's line. They're a member once they have joined a village.
-fn obey(edit member: Member?, typed: [u8]) -> Answer {
-  carry_out(edit member, command.parse(typed)) catch refusal { Answer { text: refusal.explain() } }
+inline fn obey(edit member: Member?, typed: [u8]) -> Answer {
+  carry_out(edit member, command.parse(typed)) catch refusal { refused(refusal) }
 }
 
-fn carry_out(edit member: Member?, line: command.Line) -> Answer fails Refusal {
+inline fn carry_out(edit member: Member?, line: command.Line) -> Answer fails Refusal {
   match line {
     :blank => Answer {}
     :rules => Answer { text: help.rules() }
     :help => Answer { text: help.commands() }
     :quit => Answer { text: "Goodbye.", has_quit: true }
     :join(village, name) => {
-      if member is not none { fail Refusal.already_joined }
+      if member is not none { return refused(:already_joined) }
       member = join_village(Seat { village, name })
       Answer {}
     }
     :play(order) => {
-      guest = member else fail Refusal.not_joined
+      guest = member else return refused(:not_joined)
       shared_state.change(Shared, (state, tx) => state.run(edit tx, guest.seat, order))
       Answer {}
     }
