@@ -241,10 +241,6 @@ pub fn Chorus.voices(self) -> List<Voice> {
   voices
 }
 
-pub fn Chorus.voice(self, name: Name) -> Voice? {
-  @voices().first_where(voice => voice.name == name)
-}
-
 pub fn Chorus.names(self) -> List<Name> { @voices().map(voice => voice.name) }
 
 pub fn Chorus.sockets(self, name: Name) -> List<Socket> {
