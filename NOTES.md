@@ -77,5 +77,3 @@ These are the ones that neither SPEC.md nor README.md gives.
   lines are always answered, in order with the news.
 - A guest leaves the village as soon as they quit, hang up or send too long a line, and is still
   sent what they hadn't read. A shutdown doesn't wait for a guest to catch up on news.
-- A connection is closed after a line of over 512 bytes, or after silence: five minutes before
-  joining, and an hour after. So is one that stops reading for a minute before joining.

@@ -142,6 +142,9 @@ test "the first visit goes as README.md shows it" with scenarios {
       "GONG! ann earns 3 pearls for: tune the statues with embers.",
       "Tide [~~..............] 14 exchanges left",
     ]
+
+    _ = send("ann", "ask mott back")
+    expect send("ann", "home").starts_with("You swim home with 3 pearls.\n\n=== Tide 1 is over ===")
   })
 }
 
