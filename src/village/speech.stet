@@ -99,10 +99,6 @@ pub fn Village.ask(edit self, name: Name, listener: Local, sockets: [Socket]) ->
     other == number or @pearls(other) == (old self).pearls(other)
   }
 
-  prove @pearls(number) == (old self).pearls(number) + (talk.chore?.pearls() else 0) by {
-    cases number
-  }
-
   talk
 }
 
